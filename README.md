@@ -1,0 +1,2 @@
+# noise
+Gradient and cellular noise in one to four dimensions, combined through recipes.
