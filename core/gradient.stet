@@ -1,0 +1,100 @@
+// Gradient noise. Each corner of a cell has a ramp in a random direction, and the noise is a smooth
+// blend of those ramps.
+import ./hash
+import ./lattice { Lattice, Spot }
+
+type Component = F64 where -1.0 <= it <= 1.0
+
+// For each number of dimensions, the directions that a corner can have.
+const directions: [[[Component; 4]; 256]; 4] = [
+  random_directions(1),
+  random_directions(2),
+  random_directions(3),
+  random_directions(4),
+]
+
+// A blend reaches sqrt(n) / 2 when every corner points at the center. These scale that to 1.
+const scales: [F64; 4] = [2.0, 1.414213562373095, 1.154700538379251, 1.0]
+
+// Directions come in opposite pairs, so that the noise averages 0.
+fn random_directions(dimensions: Int) -> [[Component; 4]; 256] {
+  var all: [[Component; 4]; 256] = [[0.0; 4]; 256], filled = 0, attempt = 0
+  while filled < 256 {
+    key = hash.derive(u64(dimensions), :direction, attempt)
+    attempt += 1
+    var point = [0.0; 4], square = 0.0
+    for axis in 0..dimensions {
+      point[axis] = 2.0 * hash.to_fraction(hash.derive(key, :direction, axis)) - 1.0
+      square += point[axis] * point[axis]
+    }
+
+    // Points in the cube's corners would favor the diagonals.
+    if not (0.01 < square <= 1.0) { continue }
+
+    // A line has only two directions, so there the lengths are left to vary.
+    length = if dimensions == 1 { 1.0 } else { square.sqrt() }
+    for axis in 0..dimensions {
+      all[filled][axis] = point[axis] / length
+      all[filled + 1][axis] = -point[axis] / length
+    }
+
+    filled += 2
+  }
+
+  all
+}
+
+inline fn direction<n>(corner: u64) -> [Component; 4] {
+  directions[n - 1][Int(hash.mix(corner) >> 56)]
+}
+
+// What the cell's lower and upper sides along each axis add to a corner's hash.
+data Sides<n> { lower: [u64; n], upper: [u64; n] }
+
+inline fn sides_of<n>(lattice: Lattice<n>, cell: [Int; n]) -> Sides<n> {
+  var sides = Sides { lower: [u64(0); n], upper: [u64(0); n] }
+  for axis in 0..n {
+    sides.lower[axis] = lattice.term(axis, cell[axis])
+    sides.upper[axis] = lattice.term(axis, cell[axis] + 1)
+  }
+
+  sides
+}
+
+// Rises from 0 to 1, with no slope or curvature at either end, so that cells join smoothly.
+inline fn fade(t: F64) -> F64 { t * t * t * (t * (t * 6.0 - 15.0) + 10.0) }
+
+inline fn lerp(from: F64, to: F64, weight: F64) -> F64 { from + (to - from) * weight }
+
+// The noise at a spot, from -1 to 1.
+pub inline fn value<n>(lattice: Lattice<n>, spot: Spot<n>) -> F64 {
+  scaled<n>(blend<n, 0>(sides_of(lattice, spot.cell), lattice.key, spot.fraction))
+}
+
+// Only rounding could take a blend past 1.
+inline fn scaled<n>(blended: F64) -> F64 { (blended * scales[n - 1]).clamp(-1.0, 1.0) }
+
+// Blends the corners along `axis` and all later axes. A side has been chosen on each earlier axis:
+// `corner` has its term, and `offset` is measured from it.
+fn blend<n, axis>(sides: Sides<n>, corner: u64, offset: [F64; n]) -> F64 {
+  if axis == n {
+    ramp(corner, offset)
+  } else {
+    lower = blend<n, axis + 1>(sides, corner +% sides.lower[axis], offset)
+    upper = blend<n, axis + 1>(sides, corner +% sides.upper[axis], from_upper(offset, axis))
+    lerp(lower, upper, fade(offset[axis]))
+  }
+}
+
+inline fn from_upper<n>(offset: [F64; n], axis: Int) -> [F64; n] {
+  var moved = offset
+  moved[axis] -= 1.0
+  moved
+}
+
+inline fn ramp<n>(corner: u64, offset: [F64; n]) -> F64 {
+  toward = direction<n>(corner)
+  var height = toward[0] * offset[0]
+  for axis in 1..n { height += toward[axis] * offset[axis] }
+  height
+}

@@ -1,0 +1,57 @@
+import noise
+import random
+import ./helpers { moved, somewhere }
+
+fn check_spread<n>() {
+  field = noise.gradient<n>().field(1)
+  var rng = random.new(2)
+  var values = List<F64>()
+  for _ in 0..4000 { values.push(field.value(somewhere<n>(edit rng, 1000.0))) }
+  expect values.all(value => -1.0 < value < 1.0)
+  expect (values.sum() / 4000.0).abs() < 0.02
+  expect 0.15 < (values.sum(value => value * value) / 4000.0).sqrt() < 0.4
+}
+
+test "gradient noise averages 0, and uses a fair part of -1 to 1" {
+  check_spread<1>()
+  check_spread<2>()
+  check_spread<3>()
+  check_spread<4>()
+}
+
+test "whole-number positions aren't all 0" (seed: Int) {
+  field = noise.gradient<2>().field(seed)
+  expect field.value([0.0, 0.0]) != 0.0 and field.value([3.0, -7.0]) != field.value([0.0, 0.0])
+}
+
+test "neighboring seeds, and cells that don't touch, are unrelated" {
+  (one, two) = (noise.gradient<3>().field(1), noise.gradient<3>().field(2))
+  var rng = random.new(3), square = 0.0, across_seeds = 0.0, across_cells = [0.0; 3]
+  for _ in 0..4000 {
+    at = somewhere<3>(edit rng, 1000.0)
+    value = one.value(at)
+    square += value * value
+    across_seeds += value * two.value(at)
+    for axis in 0..3 {
+      across_cells[axis] += value * one.value(moved(at, axis, 2.0))
+    }
+  }
+
+  expect (across_seeds / square).abs() < 0.06
+  expect across_cells.all(sum => (sum / square).abs() < 0.06)
+}
+
+test "gradient noise doesn't jump between cells" (seed: Int) {
+  axis = each(0..4)
+  field = noise.gradient<4>().field(seed)
+  for step in -200..200 {
+    at = moved([0.3; 4], axis, F64(step) / 100.0)
+    expect (field.value(moved(at, axis, 0.01)) - field.value(at)).abs() < 0.04
+  }
+}
+
+test "the farthest positions have values, and nothing else is a position" {
+  far = noise.max_coordinate
+  expect noise.gradient<2>().field(1).value([far, -far]).abs() <= 1.0
+  expect not noise.is_position([0.0, each(F64.nan(), F64.infinity(), -2.0 * far)])
+}
