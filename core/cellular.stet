@@ -1,0 +1,104 @@
+// Cellular noise. Each cell has one point at a random place in it, and the noise is made of the
+// distances to the nearest two.
+import ./hash
+import ./lattice { Lattice, Spot }
+
+pub type Measure = nearest | second | border
+
+// In up to four dimensions, any position has two points within this distance: its own cell's and a
+// neighbor's. So a search of two cells each way never misses, where the usual one cell can.
+pub const max_distance = 2.0
+
+// The squared distances to the two nearest points that have been found.
+data Nearest { first: F64, second: F64 }
+
+// `terms` has what the cells from 2 below to 2 above add to a hash, along each axis.
+data Search<n> { terms: [[u64; 5]; n], from: [F64; n] }
+
+// The cells that are left once a step from the middle cell has been chosen along the first few
+// axes. None of their points has a squared distance below `least`.
+data Slab<n> { hash: u64, steps: [F64; n], least: F64 }
+
+// The noise at a spot, from 0 to `max_distance`.
+pub fn value<n>(lattice: Lattice<n>, measure: Measure, spot: Spot<n>) -> F64 {
+  found = Search { terms: terms_around(lattice, spot.cell), from: spot.fraction }.run(lattice.key)
+  match measure {
+    :nearest => found.first.sqrt()
+    :second => found.second.sqrt()
+    :border => found.second.sqrt() - found.first.sqrt()
+  }
+}
+
+inline fn terms_around<n>(lattice: Lattice<n>, cell: [Int; n]) -> [[u64; 5]; n] {
+  var terms = [[u64(0); 5]; n]
+  for axis in 0..n {
+    for step in -2..3 {
+      terms[axis][step + 2] = lattice.term(axis, cell[axis] + step)
+    }
+  }
+
+  terms
+}
+
+fn Search.run<n>(self, key: u64) -> Nearest {
+  farthest = max_distance * max_distance
+  everything = Slab { hash: key, steps: [0.0; n], least: 0.0 }
+  visit<n, 0>(self, everything, Nearest { first: farthest, second: farthest })
+}
+
+// Adds a slab's points to what's been found. The middle goes first, so that most of the others can
+// be passed over.
+fn visit<n, axis>(search: Search<n>, slab: Slab<n>, found: Nearest) -> Nearest {
+  if slab.least >= found.second { return found }
+  if axis == n {
+    found.adding(search.squared_distance(slab))
+  } else {
+    a = visit<n, axis + 1>(search, search.narrowed(slab, axis, 0), found)
+    b = visit<n, axis + 1>(search, search.narrowed(slab, axis, -1), a)
+    c = visit<n, axis + 1>(search, search.narrowed(slab, axis, 1), b)
+    d = visit<n, axis + 1>(search, search.narrowed(slab, axis, -2), c)
+    visit<n, axis + 1>(search, search.narrowed(slab, axis, 2), d)
+  }
+}
+
+inline fn Search.narrowed<n>(self, slab: Slab<n>, axis: Int, step: Int) -> Slab<n> {
+  var steps = slab.steps
+  steps[axis] = F64(step)
+  gap = @gap(axis, F64(step), F64(step) + 1.0)
+  Slab { hash: slab.hash +% @terms[axis][step + 2], steps, least: slab.least + gap * gap }
+}
+
+// To the point of a slab that's a single cell.
+inline fn Search.squared_distance<n>(self, cell: Slab<n>) -> F64 {
+  var sum = 0.0
+  for axis in 0..n {
+    point = cell.point(axis)
+    gap = @gap(axis, point, point)
+    sum += gap * gap
+  }
+
+  sum
+}
+
+// Where a single cell's point is. Each axis uses 16 bits of the hash.
+inline fn Slab.point<n>(self, axis: Int) -> F64 {
+  @steps[axis] + F64(u16.wrap(hash.mix(@hash) >> (16 * axis))) / 65536.0
+}
+
+// The distance along an axis to the stretch from `low` to `high`.
+inline fn Search.gap<n>(self, axis: Int, low: F64, high: F64) -> F64 {
+  greater(greater(@from[axis] - high, low - @from[axis]), 0.0)
+}
+
+inline fn Nearest.adding(self, squared: F64) -> Nearest {
+  Nearest { first: lesser(@first, squared), second: lesser(@second, greater(@first, squared)) }
+}
+
+// These are one instruction each, since unlike `min` and `max` they don't look for a NaN.
+inline fn lesser(a: F64, b: F64) -> F64 {
+  if a < b { a } else { b }
+}
+
+inline fn greater(a: F64, b: F64) -> F64 {
+  if a > b { a } else { b }
+}
