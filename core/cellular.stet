@@ -9,11 +9,12 @@ pub type Measure = nearest | second | border
 // neighbor's. So a search of two cells each way never misses, where the usual one cell can.
 pub const max_distance = 2.0
 
-// The squared distances to the two nearest points that have been found.
+// The squared distances to the two nearest points that have been found. A search that doesn't need
+// the second keeps it equal to the first, and so passes over more cells.
 data Nearest { first: F64, second: F64 }
 
 // `terms` has what the cells from 2 below to 2 above add to a hash, along each axis.
-data Search<n> { terms: [[u64; 5]; n], from: [F64; n] }
+data Search<n> { terms: [[u64; 5]; n], from: [F64; n], needs_second: Bool }
 
 // The cells that are left once a step from the middle cell has been chosen along the first few
 // axes. None of their points has a squared distance below `least`.
@@ -21,7 +22,9 @@ data Slab<n> { hash: u64, steps: [F64; n], least: F64 }
 
 // The noise at a spot, from 0 to `max_distance`.
 pub fn value<n>(lattice: Lattice<n>, measure: Measure, spot: Spot<n>) -> F64 {
-  found = Search { terms: terms_around(lattice, spot.cell), from: spot.fraction }.run(lattice.key)
+  terms = terms_around(lattice, spot.cell)
+  search = Search { terms, from: spot.fraction, needs_second: measure != :nearest }
+  found = search.run(lattice.key)
   match measure {
     :nearest => found.first.sqrt()
     :second => found.second.sqrt()
@@ -51,7 +54,7 @@ fn Search.run<n>(self, key: u64) -> Nearest {
 fn visit<n, axis>(search: Search<n>, slab: Slab<n>, found: Nearest) -> Nearest {
   if slab.least >= found.second { return found }
   if axis == n {
-    found.adding(search.squared_distance(slab))
+    found.adding(search.squared_distance(slab), search.needs_second)
   } else {
     a = visit<n, axis + 1>(search, search.narrowed(slab, axis, 0), found)
     b = visit<n, axis + 1>(search, search.narrowed(slab, axis, -1), a)
@@ -90,8 +93,10 @@ inline fn Search.gap<n>(self, axis: Int, low: F64, high: F64) -> F64 {
   greater(greater(@from[axis] - high, low - @from[axis]), 0.0)
 }
 
-inline fn Nearest.adding(self, squared: F64) -> Nearest {
-  Nearest { first: lesser(@first, squared), second: lesser(@second, greater(@first, squared)) }
+inline fn Nearest.adding(self, squared: F64, needs_second: Bool) -> Nearest {
+  first = lesser(@first, squared)
+  second = if needs_second { lesser(@second, greater(@first, squared)) } else { first }
+  Nearest { first, second }
 }
 
 // These are one instruction each, since unlike `min` and `max` they don't look for a NaN.
