@@ -3,19 +3,16 @@
 
 pub module
 
-import ./core/basic { Basic, Kind }
 import ./core/cellular as cellular_noise
 import ./core/hash
-import ./core/lattice { Lattice }
+import ./core/operations { Join }
+import ./core/plan { Plan }
+import ./core/steps { Step }
 
 // The largest size of a coordinate. Past it, a float can't hold every whole number.
 pub const max_coordinate = 9_007_199_254_740_992.0
 
-// Says how to make a field in `n` dimensions.
-pub type Recipe<n> { kind: Kind }
-
-// A recipe with a seed, which has a value at every position.
-pub type Field<n> { basic: Basic<n> }
+pub type Finite = F64 where it.is_finite()
 
 // What cellular noise measures:
 // - `:nearest` is the distance to the nearest point, which makes round pits.
@@ -23,25 +20,76 @@ pub type Field<n> { basic: Basic<n> }
 // - `:border` is the second less the nearest, which is 0 along the cracks between cells.
 pub type Measure = cellular_noise.Measure
 
-// Smooth hills and hollows from -1 to 1, on cells that are 1 wide.
-pub fn gradient<n>() -> Recipe<n> {
-  require 1 <= n <= 4
+// Says how to make a field in `n` dimensions. It's an ordinary value, which you can copy, compare
+// and use in any number of other recipes.
+pub type Recipe<n> { step: Step<n> } where 1 <= n <= 4
 
-  Recipe { kind: :gradient }
-}
+Recipe is Equal
+
+// Smooth hills and hollows from -1 to 1, on cells that are 1 wide.
+pub fn gradient<n>() -> Recipe<n> { Recipe { step: :basic(:gradient) } }
 
 // Distances to scattered points, one in each cell, on cells that are 1 wide. The values are from 0
 // to 2, and mostly under 1.
 pub fn cellular<n>(measure: Measure = :nearest) -> Recipe<n> {
-  require 1 <= n <= 4
-
-  Recipe { kind: :cellular(measure) }
+  Recipe { step: :basic(:cellular(measure)) }
 }
+
+// The same value everywhere.
+pub fn constant<n>(value: Finite) -> Recipe<n> { Recipe { step: :constant(value) } }
+
+// The position along one axis, where the first axis is 0. Subtract the height from a noise to get
+// ground that has caves and overhangs.
+pub fn coordinate<n>(axis: Int) -> Recipe<n> {
+  require 0 <= axis < n
+
+  Recipe { step: :coordinate(axis) }
+}
+
+fn Recipe.joined<n>(take self, join: Join, take other: Recipe<n>) -> Recipe<n> {
+  Recipe { step: :join(join, @step, other.step) }
+}
+
+pub fn Recipe.plus<n>(take self, take other: Recipe<n>) -> Recipe<n> { @joined(:add, other) }
+
+pub fn Recipe.minus<n>(take self, take other: Recipe<n>) -> Recipe<n> { @plus(other.scaled(-1.0)) }
+
+pub fn Recipe.times<n>(take self, take other: Recipe<n>) -> Recipe<n> { @joined(:multiply, other) }
+
+pub fn Recipe.min<n>(take self, take other: Recipe<n>) -> Recipe<n> { @joined(:min, other) }
+
+pub fn Recipe.max<n>(take self, take other: Recipe<n>) -> Recipe<n> { @joined(:max, other) }
+
+// Multiplies each value by `factor`.
+pub fn Recipe.scaled<n>(take self, factor: Finite) -> Recipe<n> { @times(constant<n>(factor)) }
+
+// Adds `amount` to each value.
+pub fn Recipe.raised<n>(take self, amount: Finite) -> Recipe<n> { @plus(constant<n>(amount)) }
+
+// Flattens whatever is below `low` or above `high`.
+pub fn Recipe.clamped<n>(take self, low: Finite, high: Finite) -> Recipe<n> {
+  require low <= high
+
+  @max(constant<n>(low)).min(constant<n>(high))
+}
+
+// Folds the negative values upward, which makes billows with creases between them.
+pub fn Recipe.abs<n>(take self) -> Recipe<n> { Recipe { step: :fold(:abs, @step) } }
+
+// 1 less the absolute value, which makes sharp ridges where the value was 0.
+pub fn Recipe.ridged<n>(take self) -> Recipe<n> { @abs().scaled(-1.0).raised(1.0) }
+
+// Folds the values back and forth between -1 and 1, so that a steady rise becomes stripes, with one
+// stripe for each rise of 4.
+pub fn Recipe.zigzag<n>(take self) -> Recipe<n> { Recipe { step: :fold(:zigzag, @step) } }
+
+// A recipe with a seed, which has a value at every position.
+pub type Field<n> { plan: Plan<n> }
 
 pub fn Recipe.field<n>(self, seed: Int) -> Field<n> {
   require 1 <= n <= 4
 
-  Field { basic: Basic { kind: @kind, lattice: Lattice.new<n>(hash.derive(0, :seed, seed)) } }
+  Field { plan: @step.plan(hash.derive(0, :seed, seed)) }
 }
 
 // Says whether a field can be asked about this position. NaN and the infinities are ruled out.
@@ -50,5 +98,5 @@ pub fn is_position<n>(at: [F64; n]) -> Bool { at.all(x => -max_coordinate <= x <
 pub fn Field.value<n>(self, at: [F64; n]) -> F64 {
   require 1 <= n <= 4, is_position(at)
 
-  @basic.value(at)
+  @plan.value(at)
 }

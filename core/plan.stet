@@ -1,0 +1,20 @@
+// A recipe that's ready to be evaluated: each of its noises has its own seeded lattice.
+import ./basic { Basic }
+import ./operations { Fold, Join }
+
+pub type Plan<n> =
+  | constant(F64)
+  | coordinate(Int)
+  | basic(Basic<n>)
+  | join(Join, Plan<n>, Plan<n>)
+  | fold(Fold, Plan<n>)
+
+pub fn Plan.value<n>(self, at: [F64; n]) -> F64 {
+  match self {
+    :constant(value) => value
+    :coordinate(axis) => at[axis]
+    :basic(basic) => basic.value(at)
+    :join(join, a, b) => join.value(a.value(at), b.value(at))
+    :fold(fold, inner) => fold.value(inner.value(at))
+  }
+}
