@@ -4,15 +4,21 @@
 pub module
 
 import ./core/cellular as cellular_noise
-import ./core/hash
+import ./core/frame { Frame }
+import ./core/limits
 import ./core/operations { Join }
 import ./core/plan { Plan }
-import ./core/steps { Step }
+import ./core/steps { Octaves, Step }
 
 // The largest size of a coordinate. Past it, a float can't hold every whole number.
 pub const max_coordinate = 9_007_199_254_740_992.0
 
 pub type Finite = F64 where it.is_finite()
+pub type Positive = Finite where it > 0.0
+
+// Why a recipe can't be made into a field:
+// - `:out_of_range`: some number in it could pass 1e50, as the frequency of a 200th octave would.
+pub type Problem = limits.Problem
 
 // What cellular noise measures:
 // - `:nearest` is the distance to the nearest point, which makes round pits.
@@ -83,13 +89,51 @@ pub fn Recipe.ridged<n>(take self) -> Recipe<n> { @abs().scaled(-1.0).raised(1.0
 // stripe for each rise of 4.
 pub fn Recipe.zigzag<n>(take self) -> Recipe<n> { Recipe { step: :fold(:zigzag, @step) } }
 
+// Makes every feature `factor` times as wide, without changing how high it is.
+pub fn Recipe.stretched<n>(take self, factor: Positive) -> Recipe<n> {
+  @stretched_axes([factor; n])
+}
+
+// Stretches each axis by its own factor, as for the long fibers of wood.
+pub fn Recipe.stretched_axes<n>(take self, factors: [F64; n]) -> Recipe<n> {
+  require factors.all(factor => factor.is_finite() and factor > 0.0)
+
+  Recipe { step: :stretch(factors, @step) }
+}
+
+// Moves every feature, so that what was at the origin is at `to`.
+pub fn Recipe.shifted<n>(take self, to: [F64; n]) -> Recipe<n> {
+  require to.all(x => x.is_finite())
+
+  Recipe { step: :shift(to, @step) }
+}
+
+// The same kind of pattern, but unrelated to this one and to that of any other number. Without
+// this, a recipe that's used twice has the same pattern both times, so `a.minus(a)` is 0.
+pub fn Recipe.reseeded<n>(take self, number: Int) -> Recipe<n> {
+  Recipe { step: :reseed(number, @step) }
+}
+
+// Adds detail, by averaging `count` unrelated layers of this recipe. Each is `lacunarity` times as
+// fine as the one before, and weighs `gain` times as much. The range of values stays the same.
+pub fn Recipe.octaves<n>(
+  take self,
+  count: Int,
+  gain: Positive = 0.5,
+  lacunarity: Positive = 2.0,
+) -> Recipe<n> {
+  require count >= 1
+
+  Recipe { step: :octaves(Octaves { count, gain, lacunarity }, @step) }
+}
+
 // A recipe with a seed, which has a value at every position.
 pub type Field<n> { plan: Plan<n> }
 
-pub fn Recipe.field<n>(self, seed: Int) -> Field<n> {
+pub fn Recipe.field<n>(self, seed: Int) -> Field<n> fails Problem {
   require 1 <= n <= 4
 
-  Field { plan: @step.plan(hash.derive(0, :seed, seed)) }
+  Field { plan: @step.plan(Frame.new<n>(seed)) }
 }
 
 // Says whether a field can be asked about this position. NaN and the infinities are ruled out.

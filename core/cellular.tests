@@ -1,4 +1,5 @@
 import random
+import ./frame { Frame }
 
 // Measures to the point of every cell within three of the spot's, and sorts the distances.
 fn plain_distances<n>(lattice: Lattice<n>, spot: Spot<n>) -> List<F64> {
@@ -23,8 +24,8 @@ fn plain_distances<n>(lattice: Lattice<n>, spot: Spot<n>) -> List<F64> {
 
 fn check_against_plain<n>(count: Int) {
   var rng = random.new(n)
-  for key in 0..count {
-    lattice = Lattice.new<n>(hash.mix(u64(key)))
+  for seed in 0..count {
+    lattice = Frame.new<n>(seed).lattice()
     var spot = Spot { cell: [0; n], fraction: [0.0; n] }
     for axis in 0..n {
       spot.cell[axis] = rng.below(100) - 50

@@ -1,9 +1,9 @@
 // The grid of cells that a basic noise is built on. Each cell has a hash, which is the lattice's
 // key plus a term for each axis.
-import ./hash
+import ./limits { Bounded }
 
 // A position `x` is `x * frequency + offset` cells along this axis.
-pub data Axis { frequency: F64, offset: F64 }
+pub data Axis { frequency: Bounded, offset: Bounded }
 
 pub data Lattice<n> { key: u64, axes: [Axis; n] }
 
@@ -18,21 +18,12 @@ const strides: [u64; 4] = [
   0xa076_1d64_78bd_642f,
 ]
 
-// Gradient noise is 0 at the corners of its cells. So each lattice is moved by a random part of a
-// cell, or whole-number positions would all give 0, and layers would have their zeros in common.
-pub fn Lattice.new<n>(key: u64) -> Lattice<n> {
-  var axes = [Axis { frequency: 1.0, offset: 0.0 }; n]
-  for axis in 0..n {
-    axes[axis].offset = hash.to_fraction(hash.derive(key, :offset, axis))
-  }
-
-  Lattice { key, axes }
-}
+pub inline fn Axis.along(self, x: F64) -> F64 { x * @frequency + @offset }
 
 pub inline fn Lattice.locate<n>(self, at: [F64; n]) -> Spot<n> {
   var spot = Spot { cell: [0; n], fraction: [0.0; n] }
   for axis in 0..n {
-    along = at[axis] * @axes[axis].frequency + @axes[axis].offset
+    along = @axes[axis].along(at[axis])
     spot.cell[axis] = cell_of(along)
     spot.fraction[axis] = along - along.floor()
   }

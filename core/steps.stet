@@ -1,7 +1,7 @@
 // A recipe as its user wrote it, and how that's turned into a plan.
 import ./basic { Basic, Kind }
-import ./hash
-import ./lattice { Lattice }
+import ./frame { Frame }
+import ./limits { bounded }
 import ./operations { Fold, Join }
 import ./plan { Plan }
 
@@ -11,17 +11,45 @@ pub type Step<n> =
   | basic(Kind)
   | join(Join, Step<n>, Step<n>)
   | fold(Fold, Step<n>)
+  | stretch([F64; n], Step<n>)
+  | shift([F64; n], Step<n>)
+  | reseed(Int, Step<n>)
+  | octaves(Octaves, Step<n>)
 
-pub fn Step.plan<n>(self, key: u64) -> Plan<n> {
+pub data Octaves { count: Int, gain: F64, lacunarity: F64 }
+
+pub fn Step.plan<n>(self, frame: Frame<n>) -> Plan<n> {
   match self {
-    :constant(value) => :constant(value)
-    :coordinate(axis) => :coordinate(axis)
+    :constant(value) => :constant(bounded(value))
+    :coordinate(axis) => :coordinate(axis, frame.coordinate(axis))
     :basic(kind) => {
       // The cellular measures share their points, so that a border lines up with its cells.
       family = Int(kind is :cellular(_))
-      :basic(Basic { kind, lattice: Lattice.new<n>(hash.derive(key, :lattice, family)) })
+      :basic(Basic { kind, lattice: frame.reseeded(:lattice, family).lattice() })
     }
-    :join(join, a, b) => :join(join, a.plan(key), b.plan(key))
-    :fold(fold, inner) => :fold(fold, inner.plan(key))
+    :join(join, a, b) => :join(join, a.plan(frame), b.plan(frame))
+    :fold(fold, inner) => :fold(fold, inner.plan(frame))
+    :stretch(factors, inner) => inner.plan(frame.stretched(factors))
+    :shift(distances, inner) => inner.plan(frame.shifted(distances))
+    :reseed(number, inner) => inner.plan(frame.reseeded(:variant, number))
+    :octaves(octaves, inner) => plan_octaves(octaves, inner, frame)
   }
+}
+
+// The first layer keeps its seed, so that more octaves add detail to the same large shapes.
+fn plan_octaves<n>(octaves: Octaves, layer: Step<n>, frame: Frame<n>) -> Plan<n> {
+  var sum = layer.plan(frame), total_weight = 1.0, weight = 1.0, size = 1.0
+  for octave in 1..octaves.count {
+    weight *= octaves.gain
+    size /= octaves.lacunarity
+    finer = layer.plan(frame.reseeded(:octave, octave).stretched([size; n]))
+    sum = :join(:add, sum, scaled(finer, weight))
+    total_weight += weight
+  }
+
+  scaled(sum, 1.0 / total_weight)
+}
+
+fn scaled<n>(take plan: Plan<n>, factor: F64) -> Plan<n> {
+  :join(:multiply, plan, :constant(bounded(factor)))
 }

@@ -1,0 +1,19 @@
+// Why a recipe can be refused.
+
+// No number in a field's arithmetic is larger than this. It leaves room to multiply several such
+// numbers without reaching infinity, and from there NaN.
+pub const max_magnitude = 1e50
+
+pub type Bounded = F64 where -max_magnitude <= it <= max_magnitude
+
+pub type Problem = out_of_range
+
+pub Problem is Shown {
+  fn text(self) -> Text {
+    match self {
+      :out_of_range => "the recipe's values or sizes are too extreme: some number could pass 1e50"
+    }
+  }
+}
+
+pub fn bounded(x: F64) -> Bounded { Bounded.of(x) else fail Problem.out_of_range }

@@ -1,0 +1,56 @@
+import noise
+import random
+import ./helpers { somewhere }
+
+test "stretches and shifts apply in the order that they're written" (seed: Int) {
+  base = noise.gradient<2>().plus(noise.cellular<2>()).plus(noise.coordinate<2>(1))
+  var rng = random.new(seed)
+  [x, y] = somewhere<2>(edit rng, 100.0)
+  cases = [
+    (base.stretched(10.0), [10.0 * x, 10.0 * y]),
+    (base.stretched_axes([0.5, 3.0]), [0.5 * x, 3.0 * y]),
+    (base.shifted([1.5, -7.0]), [x + 1.5, y - 7.0]),
+    (base.shifted([1.5, -7.0]).stretched(3.0), [3.0 * (x + 1.5), 3.0 * (y - 7.0)]),
+    (base.stretched(3.0).shifted([1.5, -7.0]), [3.0 * x + 1.5, 3.0 * y - 7.0]),
+  ]
+
+  expected = base.field(seed).value([x, y])
+  for (recipe, at) in cases {
+    expect (recipe.field(seed).value(at) - expected).abs() < 1e-11
+  }
+}
+
+test "each reseeding gives another pattern" {
+  a = noise.gradient<1>()
+  recipes = [a, a.reseeded(0), a.reseeded(1), a.reseeded(-1), a.reseeded(1).reseeded(1)]
+  var values = Set<u64>()
+  for seed in 0..3 {
+    for recipe in recipes { values.add(recipe.field(seed).value([0.4]).bits()) }
+  }
+
+  expect values.size == 15
+}
+
+test "octaves are a weighted average of finer and finer layers" {
+  line = noise.coordinate<1>(0)
+  expect line.octaves(3).field(0).value([7.0]) == 7.0 * 3.0 / 1.75
+  expect line.octaves(2, gain: 3.0, lacunarity: 4.0).field(0).value([1.0]) == 13.0 / 4.0
+}
+
+test "more octaves keep the large shapes, and add unrelated ones" (seed: Int) {
+  hills = noise.gradient<2>()
+  at = [0.3, 5.1]
+  coarse = hills.field(seed).value(at)
+  expect hills.octaves(1).field(seed).value(at) == coarse
+  expect (hills.octaves(2, gain: 0.001).field(seed).value(at) - coarse).abs() < 0.002
+  expect hills.octaves(2, gain: 1.0, lacunarity: 1.0).field(seed).value(at) != coarse
+}
+
+test "sizes that a float can't carry are refused" {
+  hills = noise.gradient<2>()
+  expect hills.octaves(100).field(0) succeeds
+  expect hills.octaves(200).field(0) fails :out_of_range
+  expect hills.octaves(3, gain: 1e300).field(0) fails :out_of_range
+  expect hills.stretched(1e300).stretched(1e300).field(0) fails :out_of_range
+  expect hills.shifted([0.0, 1e300]).field(0) fails :out_of_range
+}
