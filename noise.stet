@@ -111,7 +111,7 @@ pub fn Recipe.shifted<n>(take self, to: [F64; n]) -> Recipe<n> {
 // The same kind of pattern, but unrelated to this one and to that of any other number. Without
 // this, a recipe that's used twice has the same pattern both times, so `a.minus(a)` is 0.
 pub fn Recipe.reseeded<n>(take self, number: Int) -> Recipe<n> {
-  Recipe { step: :reseed(number, @step) }
+  Recipe { step: :reseed(:variant, number, @step) }
 }
 
 // Adds detail, by averaging `count` unrelated layers of this recipe. Each is `lacunarity` times as
@@ -125,6 +125,19 @@ pub fn Recipe.octaves<n>(
   require count >= 1
 
   Recipe { step: :octaves(Octaves { count, gain, lacunarity }, @step) }
+}
+
+// Bends the pattern into swirls. Along each axis, the position is first moved by `distance` times
+// an unrelated copy of `push`.
+pub fn Recipe.warped<n>(take self, push: Recipe<n>, distance: Finite) -> Recipe<n> {
+  pushes = List.filled_by(n, axis => Step<n>.reseed(:warp, axis, push.scaled(distance).step))
+  Recipe { step: :warp(pushes, @step) }
+}
+
+// The value at a position is this recipe's at that position plus the value of each of `pushes`
+// there. They aren't reseeded, and a `constant(0.0)` leaves its axis alone.
+pub fn Recipe.warped_axes<n>(take self, pushes: [Recipe<n>; n]) -> Recipe<n> {
+  Recipe { step: :warp(pushes.map(push => push.step), @step) }
 }
 
 // A recipe with a seed, which has a value at every position.

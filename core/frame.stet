@@ -32,6 +32,9 @@ pub fn Frame.shifted<n>(self, distances: [F64; n]) -> Frame<n> {
   frame
 }
 
+// How long one of the part's units is in the field.
+pub fn Frame.unit<n>(self, axis: Int) -> F64 { @rulers[axis].unit }
+
 // Turns a position in the field into the part's own coordinate.
 pub fn Frame.coordinate<n>(self, axis: Int) -> Axis { @rulers[axis].axis(0.0) }
 

@@ -10,7 +10,7 @@ pub inline fn mix(bits: u64) -> u64 {
 
 // What a key is derived for. Keys for different purposes are unrelated, even if their numbers
 // match.
-pub type Purpose = seed | lattice | offset | direction | variant | octave
+pub type Purpose = seed | lattice | offset | direction | variant | octave | warp
 
 // Returns a key that's unrelated to `key`, and to those for any other purpose or number.
 pub fn derive(key: u64, purpose: Purpose, number: Int) -> u64 {

@@ -1,6 +1,7 @@
 // A recipe as its user wrote it, and how that's turned into a plan.
 import ./basic { Basic, Kind }
 import ./frame { Frame }
+import ./hash { Purpose }
 import ./limits { bounded }
 import ./operations { Fold, Join }
 import ./plan { Plan }
@@ -13,8 +14,9 @@ pub type Step<n> =
   | fold(Fold, Step<n>)
   | stretch([F64; n], Step<n>)
   | shift([F64; n], Step<n>)
-  | reseed(Int, Step<n>)
+  | reseed(Purpose, Int, Step<n>)
   | octaves(Octaves, Step<n>)
+  | warp(List<Step<n>>, Step<n>)
 
 pub data Octaves { count: Int, gain: F64, lacunarity: F64 }
 
@@ -31,8 +33,12 @@ pub fn Step.plan<n>(self, frame: Frame<n>) -> Plan<n> {
     :fold(fold, inner) => :fold(fold, inner.plan(frame))
     :stretch(factors, inner) => inner.plan(frame.stretched(factors))
     :shift(distances, inner) => inner.plan(frame.shifted(distances))
-    :reseed(number, inner) => inner.plan(frame.reseeded(:variant, number))
+    :reseed(purpose, number, inner) => inner.plan(frame.reseeded(purpose, number))
     :octaves(octaves, inner) => plan_octaves(octaves, inner, frame)
+    :warp(pushes, inner) => {
+      plans = List.filled_by(n, axis => scaled(pushes[axis].plan(frame), frame.unit(axis)))
+      :warp(plans, inner.plan(frame))
+    }
   }
 }
 
