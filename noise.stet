@@ -8,6 +8,7 @@ import ./core/frame { Frame }
 import ./core/limits
 import ./core/operations { Join }
 import ./core/plan { Plan }
+import ./core/sample
 import ./core/steps { Octaves, Step }
 
 // The largest size of a coordinate. Past it, a float can't hold every whole number.
@@ -25,6 +26,9 @@ pub type Problem = limits.Problem
 // - `:second` is the distance to the next nearest, which makes facets.
 // - `:border` is the second less the nearest, which is 0 along the cracks between cells.
 pub type Measure = cellular_noise.Measure
+
+// A `value`, and its `slope` along each axis.
+pub type Sample<n> = sample.Sample<n>
 
 // Says how to make a field in `n` dimensions. It's an ordinary value, which you can copy, compare
 // and use in any number of other recipes.
@@ -156,4 +160,12 @@ pub fn Field.value<n>(self, at: [F64; n]) -> F64 {
   require 1 <= n <= 4, is_position(at)
 
   @plan.value(at)
+}
+
+// The same value as `value` gives, with its slope. The slope is worked out by calculus, and not by
+// comparing nearby values. On a crease, such as a fold makes, it's the slope of one of the sides.
+pub fn Field.sample<n>(self, at: [F64; n]) -> Sample<n> {
+  require 1 <= n <= 4, is_position(at)
+
+  @plan.sample(at)
 }

@@ -2,6 +2,7 @@
 // distances to the nearest two.
 import ./hash
 import ./lattice { Lattice, Spot }
+import ./sample { Sample, multiple, weighted_sum }
 
 pub type Measure = nearest | second | border
 
@@ -14,7 +15,7 @@ pub const max_distance = 2.0
 data Nearest { first: F64, second: F64 }
 
 // `terms` has what the cells from 2 below to 2 above add to a hash, along each axis.
-data Search<n> { terms: [[u64; 5]; n], from: [F64; n], needs_second: Bool }
+data Search<n> { key: u64, terms: [[u64; 5]; n], from: [F64; n], needs_second: Bool }
 
 // The cells that are left once a step from the middle cell has been chosen along the first few
 // axes. None of their points has a squared distance below `least`.
@@ -22,14 +23,46 @@ data Slab<n> { hash: u64, steps: [F64; n], least: F64 }
 
 // The noise at a spot, from 0 to `max_distance`.
 pub fn value<n>(lattice: Lattice<n>, measure: Measure, spot: Spot<n>) -> F64 {
-  terms = terms_around(lattice, spot.cell)
-  search = Search { terms, from: spot.fraction, needs_second: measure != :nearest }
-  found = search.run(lattice.key)
-  match measure {
+  measure.of(Search.new(lattice, measure, spot).run())
+}
+
+// The same value as `value` gives, with its slope for each cell moved.
+pub fn sample<n>(lattice: Lattice<n>, measure: Measure, spot: Spot<n>) -> Sample<n> {
+  search = Search.new(lattice, measure, spot)
+  found = search.run()
+
+  // Going back for the two points is cheap, and keeps that work out of `value`.
+  var first: [F64; n]? = none, second = [0.0; n]
+  each_cell_within<n, 0>(search, search.everything(), found.second, cell => {
+    squared = search.squared_distance(cell)
+    if squared == found.first and first is none {
+      first = search.away_from(cell)
+    } else if squared == found.second {
+      second = search.away_from(cell)
+    }
+  })
+
+  nearest = first else panic("the search found a point at this distance")
+  slope = match measure {
+    :nearest => nearest
+    :second => second
+    :border => weighted_sum(1.0, second, -1.0, nearest)
+  }
+
+  Sample { value: measure.of(found), slope }
+}
+
+inline fn Measure.of(self, found: Nearest) -> F64 {
+  match self {
     :nearest => found.first.sqrt()
     :second => found.second.sqrt()
     :border => found.second.sqrt() - found.first.sqrt()
   }
+}
+
+inline fn Search.new<n>(lattice: Lattice<n>, measure: Measure, spot: Spot<n>) -> Search<n> {
+  terms = terms_around(lattice, spot.cell)
+  Search { key: lattice.key, terms, from: spot.fraction, needs_second: measure != :nearest }
 }
 
 inline fn terms_around<n>(lattice: Lattice<n>, cell: [Int; n]) -> [[u64; 5]; n] {
@@ -43,10 +76,11 @@ inline fn terms_around<n>(lattice: Lattice<n>, cell: [Int; n]) -> [[u64; 5]; n] 
   terms
 }
 
-fn Search.run<n>(self, key: u64) -> Nearest {
+inline fn Search.everything<n>(self) -> Slab<n> { Slab { hash: @key, steps: [0.0; n], least: 0.0 } }
+
+fn Search.run<n>(self) -> Nearest {
   farthest = max_distance * max_distance
-  everything = Slab { hash: key, steps: [0.0; n], least: 0.0 }
-  visit<n, 0>(self, everything, Nearest { first: farthest, second: farthest })
+  visit<n, 0>(self, @everything(), Nearest { first: farthest, second: farthest })
 }
 
 // Adds a slab's points to what's been found. The middle goes first, so that most of the others can
@@ -61,6 +95,18 @@ fn visit<n, axis>(search: Search<n>, slab: Slab<n>, found: Nearest) -> Nearest {
     c = visit<n, axis + 1>(search, search.narrowed(slab, axis, 1), b)
     d = visit<n, axis + 1>(search, search.narrowed(slab, axis, -2), c)
     visit<n, axis + 1>(search, search.narrowed(slab, axis, 2), d)
+  }
+}
+
+// Calls `action` on each of a slab's cells that could have a point within this squared distance.
+fn each_cell_within<n, axis>(search: Search<n>, slab: Slab<n>, squared: F64, action: fn(Slab<n>)) {
+  if slab.least > squared { return }
+  if axis == n {
+    action(slab)
+  } else {
+    for step in -2..3 {
+      each_cell_within<n, axis + 1>(search, search.narrowed(slab, axis, step), squared, action)
+    }
   }
 }
 
@@ -81,6 +127,14 @@ inline fn Search.squared_distance<n>(self, cell: Slab<n>) -> F64 {
   }
 
   sum
+}
+
+// The slope of the distance to a single cell's point, which is taken to be 0 at the point itself.
+fn Search.away_from<n>(self, cell: Slab<n>) -> [F64; n] {
+  var offset = @from
+  for axis in 0..n { offset[axis] -= cell.point(axis) }
+  distance = @squared_distance(cell).sqrt()
+  multiple(if distance > 0.0 { 1.0 / distance } else { 0.0 }, offset)
 }
 
 // Where a single cell's point is. Each axis uses 16 bits of the hash.

@@ -47,3 +47,10 @@ test "the search finds the same two points as measuring to all of them" {
   check_against_plain<3>(400)
   check_against_plain<4>(60)
 }
+
+test "the slope at a point itself is 0, and not NaN" {
+  lattice = Frame.new<1>(0).lattice()
+  point = F64(hash.mix(lattice.key) % 65536) / 65536.0
+  expect sample(lattice, :nearest, Spot { cell: [0], fraction: [point] })
+    == Sample { value: 0.0, slope: [0.0] }
+}

@@ -2,6 +2,7 @@
 // blend of those ramps.
 import ./hash
 import ./lattice { Lattice, Spot }
+import ./sample { Sample, multiple, weighted_sum }
 
 type Component = F64 where -1.0 <= it <= 1.0
 
@@ -98,3 +99,26 @@ inline fn ramp<n>(corner: u64, offset: [F64; n]) -> F64 {
   for axis in 1..n { height += toward[axis] * offset[axis] }
   height
 }
+
+// The same value as `value` gives, with its slope for each cell moved.
+pub inline fn sample<n>(lattice: Lattice<n>, spot: Spot<n>) -> Sample<n> {
+  blended = blend_sample<n, 0>(sides_of(lattice, spot.cell), lattice.key, spot.fraction)
+  Sample { value: scaled<n>(blended.value), slope: multiple(scales[n - 1], blended.slope) }
+}
+
+fn blend_sample<n, axis>(sides: Sides<n>, corner: u64, offset: [F64; n]) -> Sample<n> {
+  if axis == n {
+    var slope = [0.0; n]
+    for along in 0..n { slope[along] = direction<n>(corner)[along] }
+    Sample { value: ramp(corner, offset), slope }
+  } else {
+    lower = blend_sample<n, axis + 1>(sides, corner +% sides.lower[axis], offset)
+    upper = blend_sample<n, axis + 1>(sides, corner +% sides.upper[axis], from_upper(offset, axis))
+    weight = fade(offset[axis])
+    var slope = weighted_sum(1.0 - weight, lower.slope, weight, upper.slope)
+    slope[axis] += (upper.value - lower.value) * fade_slope(offset[axis])
+    Sample { value: lerp(lower.value, upper.value, weight), slope }
+  }
+}
+
+inline fn fade_slope(t: F64) -> F64 { 30.0 * t * t * (1.0 - t) * (1.0 - t) }

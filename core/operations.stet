@@ -1,4 +1,5 @@
 // What a recipe can do to the values of its parts.
+import ./sample { Sample, multiple, weighted_sum }
 
 pub type Join = add | multiply | min | max
 pub type Fold = abs | zigzag
@@ -12,6 +13,17 @@ pub inline fn Join.value(self, a: F64, b: F64) -> F64 {
   }
 }
 
+pub inline fn Join.sample<n>(self, a: Sample<n>, b: Sample<n>) -> Sample<n> {
+  slope = match self {
+    :add => weighted_sum(1.0, a.slope, 1.0, b.slope)
+    :multiply => weighted_sum(b.value, a.slope, a.value, b.slope)
+    :min => if a.value <= b.value { a.slope } else { b.slope }
+    :max => if a.value >= b.value { a.slope } else { b.slope }
+  }
+
+  Sample { value: @value(a.value, b.value), slope }
+}
+
 pub inline fn Fold.value(self, x: F64) -> F64 {
   match self {
     :abs => x.abs()
@@ -20,6 +32,19 @@ pub inline fn Fold.value(self, x: F64) -> F64 {
       zigzag_at(turns - turns.floor())
     }
   }
+}
+
+pub inline fn Fold.sample<n>(self, inner: Sample<n>) -> Sample<n> {
+  is_flipped = match self {
+    :abs => inner.value < 0.0
+    :zigzag => {
+      turns = zigzag_turns(inner.value)
+      turns - turns.floor() < 0.5
+    }
+  }
+
+  slope = multiple(if is_flipped { -1.0 } else { 1.0 }, inner.slope)
+  Sample { value: @value(inner.value), slope }
 }
 
 // A zigzag goes from 1 down to -1 and back in each turn. One turn starts at an `x` of 1.

@@ -4,6 +4,7 @@ import ./basic { Basic }
 import ./lattice { Axis }
 import ./limits { Bounded }
 import ./operations { Fold, Join }
+import ./sample { Sample, weighted_sum }
 
 pub type Plan<n> =
   | constant(Bounded)
@@ -31,4 +32,38 @@ fn pushed<n>(pushes: Pushes<n>, at: [F64; n]) -> [F64; n] {
   var moved = at
   for axis in 0..n { moved[axis] += pushes[axis].value(at) }
   moved
+}
+
+// The same value as `value` gives, with its slope.
+pub fn Plan.sample<n>(self, at: [F64; n]) -> Sample<n> {
+  match self {
+    :constant(value) => Sample { value, slope: [0.0; n] }
+    :coordinate(index, axis) => {
+      var slope = [0.0; n]
+      slope[index] = axis.frequency
+      Sample { value: axis.along(at[index]), slope }
+    }
+    :basic(basic) => basic.sample(at)
+    :join(join, a, b) => join.sample(a.sample(at), b.sample(at))
+    :fold(fold, inner) => fold.sample(inner.sample(at))
+    :warp(pushes, inner) => sample_warp(pushes, inner, at)
+  }
+}
+
+// A step along one axis also changes each push, so the chain rule adds a term for each.
+fn sample_warp<n>(pushes: Pushes<n>, inner: Plan<n>, at: [F64; n]) -> Sample<n> {
+  var moved = at, push_slopes = [[0.0; n]; n]
+  for axis in 0..n {
+    push = pushes[axis].sample(at)
+    moved[axis] += push.value
+    push_slopes[axis] = push.slope
+  }
+
+  there = inner.sample(moved)
+  var slope = there.slope
+  for axis in 0..n {
+    slope = weighted_sum(1.0, slope, there.slope[axis], push_slopes[axis])
+  }
+
+  Sample { value: there.value, slope }
 }

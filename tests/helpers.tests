@@ -1,3 +1,4 @@
+import noise { Recipe }
 import random
 
 // A position within `reach` of the origin along each axis.
@@ -11,4 +12,46 @@ pub fn moved<n>(at: [F64; n], axis: Int, distance: F64) -> [F64; n] {
   var to = at
   to[axis] += distance
   to
+}
+
+pub fn between(edit rng: random.Rng, low: F64, high: F64) -> F64 {
+  low + (high - low) * rng.float()
+}
+
+// A recipe of up to `depth` nested steps, of every kind.
+pub fn any_recipe<n>(edit rng: random.Rng, depth: Int) -> Recipe<n> {
+  if depth == 0 { return any_start<n>(edit rng) }
+  inner = any_recipe<n>(edit rng, depth - 1)
+  other = any_recipe<n>(edit rng, rng.below(depth))
+  match rng.below(14) {
+    0 => inner.plus(other)
+    1 => inner.minus(other)
+    2 => inner.times(other)
+    3 => inner.min(other)
+    4 => inner.max(other)
+    5 => inner.abs()
+    6 => inner.ridged()
+    7 => inner.scaled(between(edit rng, -6.0, 6.0)).zigzag()
+    8 => {
+      var factors = [1.0; n]
+      for axis in 0..n { factors[axis] = between(edit rng, 0.5, 4.0) }
+      inner.stretched_axes(factors)
+    }
+    9 => inner.shifted(somewhere<n>(edit rng, 10.0))
+    10 => inner.reseeded(rng.below(3))
+    11 => inner.octaves(1 + rng.below(3), between(edit rng, 0.3, 1.2), between(edit rng, 1.5, 2.5))
+    12 => inner.clamped(-0.3, 0.4)
+    else => inner.warped(other, between(edit rng, -1.0, 1.0))
+  }
+}
+
+fn any_start<n>(edit rng: random.Rng) -> Recipe<n> {
+  match rng.below(9) {
+    0 => noise.constant<n>(between(edit rng, -2.0, 2.0))
+    1 => noise.coordinate<n>(rng.below(n)).scaled(0.1)
+    2 => noise.cellular<n>(:nearest)
+    3 => noise.cellular<n>(:second)
+    4 => noise.cellular<n>(:border)
+    else => noise.gradient<n>()
+  }
 }
