@@ -1,7 +1,8 @@
 // The noises that recipes start from.
 import ./cellular
 import ./gradient
-import ./lattice { Lattice }
+import ./interval { Interval }
+import ./lattice { Lattice, Patch, Piece, split }
 import ./sample { Sample }
 
 pub type Kind = gradient | cellular(cellular.Measure)
@@ -25,4 +26,41 @@ pub fn Basic.sample<n>(self, at: [F64; n]) -> Sample<n> {
 
   for axis in 0..n { sample.slope[axis] *= @lattice.axes[axis].frequency }
   sample
+}
+
+// Holds the value at every position in a box. A box that's more than a cell or so wide has most of
+// the noise's range in it, so its cells aren't looked at.
+pub fn Basic.bounds<n>(self, box: [Interval; n]) -> Interval {
+  var patch = Patch { cell: [0; n], fractions: box }, rest: [Piece?; n] = [none; n], is_wide = false
+  for axis in 0..n {
+    if split(@lattice.axes[axis].bounds(box[axis])) is some(pieces) {
+      patch = patch.with_piece(axis, pieces.first)
+      rest[axis] = pieces.second
+    } else {
+      is_wide = true  // The other axes are still checked for overflow.
+    }
+  }
+
+  if is_wide { @kind.range() } else { @bounds_of_patches(patch, rest, 0) }
+}
+
+fn Kind.range(self) -> Interval {
+  match self {
+    :gradient => gradient.range
+    :cellular(_) => cellular.range
+  }
+}
+
+// Covers `patch`, and each patch that has pieces from `rest` instead, along `axis` or later axes.
+fn Basic.bounds_of_patches<n>(self, patch: Patch<n>, rest: [Piece?; n], axis: Int) -> Interval {
+  if axis == n {
+    return match @kind {
+      :gradient => gradient.bounds(@lattice, patch)
+      :cellular(measure) => cellular.bounds(@lattice, measure, patch)
+    }
+  }
+
+  first = @bounds_of_patches(patch, rest, axis + 1)
+  piece = rest[axis] else return first
+  first.hull(@bounds_of_patches(patch.with_piece(axis, piece), rest, axis + 1))
 }

@@ -1,21 +1,34 @@
 // Cellular noise. Each cell has one point at a random place in it, and the noise is made of the
 // distances to the nearest two.
 import ./hash
-import ./lattice { Lattice, Spot }
+import ./interval { Interval, margin }
+import ./lattice { Lattice, Patch, Spot }
 import ./sample { Sample, multiple, weighted_sum }
 
 pub type Measure = nearest | second | border
 
 // In up to four dimensions, any position has two points within this distance: its own cell's and a
 // neighbor's. So a search of two cells each way never misses, where the usual one cell can.
-pub const max_distance = 2.0
+const max_distance = 2.0
+
+pub const range = Interval { low: 0.0, high: max_distance }
 
 // The squared distances to the two nearest points that have been found. A search that doesn't need
 // the second keeps it equal to the first, and so passes over more cells.
 data Nearest { first: F64, second: F64 }
 
 // `terms` has what the cells from 2 below to 2 above add to a hash, along each axis.
-data Search<n> { key: u64, terms: [[u64; 5]; n], from: [F64; n], needs_second: Bool }
+//
+// Distances are measured downward from `above` and upward from `below`. For one spot, they're the
+// same. If they're a box's lower and upper corners, each distance is to the box's nearest part, and
+// the other way round, to its farthest.
+data Search<n> {
+  key: u64,
+  terms: [[u64; 5]; n],
+  above: [F64; n],
+  below: [F64; n],
+  needs_second: Bool,
+}
 
 // The cells that are left once a step from the middle cell has been chosen along the first few
 // axes. None of their points has a squared distance below `least`.
@@ -23,12 +36,12 @@ data Slab<n> { hash: u64, steps: [F64; n], least: F64 }
 
 // The noise at a spot, from 0 to `max_distance`.
 pub fn value<n>(lattice: Lattice<n>, measure: Measure, spot: Spot<n>) -> F64 {
-  measure.of(Search.new(lattice, measure, spot).run())
+  measure.of(Search.new(lattice, measure, spot.cell, spot.fraction, spot.fraction).run())
 }
 
 // The same value as `value` gives, with its slope for each cell moved.
 pub fn sample<n>(lattice: Lattice<n>, measure: Measure, spot: Spot<n>) -> Sample<n> {
-  search = Search.new(lattice, measure, spot)
+  search = Search.new(lattice, measure, spot.cell, spot.fraction, spot.fraction)
   found = search.run()
 
   // Going back for the two points is cheap, and keeps that work out of `value`.
@@ -52,6 +65,29 @@ pub fn sample<n>(lattice: Lattice<n>, measure: Measure, spot: Spot<n>) -> Sample
   Sample { value: measure.of(found), slope }
 }
 
+// Holds the value at every spot in a patch. No spot is nearer to a point than the patch's nearest
+// part is, or farther than its farthest.
+pub fn bounds<n>(lattice: Lattice<n>, measure: Measure, patch: Patch<n>) -> Interval {
+  var low = [0.0; n], high = [0.0; n]
+  for axis in 0..n {
+    low[axis] = patch.fractions[axis].low
+    high[axis] = patch.fractions[axis].high
+  }
+
+  near = Search.new(lattice, measure, patch.cell, low, high).run()
+  far = Search.new(lattice, measure, patch.cell, high, low).run()
+  measure.bounds(near, far)
+}
+
+inline fn Measure.bounds(self, near: Nearest, far: Nearest) -> Interval {
+  (low, high) = match self {
+    :nearest | :second => (@of(near), @of(far))
+    :border => (near.second.sqrt() - far.first.sqrt(), far.second.sqrt() - near.first.sqrt())
+  }
+
+  Interval { low: max(low - margin, range.low), high: min(high + margin, range.high) }
+}
+
 inline fn Measure.of(self, found: Nearest) -> F64 {
   match self {
     :nearest => found.first.sqrt()
@@ -60,9 +96,15 @@ inline fn Measure.of(self, found: Nearest) -> F64 {
   }
 }
 
-inline fn Search.new<n>(lattice: Lattice<n>, measure: Measure, spot: Spot<n>) -> Search<n> {
-  terms = terms_around(lattice, spot.cell)
-  Search { key: lattice.key, terms, from: spot.fraction, needs_second: measure != :nearest }
+inline fn Search.new<n>(
+  lattice: Lattice<n>,
+  measure: Measure,
+  cell: [Int; n],
+  above: [F64; n],
+  below: [F64; n],
+) -> Search<n> {
+  terms = terms_around(lattice, cell)
+  Search { key: lattice.key, terms, above, below, needs_second: measure != :nearest }
 }
 
 inline fn terms_around<n>(lattice: Lattice<n>, cell: [Int; n]) -> [[u64; 5]; n] {
@@ -131,7 +173,7 @@ inline fn Search.squared_distance<n>(self, cell: Slab<n>) -> F64 {
 
 // The slope of the distance to a single cell's point, which is taken to be 0 at the point itself.
 fn Search.away_from<n>(self, cell: Slab<n>) -> [F64; n] {
-  var offset = @from
+  var offset = @above
   for axis in 0..n { offset[axis] -= cell.point(axis) }
   distance = @squared_distance(cell).sqrt()
   multiple(if distance > 0.0 { 1.0 / distance } else { 0.0 }, offset)
@@ -144,7 +186,7 @@ inline fn Slab.point<n>(self, axis: Int) -> F64 {
 
 // The distance along an axis to the stretch from `low` to `high`.
 inline fn Search.gap<n>(self, axis: Int, low: F64, high: F64) -> F64 {
-  greater(greater(@from[axis] - high, low - @from[axis]), 0.0)
+  greater(greater(@above[axis] - high, low - @below[axis]), 0.0)
 }
 
 inline fn Nearest.adding(self, squared: F64, needs_second: Bool) -> Nearest {

@@ -1,10 +1,13 @@
 // Gradient noise. Each corner of a cell has a ramp in a random direction, and the noise is a smooth
 // blend of those ramps.
 import ./hash
-import ./lattice { Lattice, Spot }
+import ./interval { Interval, margin }
+import ./lattice { Lattice, Patch, Spot }
 import ./sample { Sample, multiple, weighted_sum }
 
 type Component = F64 where -1.0 <= it <= 1.0
+
+pub const range = Interval { low: -1.0, high: 1.0 }
 
 // For each number of dimensions, the directions that a corner can have.
 const directions: [[[Component; 4]; 256]; 4] = [
@@ -122,3 +125,48 @@ fn blend_sample<n, axis>(sides: Sides<n>, corner: u64, offset: [F64; n]) -> Samp
 }
 
 inline fn fade_slope(t: F64) -> F64 { 30.0 * t * t * (1.0 - t) * (1.0 - t) }
+
+// Holds the value at every spot in a patch.
+pub fn bounds<n>(lattice: Lattice<n>, patch: Patch<n>) -> Interval {
+  blended = blend_bounds<n, 0>(sides_of(lattice, patch.cell), lattice.key, patch.fractions)
+  Interval { low: scaled<n>(blended.low), high: scaled<n>(blended.high) }
+}
+
+fn blend_bounds<n, axis>(sides: Sides<n>, corner: u64, offsets: [Interval; n]) -> Interval {
+  if axis == n {
+    ramp_bounds(corner, offsets)
+  } else {
+    lower = blend_bounds<n, axis + 1>(sides, corner +% sides.lower[axis], offsets)
+    upper =
+      blend_bounds<n, axis + 1>(sides, corner +% sides.upper[axis], all_from_upper(offsets, axis))
+    lerp_bounds(lower, upper, offsets[axis])
+  }
+}
+
+inline fn all_from_upper<n>(offsets: [Interval; n], axis: Int) -> [Interval; n] {
+  var moved = offsets
+  moved[axis] = Interval { low: offsets[axis].low - 1.0, high: offsets[axis].high - 1.0 }
+  moved
+}
+
+// A ramp is lowest at one corner of a box, and highest at the opposite one.
+inline fn ramp_bounds<n>(corner: u64, offsets: [Interval; n]) -> Interval {
+  toward = direction<n>(corner)
+  var bottom = [0.0; n], top = [0.0; n]
+  for axis in 0..n {
+    Interval { low, high } = offsets[axis]
+    bottom[axis] = if toward[axis] >= 0.0 { low } else { high }
+    top[axis] = if toward[axis] >= 0.0 { high } else { low }
+  }
+
+  Interval { low: ramp(corner, bottom), high: ramp(corner, top) }
+}
+
+// A blend rises with both of its ends, and is a straight line in its weight.
+inline fn lerp_bounds(from: Interval, to: Interval, fractions: Interval) -> Interval {
+  (least, most) = (fade(fractions.low), fade(fractions.high))
+  Interval {
+    low: min(lerp(from.low, to.low, least), lerp(from.low, to.low, most)) - margin,
+    high: max(lerp(from.high, to.high, least), lerp(from.high, to.high, most)) + margin,
+  }
+}

@@ -1,14 +1,28 @@
 // The grid of cells that a basic noise is built on. Each cell has a hash, which is the lattice's
 // key plus a term for each axis.
+import ./interval { Interval, between }
 import ./limits { Bounded }
 
 // A position `x` is `x * frequency + offset` cells along this axis.
-pub data Axis { frequency: Bounded, offset: Bounded }
+pub data Axis { frequency: Bounded, offset: Bounded } where frequency >= 0.0
 
 pub data Lattice<n> { key: u64, axes: [Axis; n] }
 
 // The cell that a position is in, and how far across it the position is, from 0 to 1.
 pub data Spot<n> { cell: [Int; n], fraction: [F64; n] }
+
+// The part of an interval that's in one cell, as fractions of that cell.
+pub data Piece { cell: Int, fractions: Interval }
+
+// An interval that's in one cell, or in two.
+pub data Split { first: Piece, second: Piece? }
+
+// A box that's inside one cell.
+pub data Patch<n> { cell: [Int; n], fractions: [Interval; n] }
+
+// Past 2^52 a float has no fraction left to place it in a cell, so nothing is lost by treating all
+// that's past this as one cell.
+const last_cell = 1 << 62
 
 // Large odd numbers with no simple relation, so that no two nearby cells have the same sum.
 const strides: [u64; 4] = [
@@ -19,6 +33,10 @@ const strides: [u64; 4] = [
 ]
 
 pub inline fn Axis.along(self, x: F64) -> F64 { x * @frequency + @offset }
+
+pub inline fn Axis.bounds(self, xs: Interval) -> Interval {
+  between(@along(xs.low), @along(xs.high))
+}
 
 pub inline fn Lattice.locate<n>(self, at: [F64; n]) -> Spot<n> {
   var spot = Spot { cell: [0; n], fraction: [0.0; n] }
@@ -31,9 +49,30 @@ pub inline fn Lattice.locate<n>(self, at: [F64; n]) -> Spot<n> {
   spot
 }
 
-// Past 2^52 a float has no fraction left to place it in a cell, so nothing is lost by treating all
-// that's past 2^62 as one cell.
-inline fn cell_of(along: F64) -> Int { along.floor().to_int_clamped(-(1 << 62), 1 << 62) }
+inline fn cell_of(along: F64) -> Int { along.floor().to_int_clamped(-last_cell, last_cell) }
+
+// Cuts an interval where it passes a whole number. Returns none if it passes more than one, or
+// reaches the last cell.
+pub fn split(along: Interval) -> Split? {
+  (first, last) = (cell_of(along.low), cell_of(along.high))
+  if first == -last_cell or last == last_cell or last > first + 1 { return none }
+  (low, high) = (along.low - along.low.floor(), along.high - along.high.floor())
+  if first == last {
+    return Split { first: Piece { cell: first, fractions: Interval { low, high } }, second: none }
+  }
+
+  Split {
+    first: Piece { cell: first, fractions: Interval { low, high: 1.0 } },
+    second: Piece { cell: last, fractions: Interval { low: 0.0, high } },
+  }
+}
+
+pub inline fn Patch.with_piece<n>(self, axis: Int, piece: Piece) -> Patch<n> {
+  var patch = self
+  patch.cell[axis] = piece.cell
+  patch.fractions[axis] = piece.fractions
+  patch
+}
 
 // What a cell's index along one axis adds to its hash.
 pub inline fn Lattice.term<n>(self, axis: Int, cell: Int) -> u64 { u64.wrap(cell) *% strides[axis] }
