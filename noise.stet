@@ -5,6 +5,7 @@ pub module
 
 import ./core/cellular as cellular_noise
 import ./core/frame { Frame }
+import ./core/interval { Interval }
 import ./core/limits
 import ./core/operations { Join }
 import ./core/plan { Plan }
@@ -29,6 +30,15 @@ pub type Measure = cellular_noise.Measure
 
 // A `value`, and its `slope` along each axis.
 pub type Sample<n> = sample.Sample<n>
+
+// The values from `low` to `high`, including both.
+pub data Bounds { low: F64, high: F64 }
+
+pub fn Bounds.has(self, value: F64) -> Bool { @low <= value <= @high }
+
+// Where a box's values are, against a threshold. `:unsure` means that they may be on both sides of
+// it or on it, and then smaller boxes may settle more.
+pub type Side = above | below | unsure
 
 // Says how to make a field in `n` dimensions. It's an ordinary value, which you can copy, compare
 // and use in any number of other recipes.
@@ -134,7 +144,8 @@ pub fn Recipe.octaves<n>(
 // Bends the pattern into swirls. Along each axis, the position is first moved by `distance` times
 // an unrelated copy of `push`.
 pub fn Recipe.warped<n>(take self, push: Recipe<n>, distance: Finite) -> Recipe<n> {
-  pushes = List.filled_by(n, axis => Step<n>.reseed(:warp, axis, push.scaled(distance).step))
+  scaled = push.scaled(distance)
+  pushes = List.filled_by(n, axis => Step<n>.reseed(:warp, axis, copy scaled.step))
   Recipe { step: :warp(pushes, @step) }
 }
 
@@ -145,12 +156,18 @@ pub fn Recipe.warped_axes<n>(take self, pushes: [Recipe<n>; n]) -> Recipe<n> {
 }
 
 // A recipe with a seed, which has a value at every position.
-pub type Field<n> { plan: Plan<n> }
+// `range` holds all of those values.
+pub type Field<n> { plan: Plan<n>, pub readonly range: Bounds }
 
 pub fn Recipe.field<n>(self, seed: Int) -> Field<n> fails Problem {
   require 1 <= n <= 4
 
-  Field { plan: @step.plan(Frame.new<n>(seed)) }
+  plan = @step.plan(Frame.new<n>(seed))
+
+  // Bounding all of space also shows that no position can make anything overflow.
+  everywhere = [Interval { low: -max_coordinate, high: max_coordinate }; n]
+  range = plan.bounds(everywhere)
+  Field { plan, range: Bounds { low: range.low, high: range.high } }
 }
 
 // Says whether a field can be asked about this position. NaN and the infinities are ruled out.
@@ -168,4 +185,33 @@ pub fn Field.sample<n>(self, at: [F64; n]) -> Sample<n> {
   require 1 <= n <= 4, is_position(at)
 
   @plan.sample(at)
+}
+
+// Says whether these are the lower and upper corners of a box. A box includes its faces, and may be
+// flat or a single point.
+pub fn is_box<n>(low: [F64; n], high: [F64; n]) -> Bool {
+  is_position(low) and is_position(high) and every axis in 0..n { low[axis] <= high[axis] }
+}
+
+// Holds what `value` gives at every position in a box, rounding included. The bounds may be wider
+// than the values are, and close in on them as the box shrinks.
+pub fn Field.bounds<n>(self, low: [F64; n], high: [F64; n]) -> Bounds {
+  require 1 <= n <= 4, is_box(low, high)
+
+  var box = [Interval { low: 0.0, high: 0.0 }; n]
+  for axis in 0..n { box[axis] = Interval { low: low[axis], high: high[axis] } }
+
+  // All of space was bounded without overflow, so a box in it can only fail by a margin's width at
+  // the very limit. The range is still a true answer there.
+  bounds = @plan.bounds(box) catch :out_of_range { return @range }
+  Bounds { low: bounds.low, high: bounds.high }
+}
+
+// Returns `:above` only if every value in a box is greater than `threshold`, and `:below` only if
+// every one is less.
+pub fn Field.side<n>(self, low: [F64; n], high: [F64; n], threshold: F64) -> Side {
+  require 1 <= n <= 4, is_box(low, high)
+
+  bounds = @bounds(low, high)
+  if bounds.low > threshold { :above } else if bounds.high < threshold { :below } else { :unsure }
 }

@@ -19,3 +19,16 @@ pub inline fn between(low: F64, high: F64) -> Interval {
 pub inline fn Interval.hull(self, other: Interval) -> Interval {
   Interval { low: min(@low, other.low), high: max(@high, other.high) }
 }
+
+pub inline fn Interval.plus(self, other: Interval) -> Interval {
+  between(@low + other.low, @high + other.high)
+}
+
+pub inline fn Interval.times(self, other: Interval) -> Interval {
+  (a, b, c, d) = (@low * other.low, @low * other.high, @high * other.low, @high * other.high)
+  between(min(min(a, b), min(c, d)), max(max(a, b), max(c, d)))
+}
+
+pub inline fn Interval.abs(self) -> Interval {
+  Interval { low: max(0.0, max(@low, -@high)), high: max(-@low, @high) }
+}

@@ -1,4 +1,6 @@
 // What a recipe can do to the values of its parts.
+import ./interval { Interval }
+import ./lattice { split }
 import ./sample { Sample, multiple, weighted_sum }
 
 pub type Join = add | multiply | min | max
@@ -24,6 +26,15 @@ pub inline fn Join.sample<n>(self, a: Sample<n>, b: Sample<n>) -> Sample<n> {
   Sample { value: @value(a.value, b.value), slope }
 }
 
+pub inline fn Join.bounds(self, a: Interval, b: Interval) -> Interval {
+  match self {
+    :add => a.plus(b)
+    :multiply => a.times(b)
+    :min => Interval { low: min(a.low, b.low), high: min(a.high, b.high) }
+    :max => Interval { low: max(a.low, b.low), high: max(a.high, b.high) }
+  }
+}
+
 pub inline fn Fold.value(self, x: F64) -> F64 {
   match self {
     :abs => x.abs()
@@ -45,6 +56,26 @@ pub inline fn Fold.sample<n>(self, inner: Sample<n>) -> Sample<n> {
 
   slope = multiple(if is_flipped { -1.0 } else { 1.0 }, inner.slope)
   Sample { value: @value(inner.value), slope }
+}
+
+pub inline fn Fold.bounds(self, xs: Interval) -> Interval {
+  match self {
+    :abs => xs.abs()
+    :zigzag => zigzag_bounds(xs)
+  }
+}
+
+fn zigzag_bounds(xs: Interval) -> Interval {
+  turns = Interval { low: zigzag_turns(xs.low), high: zigzag_turns(xs.high) }
+  pieces = split(turns) else return Interval { low: -1.0, high: 1.0 }
+  first = zigzag_over(pieces.first.fractions)
+  second = pieces.second else return first
+  first.hull(zigzag_over(second.fractions))
+}
+
+inline fn zigzag_over(fractions: Interval) -> Interval {
+  folded = Interval { low: fractions.low * 4.0 - 2.0, high: fractions.high * 4.0 - 2.0 }.abs()
+  Interval { low: folded.low - 1.0, high: folded.high - 1.0 }
 }
 
 // A zigzag goes from 1 down to -1 and back in each turn. One turn starts at an `x` of 1.

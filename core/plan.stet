@@ -1,6 +1,7 @@
 // A recipe that's ready to be evaluated: each of its noises has its own lattice, seeded and in
 // place.
 import ./basic { Basic }
+import ./interval { Interval }
 import ./lattice { Axis }
 import ./limits { Bounded }
 import ./operations { Fold, Join }
@@ -66,4 +67,22 @@ fn sample_warp<n>(pushes: Pushes<n>, inner: Plan<n>, at: [F64; n]) -> Sample<n> 
   }
 
   Sample { value: there.value, slope }
+}
+
+// Holds the value at every position in a box. Fails if a number on the way could be too large.
+pub fn Plan.bounds<n>(self, box: [Interval; n]) -> Interval {
+  match self {
+    :constant(value) => Interval { low: value, high: value }
+    :coordinate(index, axis) => axis.bounds(box[index])
+    :basic(basic) => basic.bounds(box)
+    :join(join, a, b) => join.bounds(a.bounds(box), b.bounds(box))
+    :fold(fold, inner) => fold.bounds(inner.bounds(box))
+    :warp(pushes, inner) => inner.bounds(pushed_box(pushes, box))
+  }
+}
+
+fn pushed_box<n>(pushes: Pushes<n>, box: [Interval; n]) -> [Interval; n] {
+  var moved = box
+  for axis in 0..n { moved[axis] = box[axis].plus(pushes[axis].bounds(box)) }
+  moved
 }

@@ -55,3 +55,14 @@ fn any_start<n>(edit rng: random.Rng) -> Recipe<n> {
     else => noise.gradient<n>()
   }
 }
+
+// A position in a box, which is often on a face or at a corner.
+pub fn inside<n>(edit rng: random.Rng, low: [F64; n], high: [F64; n]) -> [F64; n] {
+  var at = low
+  for axis in 0..n {
+    middle = min(between(edit rng, low[axis], high[axis]), high[axis])
+    at[axis] = [low[axis], high[axis], middle][rng.below(3)]
+  }
+
+  at
+}
