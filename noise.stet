@@ -47,21 +47,31 @@ pub type Recipe<n> { step: Step<n> } where 1 <= n <= 4
 Recipe is Equal
 
 // Smooth hills and hollows from -1 to 1, on cells that are 1 wide.
-pub fn gradient<n>() -> Recipe<n> { Recipe { step: :basic(:gradient) } }
+pub fn gradient<n>() -> Recipe<n> {
+  require 1 <= n <= 4
+
+  Recipe { step: :basic(:gradient) }
+}
 
 // Distances to scattered points, one in each cell, on cells that are 1 wide. The values are from 0
 // to 2, and mostly under 1.
 pub fn cellular<n>(measure: Measure = :nearest) -> Recipe<n> {
+  require 1 <= n <= 4
+
   Recipe { step: :basic(:cellular(measure)) }
 }
 
 // The same value everywhere.
-pub fn constant<n>(value: Finite) -> Recipe<n> { Recipe { step: :constant(value) } }
+pub fn constant<n>(value: Finite) -> Recipe<n> {
+  require 1 <= n <= 4
+
+  Recipe { step: :constant(value) }
+}
 
 // The position along one axis, where the first axis is 0. Subtract the height from a noise to get
 // ground that has caves and overhangs.
 pub fn coordinate<n>(axis: Int) -> Recipe<n> {
-  require 0 <= axis < n
+  require 1 <= n <= 4, 0 <= axis < n
 
   Recipe { step: :coordinate(axis) }
 }
