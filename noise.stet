@@ -17,9 +17,12 @@ pub const max_coordinate = 9_007_199_254_740_992.0
 
 pub type Finite = F64 where it.is_finite()
 pub type Positive = Finite where it > 0.0
+pub type Period = Int where 1 <= it <= 1 << 53
 
 // Why a recipe can't be made into a field:
-// - `:out_of_range`: some number in it could pass 1e50, as the frequency of a 200th octave would.
+// - `:out_of_range`: some number in it could pass 1e50, as the frequency of a 200th octave would,
+//   or a period would have more than 2^53 cells in it.
+// - `:cannot_repeat(axis)`: it's made to repeat along an axis whose `coordinate` it uses.
 pub type Problem = limits.Problem
 
 // What cellular noise measures:
@@ -165,6 +168,21 @@ pub fn Recipe.warped_axes<n>(take self, pushes: [Recipe<n>; n]) -> Recipe<n> {
   Recipe { step: :warp(pushes.map(push => push.step), @step) }
 }
 
+// Makes the pattern repeat along every axis, with no seam. Each noise in it is resized to the
+// nearest size that puts a whole number of its cells, and at least one, in a period.
+pub fn Recipe.repeating<n>(take self, period: Period) -> Recipe<n> { @repeating_axes([period; n]) }
+
+// Gives each axis its own period, and leaves an axis alone if that's none. To loop an animation,
+// repeat just the axis that's time.
+pub fn Recipe.repeating_axes<n>(take self, periods: [Int?; n]) -> Recipe<n> {
+  var lengths: [F64?; n] = [none; n]
+  for axis in 0..n {
+    if periods[axis] is some(period) { lengths[axis] = F64(Period(period)) }
+  }
+
+  Recipe { step: :repeat(lengths, @step) }
+}
+
 // A recipe with a seed, which has a value at every position.
 // `range` holds all of those values.
 pub type Field<n> { plan: Plan<n>, pub readonly range: Bounds }
@@ -213,7 +231,7 @@ pub fn Field.bounds<n>(self, low: [F64; n], high: [F64; n]) -> Bounds {
 
   // All of space was bounded without overflow, so a box in it can only fail by a margin's width at
   // the very limit. The range is still a true answer there.
-  bounds = @plan.bounds(box) catch :out_of_range { return @range }
+  bounds = @plan.bounds(box) catch _ { return @range }
   Bounds { low: bounds.low, high: bounds.high }
 }
 

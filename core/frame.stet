@@ -1,11 +1,12 @@
 // What the steps around a part of a recipe have done to its space and its seed. Stretches and
 // shifts are gathered here and built into each lattice, so they cost nothing at a position.
 import ./hash { Purpose }
-import ./lattice { Axis, Lattice }
-import ./limits { bounded }
+import ./lattice { Axis, Count, Lattice }
+import ./limits { Problem, bounded }
 
-// Along one axis, where the part's 0 is among the field's positions, and how long its unit is.
-data Ruler { origin: F64 = 0.0, unit: F64 = 1.0 }
+// Along one axis, where the part's 0 is among the field's positions, how long its unit is, and
+// the length in the field after which it has to repeat.
+data Ruler { origin: F64 = 0.0, unit: F64 = 1.0, period: F64? = none }
 
 pub type Frame<n> { key: u64, rulers: [Ruler; n] }
 
@@ -32,18 +33,30 @@ pub fn Frame.shifted<n>(self, distances: [F64; n]) -> Frame<n> {
   frame
 }
 
+pub fn Frame.repeating<n>(self, periods: [F64?; n]) -> Frame<n> {
+  var frame = self
+  for axis in 0..n {
+    if periods[axis] is some(period) { frame.rulers[axis] = @rulers[axis].repeating(period) }
+  }
+
+  frame
+}
+
 // How long one of the part's units is in the field.
 pub fn Frame.unit<n>(self, axis: Int) -> F64 { @rulers[axis].unit }
 
 // Turns a position in the field into the part's own coordinate.
-pub fn Frame.coordinate<n>(self, axis: Int) -> Axis { @rulers[axis].axis(0.0) }
+pub fn Frame.coordinate<n>(self, axis: Int) -> Axis {
+  if @rulers[axis].period is not none { fail Problem.cannot_repeat(axis) }
+  @rulers[axis].axis(0.0)
+}
 
 // Gradient noise is 0 at the corners of its cells. So each lattice is moved by a random part of a
 // cell, or whole-number positions would all give 0, and layers would have their zeros in common.
 pub fn Frame.lattice<n>(self) -> Lattice<n> {
   var axes = [Axis { frequency: 1.0, offset: 0.0 }; n]
   for axis in 0..n {
-    axes[axis] = @rulers[axis].axis(hash.to_fraction(hash.derive(@key, :offset, axis)))
+    axes[axis] = @rulers[axis].lattice_axis(hash.to_fraction(hash.derive(@key, :offset, axis)))
   }
 
   Lattice { key: @key, axes }
@@ -53,4 +66,23 @@ pub fn Frame.lattice<n>(self) -> Lattice<n> {
 fn Ruler.axis(self, at_origin: F64) -> Axis {
   frequency = bounded(1.0 / bounded(@unit))
   Axis { frequency, offset: bounded(at_origin - @origin * frequency) }
+}
+
+fn Ruler.lattice_axis(self, at_origin: F64) -> Axis {
+  period = @period else return @axis(at_origin)
+  cells = times_within(period, @unit)
+  fitted = Ruler { ..self, unit: period / F64(cells) }
+  Axis { ..fitted.axis(at_origin), cells }
+}
+
+// Inside another repeat, the part is resized so that a whole number of its periods fit in that one.
+fn Ruler.repeating(self, period: F64) -> Ruler {
+  outer = @period else return Ruler { ..self, period: period * @unit }
+  length = outer / F64(times_within(outer, period * @unit))
+  Ruler { ..self, unit: length / period, period: length }
+}
+
+// The whole number of times, at least one, that's nearest to how often `length` goes into `period`.
+fn times_within(period: F64, length: F64) -> Count {
+  max(1.0, (period / length).round()).to_int(1, 1 << 53) else fail Problem.out_of_range
 }

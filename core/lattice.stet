@@ -3,8 +3,11 @@
 import ./interval { Interval, between }
 import ./limits { Bounded }
 
-// A position `x` is `x * frequency + offset` cells along this axis.
-pub data Axis { frequency: Bounded, offset: Bounded } where frequency >= 0.0
+// A position `x` is `x * frequency + offset` cells along this axis. If there's a number of `cells`,
+// the lattice starts again after that many.
+pub data Axis { frequency: Bounded, offset: Bounded, cells: Count? = none } where frequency >= 0.0
+
+pub type Count = Int where 1 <= it <= 1 << 53
 
 pub data Lattice<n> { key: u64, axes: [Axis; n] }
 
@@ -75,4 +78,12 @@ pub inline fn Patch.with_piece<n>(self, axis: Int, piece: Piece) -> Patch<n> {
 }
 
 // What a cell's index along one axis adds to its hash.
-pub inline fn Lattice.term<n>(self, axis: Int, cell: Int) -> u64 { u64.wrap(cell) *% strides[axis] }
+pub inline fn Lattice.term<n>(self, axis: Int, cell: Int) -> u64 {
+  index = if @axes[axis].cells is some(cells) and not (0 <= cell < cells) {
+    cell.floor_mod(cells)
+  } else {
+    cell
+  }
+
+  u64.wrap(index) *% strides[axis]
+}

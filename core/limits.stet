@@ -6,12 +6,14 @@ pub const max_magnitude = 1e50
 
 pub type Bounded = F64 where -max_magnitude <= it <= max_magnitude
 
-pub type Problem = out_of_range
+pub type Problem = out_of_range | cannot_repeat(Int)
 
 pub Problem is Shown {
   fn text(self) -> Text {
     match self {
       :out_of_range => "the recipe's values or sizes are too extreme: some number could pass 1e50"
+      :cannot_repeat(axis) =>
+        "the recipe can't repeat along axis {axis}, as it uses that coordinate"
     }
   }
 }

@@ -17,6 +17,7 @@ pub type Step<n> =
   | reseed(Purpose, Int, Step<n>)
   | octaves(Octaves, Step<n>)
   | warp(List<Step<n>>, Step<n>)
+  | repeat([F64?; n], Step<n>)
 
 pub data Octaves { count: Int, gain: F64, lacunarity: F64 }
 
@@ -39,6 +40,7 @@ pub fn Step.plan<n>(self, frame: Frame<n>) -> Plan<n> {
       plans = List.filled_by(n, axis => scaled(pushes[axis].plan(frame), frame.unit(axis)))
       :warp(plans, inner.plan(frame))
     }
+    :repeat(periods, inner) => inner.plan(frame.repeating(periods))
   }
 }
 

@@ -18,12 +18,13 @@ pub fn between(edit rng: random.Rng, low: F64, high: F64) -> F64 {
   low + (high - low) * rng.float()
 }
 
-// A recipe of up to `depth` nested steps, of every kind.
-pub fn any_recipe<n>(edit rng: random.Rng, depth: Int) -> Recipe<n> {
-  if depth == 0 { return any_start<n>(edit rng) }
-  inner = any_recipe<n>(edit rng, depth - 1)
-  other = any_recipe<n>(edit rng, rng.below(depth))
-  match rng.below(14) {
+// A recipe of up to `depth` nested steps, of every kind. One that `can_repeat` has no coordinates.
+pub fn any_recipe<n>(edit rng: random.Rng, depth: Int, can_repeat: Bool = false) -> Recipe<n> {
+  if depth == 0 { return any_start<n>(edit rng, can_repeat) }
+  step = rng.below(16)
+  inner = any_recipe<n>(edit rng, depth - 1, can_repeat or step >= 14)
+  other = any_recipe<n>(edit rng, rng.below(depth), can_repeat)
+  match step {
     0 => inner.plus(other)
     1 => inner.minus(other)
     2 => inner.times(other)
@@ -41,14 +42,20 @@ pub fn any_recipe<n>(edit rng: random.Rng, depth: Int) -> Recipe<n> {
     10 => inner.reseeded(rng.below(3))
     11 => inner.octaves(1 + rng.below(3), between(edit rng, 0.3, 1.2), between(edit rng, 1.5, 2.5))
     12 => inner.clamped(-0.3, 0.4)
-    else => inner.warped(other, between(edit rng, -1.0, 1.0))
+    13 => inner.warped(other, between(edit rng, -1.0, 1.0))
+    14 => inner.repeating(1 + rng.below(6))
+    else => {
+      var periods: [Int?; n] = [none; n]
+      periods[rng.below(n)] = 1 + rng.below(6)
+      inner.repeating_axes(periods)
+    }
   }
 }
 
-fn any_start<n>(edit rng: random.Rng) -> Recipe<n> {
+fn any_start<n>(edit rng: random.Rng, can_repeat: Bool) -> Recipe<n> {
   match rng.below(9) {
     0 => noise.constant<n>(between(edit rng, -2.0, 2.0))
-    1 => noise.coordinate<n>(rng.below(n)).scaled(0.1)
+    1 if not can_repeat => noise.coordinate<n>(rng.below(n)).scaled(0.1)
     2 => noise.cellular<n>(:nearest)
     3 => noise.cellular<n>(:second)
     4 => noise.cellular<n>(:border)

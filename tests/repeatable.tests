@@ -1,4 +1,3 @@
-import noise
 import random
 import ./helpers { any_recipe, somewhere }
 
