@@ -8,16 +8,18 @@ import ./core/frame { Frame }
 import ./core/interval { Interval }
 import ./core/limits
 import ./core/operations { Join }
+import ./core/periods as periodic
 import ./core/plan { Plan }
 import ./core/sample
 import ./core/steps { Octaves, Step }
+import ./core/tiling { Tiling }
 
 // The largest size of a coordinate. Past it, a float can't hold every whole number.
-pub const max_coordinate = 9_007_199_254_740_992.0
+pub const max_coordinate = tiling.max_coordinate
 
 pub type Finite = F64 where it.is_finite()
 pub type Positive = Finite where it > 0.0
-pub type Period = Int where 1 <= it <= 1 << 53
+pub type Period = periodic.Period
 
 // Why a recipe can't be made into a field:
 // - `:out_of_range`: some number in it could pass 1e50, as the frequency of a 200th octave would,
@@ -142,7 +144,8 @@ pub fn Recipe.reseeded<n>(take self, number: Int) -> Recipe<n> {
 }
 
 // Adds detail, by averaging `count` unrelated layers of this recipe. Each is `lacunarity` times as
-// fine as the one before, and weighs `gain` times as much. The range of values stays the same.
+// fine as the one before, and weighs `gain` times as much. The range of values stays the same,
+// and so does any period.
 pub fn Recipe.octaves<n>(
   take self,
   count: Int,
@@ -185,17 +188,28 @@ pub fn Recipe.repeating_axes<n>(take self, periods: [Int?; n]) -> Recipe<n> {
 
 // A recipe with a seed, which has a value at every position.
 // `range` holds all of those values.
-pub type Field<n> { plan: Plan<n>, pub readonly range: Bounds }
+pub type Field<n> { plan: Plan<n>, tiling: Tiling<n>, pub readonly range: Bounds }
 
 pub fn Recipe.field<n>(self, seed: Int) -> Field<n> fails Problem {
   require 1 <= n <= 4
 
   plan = @step.plan(Frame.new<n>(seed))
+  var periods: [Period?; n] = [none; n]
+  for axis in 0..n { periods[axis] = @step.rhythm(axis).period() }
 
   // Bounding all of space also shows that no position can make anything overflow.
   everywhere = [Interval { low: -max_coordinate, high: max_coordinate }; n]
   range = plan.bounds(everywhere)
-  Field { plan, range: Bounds { low: range.low, high: range.high } }
+  Field { plan, tiling: Tiling { periods }, range: Bounds { low: range.low, high: range.high } }
+}
+
+// The whole number of units after which the field repeats along an axis, if it does. Whole-number
+// positions that far apart have the identical value and slope. A repeating recipe can be stretched,
+// shifted, or combined with others that repeat, and this is the period of the result.
+pub fn Field.period<n>(self, axis: Int) -> Period? {
+  require 0 <= axis < n
+
+  @tiling.periods[axis]
 }
 
 // Says whether a field can be asked about this position. NaN and the infinities are ruled out.
@@ -204,7 +218,7 @@ pub fn is_position<n>(at: [F64; n]) -> Bool { at.all(x => -max_coordinate <= x <
 pub fn Field.value<n>(self, at: [F64; n]) -> F64 {
   require 1 <= n <= 4, is_position(at)
 
-  @plan.value(at)
+  @plan.value(@tiling.wrap(at))
 }
 
 // The same value as `value` gives, with its slope. The slope is worked out by calculus, and not by
@@ -212,7 +226,7 @@ pub fn Field.value<n>(self, at: [F64; n]) -> F64 {
 pub fn Field.sample<n>(self, at: [F64; n]) -> Sample<n> {
   require 1 <= n <= 4, is_position(at)
 
-  @plan.sample(at)
+  @plan.sample(@tiling.wrap(at))
 }
 
 // Says whether these are the lower and upper corners of a box. A box includes its faces, and may be
@@ -231,7 +245,7 @@ pub fn Field.bounds<n>(self, low: [F64; n], high: [F64; n]) -> Bounds {
 
   // All of space was bounded without overflow, so a box in it can only fail by a margin's width at
   // the very limit. The range is still a true answer there.
-  bounds = @plan.bounds(box) catch _ { return @range }
+  bounds = @tiling.bounds(@plan, box) catch _ { return @range }
   Bounds { low: bounds.low, high: bounds.high }
 }
 

@@ -4,6 +4,7 @@ import ./frame { Frame }
 import ./hash { Purpose }
 import ./limits { bounded }
 import ./operations { Fold, Join }
+import ./periods { Rhythm }
 import ./plan { Plan }
 
 pub type Step<n> =
@@ -35,12 +36,39 @@ pub fn Step.plan<n>(self, frame: Frame<n>) -> Plan<n> {
     :stretch(factors, inner) => inner.plan(frame.stretched(factors))
     :shift(distances, inner) => inner.plan(frame.shifted(distances))
     :reseed(purpose, number, inner) => inner.plan(frame.reseeded(purpose, number))
-    :octaves(octaves, inner) => plan_octaves(octaves, inner, frame)
+    :octaves(octaves, inner) => {
+      // The finer layers are fitted to the first one's period, so that the sum keeps it.
+      var lengths: [F64?; n] = [none; n]
+      for axis in 0..n { lengths[axis] = inner.rhythm(axis).length() }
+      plan_octaves(octaves, inner, frame.repeating(lengths))
+    }
     :warp(pushes, inner) => {
       plans = List.filled_by(n, axis => scaled(pushes[axis].plan(frame), frame.unit(axis)))
       :warp(plans, inner.plan(frame))
     }
     :repeat(periods, inner) => inner.plan(frame.repeating(periods))
+  }
+}
+
+pub fn Step.rhythm<n>(self, axis: Int) -> Rhythm {
+  match self {
+    :constant(_) => :flat
+    :coordinate(used) => if used == axis { :irregular } else { :flat }
+    :basic(_) => :irregular
+    :join(_, a, b) => a.rhythm(axis).joined(b.rhythm(axis))
+    :fold(_, inner) | :shift(_, inner) | :reseed(_, _, inner) | :octaves(_, inner) =>
+      inner.rhythm(axis)
+    :stretch(factors, inner) => inner.rhythm(axis).stretched(factors[axis])
+    :warp(pushes, inner) => {
+      var rhythm = inner.rhythm(axis)
+      for push in pushes { rhythm = rhythm.joined(push.rhythm(axis)) }
+      rhythm
+    }
+    :repeat(periods, inner) => if periods[axis] is some(period) {
+      :repeats(period)
+    } else {
+      inner.rhythm(axis)
+    }
   }
 }
 

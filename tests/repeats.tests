@@ -1,6 +1,6 @@
-import noise
+import noise { Recipe }
 import random
-import ./helpers { any_recipe, moved, somewhere }
+import ./helpers { any_recipe, inside, moved, somewhere }
 
 fn check_seams<n>(seed: Int) {
   var rng = random.new(seed)
@@ -52,4 +52,78 @@ test "an axis with no period doesn't repeat, and may use its coordinate" {
 test "a period with more cells than a float can count is refused" {
   expect noise.gradient<1>().repeating(1 << 53).field(0) succeeds
   expect noise.gradient<1>().stretched(0.5).repeating(1 << 53).field(0) fails :out_of_range
+}
+
+fn check_exact<n>(seed: Int) {
+  var rng = random.new(seed)
+  period = 1 + rng.below(1000)
+  field = any_recipe<n>(edit rng, rng.below(4), can_repeat: true).repeating(period).field(seed)
+  var at = somewhere<n>(edit rng, [2000.0, 1e15][rng.below(2)])
+  for axis in 0..n { at[axis] = at[axis].floor() }
+  for axis in 0..n {
+    expect field.period(axis) == period
+    for distance in [F64(period), F64(-1000 * period)] {
+      expect field.value(moved(at, axis, distance)).bits() == field.value(at).bits()
+      expect field.sample(moved(at, axis, distance)) == field.sample(at)
+    }
+  }
+}
+
+test "whole-number positions a period apart match exactly" (seed: Int) {
+  check_exact<1>(seed)
+  check_exact<2>(seed)
+  check_exact<3>(seed)
+  check_exact<4>(seed)
+}
+
+fn tile(period: Int) -> Recipe<1> { noise.gradient<1>().stretched(0.7).repeating(period) }
+
+test "a recipe that's made of repeating ones repeats exactly too" {
+  cases: List<(Recipe<1>, Int?)> = [
+    (tile(16).shifted([0.1]).abs().scaled(3.0).reseeded(1), 16),
+    (tile(16).stretched(3.0), 48),
+    (tile(50).stretched(1.1), 55),
+    (tile(5).stretched(1.5), 15),
+    (tile(10).stretched(0.25).stretched(4.0), 10),
+    (tile(10).octaves(5, lacunarity: 2.137), 10),
+    (tile(12).plus(tile(8)), 24),
+    (tile(1009).plus(tile(1013)), 1009 * 1013),
+    (tile(5).stretched(1.5).max(tile(5)), 15),
+    (tile(6).warped(tile(4), 0.3), 12),
+    (tile(6).warped(noise.gradient<1>(), 0.3), none),
+    (tile(6).plus(noise.coordinate<1>(0)), none),
+    (tile(6).stretched(2.0.sqrt()), none),
+    (tile(1 << 40).plus(tile((1 << 40) - 1)), none),
+  ]
+
+  for (recipe, expected) in cases {
+    field = recipe.field(1)
+    expect field.period(0) == expected
+    period = expected else continue
+    for x in -20..20 {
+      expect field.value([F64(x)]).bits() == field.value([F64(x + period)]).bits()
+    }
+  }
+}
+
+// A wrong period would still match exactly, but would leave a jump where positions are wrapped.
+test "any recipe is continuous at 0, whatever period it's found to have" (seed: Int) {
+  var rng = random.new(seed)
+  (a, b) = (any_recipe<2>(edit rng, 2, true), any_recipe<2>(edit rng, 2, true))
+  (p, q) = (1 + rng.below(9), 1 + rng.below(9))
+  stretched = b.repeating(q).stretched(F64(1 + rng.below(30)) / 10.0)
+  field = a.repeating(p).octaves(2, lacunarity: 1.9).warped(stretched, 0.5).field(seed)
+  expect field.period(0) is not none
+  expect (field.value([-1e-11, 0.3]) - field.value([1e-11, 0.3])).abs() < 1e-7
+}
+
+test "bounds hold across a seam, and stay close there" (seed: Int) {
+  var rng = random.new(seed)
+  field = any_recipe<3>(edit rng, 2, can_repeat: true).repeating(10).field(seed)
+  for reach in [0.0, 1e-20, 1e-6, 0.2, 8.0, 25.0] {
+    (low, high) = ([-reach, 10.0 - reach, 3.0], [reach, 10.0, 3.0 + reach])
+    bounds = field.bounds(low, high)
+    for _ in 0..8 { expect bounds.has(field.value(inside(edit rng, low, high))) }
+    if reach <= 1e-6 { expect bounds.high - bounds.low < 0.01 }
+  }
 }

@@ -1,0 +1,58 @@
+// A repeating lattice only repeats to within rounding, since positions a period apart round
+// differently. To make it exact, a field first moves each position into the tile at the origin.
+import ./interval { Interval }
+import ./periods { Period }
+import ./plan { Plan }
+
+// The largest size of a coordinate. Past it, a float can't hold every whole number.
+pub const max_coordinate = 9_007_199_254_740_992.0
+
+pub data Tiling<n> { periods: [Period?; n] }
+
+pub inline fn Tiling.wrap<n>(self, at: [F64; n]) -> [F64; n] {
+  var wrapped = at
+  for axis in 0..n {
+    if @periods[axis] is some(period) { wrapped[axis] = wrap(at[axis], period) }
+  }
+
+  wrapped
+}
+
+// The whole part is wrapped as an integer, so that it's exact.
+fn wrap(x: F64, period: Period) -> F64 { F64(Int(x.floor()).floor_mod(period)) + (x - x.floor()) }
+
+// Holds the plan's value at every position in a box, once that position is wrapped.
+pub fn Tiling.bounds<n>(self, plan: Plan<n>, box: [Interval; n]) -> Interval {
+  var first = box, rest: [Interval?; n] = [none; n]
+  for axis in 0..n {
+    if @periods[axis] is some(period) {
+      (first[axis], rest[axis]) = wrap_interval(box[axis], period)
+    }
+  }
+
+  bounds_of_parts(plan, first, rest, 0)
+}
+
+// An interval that crosses one seam wraps to two parts.
+fn wrap_interval(xs: Interval, period: Period) -> (Interval, Interval?) {
+  (low, high) = (wrap(xs.low, period), wrap(xs.high, period))
+  match Int(xs.high.floor()).floor_div(period) - Int(xs.low.floor()).floor_div(period) {
+    0 => (Interval { low, high }, none)
+    1 => (Interval { low, high: F64(period) }, Interval { low: 0.0, high })
+    else => (Interval { low: 0.0, high: F64(period) }, none)
+  }
+}
+
+// Covers `box`, and each box that has parts from `rest` instead, along `axis` or later axes.
+fn bounds_of_parts<n>(
+  plan: Plan<n>,
+  box: [Interval; n],
+  rest: [Interval?; n],
+  axis: Int,
+) -> Interval {
+  if axis == n { return plan.bounds(box) }
+  first = bounds_of_parts(plan, box, rest, axis + 1)
+  var other = copy box
+  other[axis] = rest[axis] else return first
+  first.hull(bounds_of_parts(plan, other, rest, axis + 1))
+}
