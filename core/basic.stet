@@ -53,6 +53,9 @@ fn Kind.range(self) -> Interval {
 
 // Covers `patch`, and each patch that has pieces from `rest` instead, along `axis` or later axes.
 fn Basic.bounds_of_patches<n>(self, patch: Patch<n>, rest: [Piece?; n], axis: Int) -> Interval {
+  require 0 <= axis <= n
+  decreases n - axis
+
   if axis == n {
     return match @kind {
       :gradient => gradient.bounds(@lattice, patch)

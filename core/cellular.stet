@@ -1,8 +1,8 @@
 // Cellular noise. Each cell has one point at a random place in it, and the noise is made of the
 // distances to the nearest two.
 import ./hash
-import ./interval { Interval, margin }
-import ./lattice { Lattice, Patch, Spot }
+import ./interval { Interval, greater, lesser, margin }
+import ./lattice { Cell, Lattice, Patch, Spot }
 import ./sample { Sample, multiple, weighted_sum }
 
 pub type Measure = nearest | second | border
@@ -99,7 +99,7 @@ inline fn Measure.of(self, found: Nearest) -> F64 {
 inline fn Search.new<n>(
   lattice: Lattice<n>,
   measure: Measure,
-  cell: [Int; n],
+  cell: [Cell; n],
   above: [F64; n],
   below: [F64; n],
 ) -> Search<n> {
@@ -107,7 +107,7 @@ inline fn Search.new<n>(
   Search { key: lattice.key, terms, above, below, needs_second: measure != :nearest }
 }
 
-inline fn terms_around<n>(lattice: Lattice<n>, cell: [Int; n]) -> [[u64; 5]; n] {
+inline fn terms_around<n>(lattice: Lattice<n>, cell: [Cell; n]) -> [[u64; 5]; n] {
   var terms = [[u64(0); 5]; n]
   for axis in 0..n {
     for step in -2..3 {
@@ -193,13 +193,4 @@ inline fn Nearest.adding(self, squared: F64, needs_second: Bool) -> Nearest {
   first = lesser(@first, squared)
   second = if needs_second { lesser(@second, greater(@first, squared)) } else { first }
   Nearest { first, second }
-}
-
-// These are one instruction each, since unlike `min` and `max` they don't look for a NaN.
-inline fn lesser(a: F64, b: F64) -> F64 {
-  if a < b { a } else { b }
-}
-
-inline fn greater(a: F64, b: F64) -> F64 {
-  if a > b { a } else { b }
 }

@@ -1,8 +1,10 @@
 // Gradient noise. Each corner of a cell has a ramp in a random direction, and the noise is a smooth
 // blend of those ramps.
+part proofs/gradient
+
 import ./hash
-import ./interval { Interval, margin }
-import ./lattice { Lattice, Patch, Spot }
+import ./interval { Interval, greater, holds, lesser, margin }
+import ./lattice { Cell, Lattice, Patch, Spot }
 import ./sample { Sample, multiple, weighted_sum }
 
 type Component = F64 where -1.0 <= it <= 1.0
@@ -55,7 +57,7 @@ inline fn direction<n>(corner: u64) -> [Component; 4] {
 // What the cell's lower and upper sides along each axis add to a corner's hash.
 data Sides<n> { lower: [u64; n], upper: [u64; n] }
 
-inline fn sides_of<n>(lattice: Lattice<n>, cell: [Int; n]) -> Sides<n> {
+inline fn sides_of<n>(lattice: Lattice<n>, cell: [Cell; n]) -> Sides<n> {
   var sides = Sides { lower: [u64(0); n], upper: [u64(0); n] }
   for axis in 0..n {
     sides.lower[axis] = lattice.term(axis, cell[axis])
@@ -82,7 +84,7 @@ inline fn scaled<n>(blended: F64) -> F64 { (blended * scales[n - 1]).clamp(-1.0,
 // `corner` has its term, and `offset` is measured from it.
 fn blend<n, axis>(sides: Sides<n>, corner: u64, offset: [F64; n]) -> F64 {
   if axis == n {
-    ramp(corner, offset)
+    ramp<n, n>(direction<n>(corner), offset)
   } else {
     lower = blend<n, axis + 1>(sides, corner +% sides.lower[axis], offset)
     upper = blend<n, axis + 1>(sides, corner +% sides.upper[axis], from_upper(offset, axis))
@@ -96,11 +98,10 @@ inline fn from_upper<n>(offset: [F64; n], axis: Int) -> [F64; n] {
   moved
 }
 
-inline fn ramp<n>(corner: u64, offset: [F64; n]) -> F64 {
-  toward = direction<n>(corner)
-  var height = toward[0] * offset[0]
-  for axis in 1..n { height += toward[axis] * offset[axis] }
-  height
+// The height of a corner's ramp, counting the first few axes.
+fn ramp<n, axes>(toward: [Component; 4], offset: [F64; n]) -> F64 {
+  last = toward[axes - 1] * offset[axes - 1]
+  if axes == 1 { last } else { ramp<n, axes - 1>(toward, offset) + last }
 }
 
 // The same value as `value` gives, with its slope for each cell moved.
@@ -113,7 +114,7 @@ fn blend_sample<n, axis>(sides: Sides<n>, corner: u64, offset: [F64; n]) -> Samp
   if axis == n {
     var slope = [0.0; n]
     for along in 0..n { slope[along] = direction<n>(corner)[along] }
-    Sample { value: ramp(corner, offset), slope }
+    Sample { value: ramp<n, n>(direction<n>(corner), offset), slope }
   } else {
     lower = blend_sample<n, axis + 1>(sides, corner +% sides.lower[axis], offset)
     upper = blend_sample<n, axis + 1>(sides, corner +% sides.upper[axis], from_upper(offset, axis))
@@ -134,7 +135,7 @@ pub fn bounds<n>(lattice: Lattice<n>, patch: Patch<n>) -> Interval {
 
 fn blend_bounds<n, axis>(sides: Sides<n>, corner: u64, offsets: [Interval; n]) -> Interval {
   if axis == n {
-    ramp_bounds(corner, offsets)
+    ramp_bounds<n, n>(direction<n>(corner), offsets)
   } else {
     lower = blend_bounds<n, axis + 1>(sides, corner +% sides.lower[axis], offsets)
     upper =
@@ -149,17 +150,15 @@ inline fn all_from_upper<n>(offsets: [Interval; n], axis: Int) -> [Interval; n] 
   moved
 }
 
-// A ramp is lowest at one corner of a box, and highest at the opposite one.
-inline fn ramp_bounds<n>(corner: u64, offsets: [Interval; n]) -> Interval {
-  toward = direction<n>(corner)
-  var bottom = [0.0; n], top = [0.0; n]
-  for axis in 0..n {
-    Interval { low, high } = offsets[axis]
-    bottom[axis] = if toward[axis] >= 0.0 { low } else { high }
-    top[axis] = if toward[axis] >= 0.0 { high } else { low }
+fn ramp_bounds<n, axes>(toward: [Component; 4], offsets: [Interval; n]) -> Interval {
+  (a, b) = (toward[axes - 1] * offsets[axes - 1].low, toward[axes - 1] * offsets[axes - 1].high)
+  last = Interval { low: lesser(a, b), high: greater(a, b) }
+  if axes == 1 {
+    last
+  } else {
+    earlier = ramp_bounds<n, axes - 1>(toward, offsets)
+    Interval { low: earlier.low + last.low, high: earlier.high + last.high }
   }
-
-  Interval { low: ramp(corner, bottom), high: ramp(corner, top) }
 }
 
 // A blend rises with both of its ends, and is a straight line in its weight.

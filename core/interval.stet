@@ -1,14 +1,23 @@
 // Arithmetic on ranges of numbers. Rounding never reverses the order of two results, so doing a sum
 // or a product on the ends bounds the rounded result for everything between them, with no margin.
-import ./limits { Bounded, bounded }
+import ./limits { bounded, max_magnitude }
 
 // Both ends are included.
-pub data Interval { low: Bounded, high: Bounded } where low <= high
+pub data Interval { low: F64, high: F64 }
 
 // Longer formulas can round out of order, so their bounds are widened by this much.
 pub const margin = 1e-10
 
 pub inline fn Interval.has(self, x: F64) -> Bool { @low <= x <= @high }
+
+pub spec fn Interval.is_within(self, limit: F64) -> Bool { -limit <= @low and @high <= limit }
+
+pub spec fn Interval.is_fractions(self) -> Bool { 0.0 <= @low and @high <= 1.0 }
+
+// Says whether a position is in a box.
+pub spec fn holds<n>(box: [Interval; n], at: [F64; n]) -> Bool {
+  every axis in 0..n { box[axis].has(at[axis]) }
+}
 
 // Fails if either end is too large.
 pub inline fn between(low: F64, high: F64) -> Interval {
@@ -31,4 +40,18 @@ pub inline fn Interval.times(self, other: Interval) -> Interval {
 
 pub inline fn Interval.abs(self) -> Interval {
   Interval { low: max(0.0, max(@low, -@high)), high: max(-@low, @high) }
+}
+
+// These are one instruction each, since unlike `min` and `max` they don't look for a NaN.
+pub inline fn lesser(a: F64, b: F64) -> F64 {
+  if a < b { a } else { b }
+}
+
+pub inline fn greater(a: F64, b: F64) -> F64 {
+  if a > b { a } else { b }
+}
+
+pub proof fn sums_keep_order(xs: Interval, x: F64, ys: Interval, y: F64) {
+  require xs.has(x), ys.has(y), xs.is_within(max_magnitude), ys.is_within(max_magnitude)
+  claim xs.low + ys.low <= x + y <= xs.high + ys.high
 }

@@ -1,6 +1,6 @@
 // The grid of cells that a basic noise is built on. Each cell has a hash, which is the lattice's
 // key plus a term for each axis.
-import ./interval { Interval, between }
+import ./interval { Interval, between, holds }
 import ./limits { Bounded }
 
 // A position `x` is `x * frequency + offset` cells along this axis. If there's a number of `cells`,
@@ -12,20 +12,28 @@ pub type Count = Int where 1 <= it <= 1 << 53
 pub data Lattice<n> { key: u64, axes: [Axis; n] }
 
 // The cell that a position is in, and how far across it the position is, from 0 to 1.
-pub data Spot<n> { cell: [Int; n], fraction: [F64; n] }
+pub data Spot<n> { cell: [Cell; n], fraction: [F64; n] }
 
 // The part of an interval that's in one cell, as fractions of that cell.
-pub data Piece { cell: Int, fractions: Interval }
+pub data Piece { cell: Cell, fractions: Interval }
 
 // An interval that's in one cell, or in two.
 pub data Split { first: Piece, second: Piece? }
 
 // A box that's inside one cell.
-pub data Patch<n> { cell: [Int; n], fractions: [Interval; n] }
+pub data Patch<n> { cell: [Cell; n], fractions: [Interval; n] }
+
+pub spec fn Patch.has<n>(self, spot: Spot<n>) -> Bool {
+  @cell == spot.cell
+    and holds(@fractions, spot.fraction)
+    and every axis in 0..n { @fractions[axis].is_fractions() }
+}
 
 // Past 2^52 a float has no fraction left to place it in a cell, so nothing is lost by treating all
 // that's past this as one cell.
 const last_cell = 1 << 62
+
+pub type Cell = Int where -last_cell <= it <= last_cell
 
 // Large odd numbers with no simple relation, so that no two nearby cells have the same sum.
 const strides: [u64; 4] = [
@@ -52,7 +60,7 @@ pub inline fn Lattice.locate<n>(self, at: [F64; n]) -> Spot<n> {
   spot
 }
 
-inline fn cell_of(along: F64) -> Int { along.floor().to_int_clamped(-last_cell, last_cell) }
+inline fn cell_of(along: F64) -> Cell { along.floor().to_int_clamped(-last_cell, last_cell) }
 
 // Cuts an interval where it passes a whole number. Returns none if it passes more than one, or
 // reaches the last cell.

@@ -47,26 +47,31 @@ pub fn Plan.sample<n>(self, at: [F64; n]) -> Sample<n> {
     :basic(basic) => basic.sample(at)
     :join(join, a, b) => join.sample(a.sample(at), b.sample(at))
     :fold(fold, inner) => fold.sample(inner.sample(at))
-    :warp(pushes, inner) => sample_warp(pushes, inner, at)
+    :warp(pushes, inner) => {
+      (moved, push_slopes) = pushed_with_slopes(pushes, at)
+      there = inner.sample(moved)
+
+      // A step along one axis also changes each push, so the chain rule adds a term for each.
+      var slope = there.slope
+      for axis in 0..n {
+        slope = weighted_sum(1.0, slope, there.slope[axis], push_slopes[axis])
+      }
+
+      Sample { value: there.value, slope }
+    }
   }
 }
 
-// A step along one axis also changes each push, so the chain rule adds a term for each.
-fn sample_warp<n>(pushes: Pushes<n>, inner: Plan<n>, at: [F64; n]) -> Sample<n> {
-  var moved = at, push_slopes = [[0.0; n]; n]
+// Where a position is pushed to, and the slope of each push.
+fn pushed_with_slopes<n>(pushes: Pushes<n>, at: [F64; n]) -> ([F64; n], [[F64; n]; n]) {
+  var moved = at, slopes = [[0.0; n]; n]
   for axis in 0..n {
     push = pushes[axis].sample(at)
     moved[axis] += push.value
-    push_slopes[axis] = push.slope
+    slopes[axis] = push.slope
   }
 
-  there = inner.sample(moved)
-  var slope = there.slope
-  for axis in 0..n {
-    slope = weighted_sum(1.0, slope, there.slope[axis], push_slopes[axis])
-  }
-
-  Sample { value: there.value, slope }
+  (moved, slopes)
 }
 
 // Holds the value at every position in a box. Fails if a number on the way could be too large.

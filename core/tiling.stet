@@ -50,6 +50,9 @@ fn bounds_of_parts<n>(
   rest: [Interval?; n],
   axis: Int,
 ) -> Interval {
+  require 0 <= axis <= n
+  decreases n - axis
+
   if axis == n { return plan.bounds(box) }
   first = bounds_of_parts(plan, box, rest, axis + 1)
   var other = copy box

@@ -22,6 +22,9 @@ fn symbol(land: Field<2>, at: [F64; 2]) -> u8 {
 
 // Draws a square of the map. Wherever it might have land, it's cut into four smaller squares.
 fn draw(land: Field<2>, edit map: List<u8>, left: Int, top: Int, size: Int) {
+  require size >= 1
+  decreases size
+
   if size == 1 {
     map[top * columns + left] = symbol(land, position(left, top))
     return
