@@ -1,7 +1,9 @@
 // Cellular noise. Each cell has one point at a random place in it, and the noise is made of the
 // distances to the nearest two.
+part proofs/cellular
+
 import ./hash
-import ./interval { Interval, greater, lesser, margin }
+import ./interval { Interval, corners, greater, lesser, margin }
 import ./lattice { Cell, Lattice, Patch, Spot }
 import ./sample { Sample, multiple, weighted_sum }
 
@@ -47,7 +49,7 @@ pub fn sample<n>(lattice: Lattice<n>, measure: Measure, spot: Spot<n>) -> Sample
   // Going back for the two points is cheap, and keeps that work out of `value`.
   var first: [F64; n]? = none, second = [0.0; n]
   each_cell_within<n, 0>(search, search.everything(), found.second, cell => {
-    squared = search.squared_distance(cell)
+    squared = squared_distance<n, n>(search, cell)
     if squared == found.first and first is none {
       first = search.away_from(cell)
     } else if squared == found.second {
@@ -68,12 +70,7 @@ pub fn sample<n>(lattice: Lattice<n>, measure: Measure, spot: Spot<n>) -> Sample
 // Holds the value at every spot in a patch. No spot is nearer to a point than the patch's nearest
 // part is, or farther than its farthest.
 pub fn bounds<n>(lattice: Lattice<n>, measure: Measure, patch: Patch<n>) -> Interval {
-  var low = [0.0; n], high = [0.0; n]
-  for axis in 0..n {
-    low[axis] = patch.fractions[axis].low
-    high[axis] = patch.fractions[axis].high
-  }
-
+  (low, high) = corners(patch.fractions)
   near = Search.new(lattice, measure, patch.cell, low, high).run()
   far = Search.new(lattice, measure, patch.cell, high, low).run()
   measure.bounds(near, far)
@@ -92,7 +89,7 @@ inline fn Measure.of(self, found: Nearest) -> F64 {
   match self {
     :nearest => found.first.sqrt()
     :second => found.second.sqrt()
-    :border => found.second.sqrt() - found.first.sqrt()
+    :border => (found.second.sqrt() - found.first.sqrt()).abs()
   }
 }
 
@@ -130,7 +127,7 @@ fn Search.run<n>(self) -> Nearest {
 fn visit<n, axis>(search: Search<n>, slab: Slab<n>, found: Nearest) -> Nearest {
   if slab.least >= found.second { return found }
   if axis == n {
-    found.adding(search.squared_distance(slab), search.needs_second)
+    found.adding(squared_distance<n, n>(search, slab), search.needs_second)
   } else {
     a = visit<n, axis + 1>(search, search.narrowed(slab, axis, 0), found)
     b = visit<n, axis + 1>(search, search.narrowed(slab, axis, -1), a)
@@ -159,23 +156,22 @@ inline fn Search.narrowed<n>(self, slab: Slab<n>, axis: Int, step: Int) -> Slab<
   Slab { hash: slab.hash +% @terms[axis][step + 2], steps, least: slab.least + gap * gap }
 }
 
-// To the point of a slab that's a single cell.
-inline fn Search.squared_distance<n>(self, cell: Slab<n>) -> F64 {
-  var sum = 0.0
-  for axis in 0..n {
-    point = cell.point(axis)
-    gap = @gap(axis, point, point)
-    sum += gap * gap
+// To the point of a slab that's a single cell, counting the first few axes.
+fn squared_distance<n, axes>(search: Search<n>, cell: Slab<n>) -> F64 {
+  if axes == 0 {
+    0.0
+  } else {
+    point = cell.point(axes - 1)
+    gap = search.gap(axes - 1, point, point)
+    squared_distance<n, axes - 1>(search, cell) + gap * gap
   }
-
-  sum
 }
 
 // The slope of the distance to a single cell's point, which is taken to be 0 at the point itself.
 fn Search.away_from<n>(self, cell: Slab<n>) -> [F64; n] {
   var offset = @above
   for axis in 0..n { offset[axis] -= cell.point(axis) }
-  distance = @squared_distance(cell).sqrt()
+  distance = squared_distance<n, n>(self, cell).sqrt()
   multiple(if distance > 0.0 { 1.0 / distance } else { 0.0 }, offset)
 }
 

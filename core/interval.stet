@@ -24,6 +24,13 @@ pub inline fn between(low: F64, high: F64) -> Interval {
   Interval { low: bounded(low), high: bounded(high) }
 }
 
+// A box's lower and upper corners.
+pub inline fn corners<n>(box: [Interval; n]) -> ([F64; n], [F64; n]) {
+  var low = [0.0; n], high = [0.0; n]
+  for axis in 0..n { (low[axis], high[axis]) = (box[axis].low, box[axis].high) }
+  (low, high)
+}
+
 // The smallest interval that holds both.
 pub inline fn Interval.hull(self, other: Interval) -> Interval {
   Interval { low: min(@low, other.low), high: max(@high, other.high) }
