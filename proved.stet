@@ -1,40 +1,31 @@
 // This file is only here for its proofs. Generic code is proved for the sizes that it's used with.
-import ./core/cellular { Measure }
-import ./core/gradient
-import ./core/lattice { Lattice, Patch, Spot }
+import ./core/basic { Basic }
+import ./core/interval { Interval, encloses }
 
-pub proof fn bounds_hold_1d(lattice: Lattice<1>, measure: Measure, patch: Patch<1>, spot: Spot<1>) {
-  require patch.has(spot)
-  claim gradient.bounds(lattice, patch).has(gradient.value(lattice, spot))
-  claim cellular.bounds(lattice, measure, patch).has(cellular.value(lattice, measure, spot))
+pub proof fn bounds_hold_1d(noise: Basic<1>, box: [Interval; 1], at: [F64; 1]) {
+  require encloses(box, at)
+  claim if noise.bounds(box) returns bounds { bounds.has(noise.value(at)) }
 
-  gradient.bounds_hold(lattice, patch, spot)
-  cellular.bounds_hold(lattice, measure, patch, spot)
+  basic.bounds_hold(noise, box, at)
 }
 
-pub proof fn bounds_hold_2d(lattice: Lattice<2>, measure: Measure, patch: Patch<2>, spot: Spot<2>) {
-  require patch.has(spot)
-  claim gradient.bounds(lattice, patch).has(gradient.value(lattice, spot))
-  claim cellular.bounds(lattice, measure, patch).has(cellular.value(lattice, measure, spot))
+pub proof fn bounds_hold_2d(noise: Basic<2>, box: [Interval; 2], at: [F64; 2]) {
+  require encloses(box, at)
+  claim if noise.bounds(box) returns bounds { bounds.has(noise.value(at)) }
 
-  gradient.bounds_hold(lattice, patch, spot)
-  cellular.bounds_hold(lattice, measure, patch, spot)
+  basic.bounds_hold(noise, box, at)
 }
 
-pub proof fn bounds_hold_3d(lattice: Lattice<3>, measure: Measure, patch: Patch<3>, spot: Spot<3>) {
-  require patch.has(spot)
-  claim gradient.bounds(lattice, patch).has(gradient.value(lattice, spot))
-  claim cellular.bounds(lattice, measure, patch).has(cellular.value(lattice, measure, spot))
+pub proof fn bounds_hold_3d(noise: Basic<3>, box: [Interval; 3], at: [F64; 3]) {
+  require encloses(box, at)
+  claim if noise.bounds(box) returns bounds { bounds.has(noise.value(at)) }
 
-  gradient.bounds_hold(lattice, patch, spot)
-  cellular.bounds_hold(lattice, measure, patch, spot)
+  basic.bounds_hold(noise, box, at)
 }
 
-pub proof fn bounds_hold_4d(lattice: Lattice<4>, measure: Measure, patch: Patch<4>, spot: Spot<4>) {
-  require patch.has(spot)
-  claim gradient.bounds(lattice, patch).has(gradient.value(lattice, spot))
-  claim cellular.bounds(lattice, measure, patch).has(cellular.value(lattice, measure, spot))
+pub proof fn bounds_hold_4d(noise: Basic<4>, box: [Interval; 4], at: [F64; 4]) {
+  require encloses(box, at)
+  claim if noise.bounds(box) returns bounds { bounds.has(noise.value(at)) }
 
-  gradient.bounds_hold(lattice, patch, spot)
-  cellular.bounds_hold(lattice, measure, patch, spot)
+  basic.bounds_hold(noise, box, at)
 }

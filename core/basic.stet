@@ -1,16 +1,19 @@
 // The noises that recipes start from.
+part proofs/basic
+
 import ./cellular
 import ./gradient
-import ./interval { Interval }
-import ./lattice { Lattice, Patch, Piece, split }
+import ./interval { Interval, encloses }
+import ./lattice { Lattice, Patch, Piece, Spot, split_box }
 import ./sample { Sample }
 
 pub type Kind = gradient | cellular(cellular.Measure)
 
 pub data Basic<n> { kind: Kind, lattice: Lattice<n> }
 
-pub fn Basic.value<n>(self, at: [F64; n]) -> F64 {
-  spot = @lattice.locate(at)
+pub fn Basic.value<n>(self, at: [F64; n]) -> F64 { @value_at(@lattice.locate(at)) }
+
+inline fn Basic.value_at<n>(self, spot: Spot<n>) -> F64 {
   match @kind {
     :gradient => gradient.value(@lattice, spot)
     :cellular(measure) => cellular.value(@lattice, measure, spot)
@@ -31,17 +34,8 @@ pub fn Basic.sample<n>(self, at: [F64; n]) -> Sample<n> {
 // Holds the value at every position in a box. A box that's more than a cell or so wide has most of
 // the noise's range in it, so its cells aren't looked at.
 pub fn Basic.bounds<n>(self, box: [Interval; n]) -> Interval {
-  var patch = Patch { cell: [0; n], fractions: box }, rest: [Piece?; n] = [none; n], is_wide = false
-  for axis in 0..n {
-    if split(@lattice.axes[axis].bounds(box[axis])) is some(pieces) {
-      patch = patch.with_piece(axis, pieces.first)
-      rest[axis] = pieces.second
-    } else {
-      is_wide = true  // The other axes are still checked for overflow.
-    }
-  }
-
-  if is_wide { @kind.range() } else { @bounds_of_patches(patch, rest, 0) }
+  (patch, rest) = split_box(@lattice.bounds(box)) else return @kind.range()
+  @bounds_of_patches(patch, rest, 0)
 }
 
 fn Kind.range(self) -> Interval {
@@ -56,14 +50,15 @@ fn Basic.bounds_of_patches<n>(self, patch: Patch<n>, rest: [Piece?; n], axis: In
   require 0 <= axis <= n
   decreases n - axis
 
-  if axis == n {
-    return match @kind {
-      :gradient => gradient.bounds(@lattice, patch)
-      :cellular(measure) => cellular.bounds(@lattice, measure, patch)
-    }
-  }
-
+  if axis == n { return @patch_bounds(patch) }
   first = @bounds_of_patches(patch, rest, axis + 1)
   piece = rest[axis] else return first
   first.hull(@bounds_of_patches(patch.with_piece(axis, piece), rest, axis + 1))
+}
+
+fn Basic.patch_bounds<n>(self, patch: Patch<n>) -> Interval {
+  match @kind {
+    :gradient => gradient.bounds(@lattice, patch)
+    :cellular(measure) => cellular.bounds(@lattice, measure, patch)
+  }
 }

@@ -19,6 +19,13 @@ pub spec fn holds<n>(box: [Interval; n], at: [F64; n]) -> Bool {
   every axis in 0..n { box[axis].has(at[axis]) }
 }
 
+// The same as `has`, for an interval that's small enough to do arithmetic on.
+pub spec fn Interval.encloses(self, x: F64) -> Bool { @has(x) and @is_within(max_magnitude) }
+
+pub spec fn encloses<n>(box: [Interval; n], at: [F64; n]) -> Bool {
+  every axis in 0..n { box[axis].encloses(at[axis]) }
+}
+
 // Fails if either end is too large.
 pub inline fn between(low: F64, high: F64) -> Interval {
   Interval { low: bounded(low), high: bounded(high) }
@@ -33,7 +40,7 @@ pub inline fn corners<n>(box: [Interval; n]) -> ([F64; n], [F64; n]) {
 
 // The smallest interval that holds both.
 pub inline fn Interval.hull(self, other: Interval) -> Interval {
-  Interval { low: min(@low, other.low), high: max(@high, other.high) }
+  between(min(@low, other.low), max(@high, other.high))
 }
 
 pub inline fn Interval.plus(self, other: Interval) -> Interval {

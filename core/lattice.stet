@@ -1,6 +1,8 @@
 // The grid of cells that a basic noise is built on. Each cell has a hash, which is the lattice's
 // key plus a term for each axis.
-import ./interval { Interval, between, holds }
+part proofs/lattice
+
+import ./interval { Interval, between, encloses, greater, holds, lesser }
 import ./limits { Bounded }
 
 // A position `x` is `x * frequency + offset` cells along this axis. If there's a number of `cells`,
@@ -46,7 +48,14 @@ const strides: [u64; 4] = [
 pub inline fn Axis.along(self, x: F64) -> F64 { x * @frequency + @offset }
 
 pub inline fn Axis.bounds(self, xs: Interval) -> Interval {
-  between(@along(xs.low), @along(xs.high))
+  between(xs.low * @frequency, xs.high * @frequency).plus(Interval { low: @offset, high: @offset })
+}
+
+// A box of positions, measured in cells.
+pub inline fn Lattice.bounds<n>(self, box: [Interval; n]) -> [Interval; n] {
+  var along = box
+  for axis in 0..n { along[axis] = @axes[axis].bounds(box[axis]) }
+  along
 }
 
 pub inline fn Lattice.locate<n>(self, at: [F64; n]) -> Spot<n> {
@@ -54,20 +63,23 @@ pub inline fn Lattice.locate<n>(self, at: [F64; n]) -> Spot<n> {
   for axis in 0..n {
     along = @axes[axis].along(at[axis])
     spot.cell[axis] = cell_of(along)
-    spot.fraction[axis] = along - along.floor()
+    spot.fraction[axis] = fraction_of(along)
   }
 
   spot
 }
 
-inline fn cell_of(along: F64) -> Cell { along.floor().to_int_clamped(-last_cell, last_cell) }
+inline fn limited(along: F64) -> F64 { lesser(greater(along, F64(-last_cell)), F64(last_cell)) }
 
-// Cuts an interval where it passes a whole number. Returns none if it passes more than one, or
-// reaches the last cell.
+inline fn cell_of(along: F64) -> Cell { Int(limited(along).floor()) }
+
+pub inline fn fraction_of(along: F64) -> F64 { limited(along) - limited(along).floor() }
+
+// Cuts an interval where it passes a whole number. Returns none if it passes more than one.
 pub fn split(along: Interval) -> Split? {
   (first, last) = (cell_of(along.low), cell_of(along.high))
-  if first == -last_cell or last == last_cell or last > first + 1 { return none }
-  (low, high) = (along.low - along.low.floor(), along.high - along.high.floor())
+  if last > first + 1 { return none }
+  (low, high) = (fraction_of(along.low), fraction_of(along.high))
   if first == last {
     return Split { first: Piece { cell: first, fractions: Interval { low, high } }, second: none }
   }
@@ -76,6 +88,18 @@ pub fn split(along: Interval) -> Split? {
     first: Piece { cell: first, fractions: Interval { low, high: 1.0 } },
     second: Piece { cell: last, fractions: Interval { low: 0.0, high } },
   }
+}
+
+// Splits a box along each axis. Returns the patch of first pieces, and the second pieces.
+pub inline fn split_box<n>(along: [Interval; n]) -> (Patch<n>, [Piece?; n])? {
+  var patch = Patch { cell: [0; n], fractions: along }, rest: [Piece?; n] = [none; n]
+  for axis in 0..n {
+    pieces = try split(along[axis])
+    patch = patch.with_piece(axis, pieces.first)
+    rest[axis] = pieces.second
+  }
+
+  (patch, rest)
 }
 
 pub inline fn Patch.with_piece<n>(self, axis: Int, piece: Piece) -> Patch<n> {

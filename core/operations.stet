@@ -1,6 +1,6 @@
 // What a recipe can do to the values of its parts.
 import ./interval { Interval }
-import ./lattice { split }
+import ./lattice { fraction_of, split }
 import ./sample { Sample, multiple, weighted_sum }
 
 pub type Join = add | multiply | min | max
@@ -38,20 +38,14 @@ pub inline fn Join.bounds(self, a: Interval, b: Interval) -> Interval {
 pub inline fn Fold.value(self, x: F64) -> F64 {
   match self {
     :abs => x.abs()
-    :zigzag => {
-      turns = zigzag_turns(x)
-      zigzag_at(turns - turns.floor())
-    }
+    :zigzag => zigzag_at(fraction_of(zigzag_turns(x)))
   }
 }
 
 pub inline fn Fold.sample<n>(self, inner: Sample<n>) -> Sample<n> {
   is_flipped = match self {
     :abs => inner.value < 0.0
-    :zigzag => {
-      turns = zigzag_turns(inner.value)
-      turns - turns.floor() < 0.5
-    }
+    :zigzag => fraction_of(zigzag_turns(inner.value)) < 0.5
   }
 
   slope = multiple(if is_flipped { -1.0 } else { 1.0 }, inner.slope)
