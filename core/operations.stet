@@ -1,4 +1,6 @@
 // What a recipe can do to the values of its parts.
+part proofs/operations
+
 import ./interval { Interval }
 import ./lattice { fraction_of, split }
 import ./sample { Sample, multiple, weighted_sum }

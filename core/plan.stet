@@ -1,7 +1,9 @@
 // A recipe that's ready to be evaluated: each of its noises has its own lattice, seeded and in
 // place.
+part proofs/plan
+
 import ./basic { Basic }
-import ./interval { Interval }
+import ./interval { Interval, encloses }
 import ./lattice { Axis }
 import ./limits { Bounded }
 import ./operations { Fold, Join }

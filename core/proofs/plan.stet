@@ -1,0 +1,44 @@
+// Why a plan's bounds hold, given that those of its parts do.
+part of plan
+
+pub proof fn bounds_hold<n>(plan: Plan<n>, box: [Interval; n], at: [F64; n]) {
+  require 1 <= n <= 4, encloses(box, at)
+  claim if plan.bounds(box) returns bounds and plan.value(at) returns value {
+    bounds.encloses(value)
+  }
+
+  unfold Plan.bounds
+  unfold Plan.value
+  if plan is :coordinate(index, axis) and 0 <= index < n {
+    lattice.axis_bounds_hold(axis, box[index], at[index])
+  }
+
+  if plan is :basic(noise) { basic.bounds_hold(noise, box, at) }
+  if plan is :join(join, a, b)
+      and a.bounds(box) returns xs
+      and b.bounds(box) returns ys
+      and a.value(at) returns x
+      and b.value(at) returns y {
+    bounds_hold(a, box, at)
+    bounds_hold(b, box, at)
+    operations.join_bounds_hold(join, xs, x, ys, y)
+  }
+
+  if plan is :fold(fold, inner) and inner.bounds(box) returns xs and inner.value(at) returns x {
+    bounds_hold(inner, box, at)
+    operations.fold_bounds_hold(fold, xs, x)
+  }
+
+  if plan is :warp(pushes, inner)
+      and pushed_box(pushes, box) returns moved_box
+      and pushed(pushes, at) returns moved {
+    prove every axis in 0..n { moved_box[axis].encloses(moved[axis]) } by {
+      bounds_hold(pushes[axis], box, at)
+      if pushes[axis].bounds(box) returns xs and pushes[axis].value(at) returns x {
+        interval.sums_keep_order(box[axis], at[axis], xs, x)
+      }
+    }
+
+    bounds_hold(inner, moved_box, moved)
+  }
+}
