@@ -186,9 +186,13 @@ pub fn Recipe.repeating_axes<n>(take self, periods: [Int?; n]) -> Recipe<n> {
   Recipe { step: :repeat(lengths, @step) }
 }
 
-// A recipe with a seed, which has a value at every position.
-// `range` holds all of those values.
+// A recipe with a seed, which has a value at every position. `range` holds all of those values.
 pub type Field<n> { plan: Plan<n>, tiling: Tiling<n>, pub readonly range: Bounds }
+  claim every at: [F64; n] {
+    if is_position(at) and @tiling.wrap(at) returns wrapped and @plan.value(wrapped) returns value {
+      @range.has(value) and value.is_finite()
+    }
+  }
 
 pub fn Recipe.field<n>(self, seed: Int) -> Field<n> fails Problem {
   require 1 <= n <= 4
@@ -199,8 +203,17 @@ pub fn Recipe.field<n>(self, seed: Int) -> Field<n> fails Problem {
 
   // Bounding all of space also shows that no position can make anything overflow.
   everywhere = [Interval { low: -max_coordinate, high: max_coordinate }; n]
-  range = plan.bounds(everywhere)
-  Field { plan, tiling: Tiling { periods }, range: Bounds { low: range.low, high: range.high } }
+  tiles = Tiling { periods }
+  range = tiles.bounds(plan, everywhere)
+  prove every at: [F64; n] {
+    if is_position(at) and tiles.wrap(at) returns wrapped and plan.value(wrapped) returns value {
+      range.encloses(value)
+    }
+  } by {
+    tiling.bounds_hold(tiles, plan, everywhere, at)
+  }
+
+  Field { plan, tiling: tiles, range: Bounds { low: range.low, high: range.high } }
 }
 
 // The whole number of units after which the field repeats along an axis, if it does. Whole-number
@@ -212,11 +225,29 @@ pub fn Field.period<n>(self, axis: Int) -> Period? {
   @tiling.periods[axis]
 }
 
+// Along each axis, `a` and `b` are the same, or are whole numbers a whole number of periods apart.
+pub proof fn repeats_exactly<n>(field: Field<n>, a: [F64; n], b: [F64; n]) {
+  require 1 <= n <= 4,
+    is_position(a),
+    is_position(b),
+    every axis in 0..n {
+      identical(a[axis], b[axis])
+        or (field.period(axis) is some(period)
+          and tiling.are_periods_apart(a[axis], b[axis], period))
+    }
+
+  claim if field.value(a) returns x and field.value(b) returns y { identical(x, y) }
+  claim if field.sample(a) returns x and field.sample(b) returns y { identical(x, y) }
+
+  tiling.repeats(field.tiling, a, b)
+}
+
 // Says whether a field can be asked about this position. NaN and the infinities are ruled out.
 pub fn is_position<n>(at: [F64; n]) -> Bool { at.all(x => -max_coordinate <= x <= max_coordinate) }
 
 pub fn Field.value<n>(self, at: [F64; n]) -> F64 {
   require 1 <= n <= 4, is_position(at)
+  claim @range.has(result) and result.is_finite()
 
   @plan.value(@tiling.wrap(at))
 }
@@ -235,10 +266,17 @@ pub fn is_box<n>(low: [F64; n], high: [F64; n]) -> Bool {
   is_position(low) and is_position(high) and every axis in 0..n { low[axis] <= high[axis] }
 }
 
+pub spec fn is_inside<n>(at: [F64; n], low: [F64; n], high: [F64; n]) -> Bool {
+  every axis in 0..n { low[axis] <= at[axis] <= high[axis] }
+}
+
 // Holds what `value` gives at every position in a box, rounding included. The bounds may be wider
 // than the values are, and close in on them as the box shrinks.
 pub fn Field.bounds<n>(self, low: [F64; n], high: [F64; n]) -> Bounds {
   require 1 <= n <= 4, is_box(low, high)
+  claim every at: [F64; n] {
+    if is_inside(at, low, high) and @value(at) returns value { result.has(value) }
+  }
 
   var box = [Interval { low: 0.0, high: 0.0 }; n]
   for axis in 0..n { box[axis] = Interval { low: low[axis], high: high[axis] } }
@@ -246,6 +284,12 @@ pub fn Field.bounds<n>(self, low: [F64; n], high: [F64; n]) -> Bounds {
   // All of space was bounded without overflow, so a box in it can only fail by a margin's width at
   // the very limit. The range is still a true answer there.
   bounds = @tiling.bounds(@plan, box) catch _ { return @range }
+  prove every at: [F64; n] {
+    if is_inside(at, low, high) and @value(at) returns value { bounds.has(value) }
+  } by {
+    tiling.bounds_hold(@tiling, @plan, box, at)
+  }
+
   Bounds { low: bounds.low, high: bounds.high }
 }
 
@@ -253,6 +297,11 @@ pub fn Field.bounds<n>(self, low: [F64; n], high: [F64; n]) -> Bounds {
 // every one is less.
 pub fn Field.side<n>(self, low: [F64; n], high: [F64; n], threshold: F64) -> Side {
   require 1 <= n <= 4, is_box(low, high)
+  claim every at: [F64; n] {
+    if is_inside(at, low, high) and @value(at) returns value {
+      (result != :above or value > threshold) and (result != :below or value < threshold)
+    }
+  }
 
   bounds = @bounds(low, high)
   if bounds.low > threshold { :above } else if bounds.high < threshold { :below } else { :unsure }

@@ -1,39 +1,35 @@
-// This file is only here for its proofs. Generic code is proved for the sizes that it's used with.
-import ./core/interval { Interval, encloses }
-import ./core/plan { Plan }
+// This file is only here for its proofs. Generic code is proved for the sizes that it's used with,
+// so this uses the package in each number of dimensions.
+import ./noise { Recipe, Side }
 
-pub proof fn bounds_hold_1d(recipe: Plan<1>, box: [Interval; 1], at: [F64; 1]) {
-  require encloses(box, at)
-  claim if recipe.bounds(box) returns bounds and recipe.value(at) returns value {
-    bounds.has(value)
-  }
+fn ask<n>(recipe: Recipe<n>, seed: Int, low: [F64; n], high: [F64; n]) -> Side {
+  require noise.is_box(low, high)
 
-  plan.bounds_hold(recipe, box, at)
+  field = recipe.field(seed)
+  proof noise.repeats_exactly(field, low, low)
+  field.side(low, high, field.value(low))
 }
 
-pub proof fn bounds_hold_2d(recipe: Plan<2>, box: [Interval; 2], at: [F64; 2]) {
-  require encloses(box, at)
-  claim if recipe.bounds(box) returns bounds and recipe.value(at) returns value {
-    bounds.has(value)
-  }
+pub fn ask_1d(recipe: Recipe<1>, seed: Int, low: [F64; 1], high: [F64; 1]) -> Side {
+  require noise.is_box(low, high)
 
-  plan.bounds_hold(recipe, box, at)
+  ask(recipe, seed, low, high)
 }
 
-pub proof fn bounds_hold_3d(recipe: Plan<3>, box: [Interval; 3], at: [F64; 3]) {
-  require encloses(box, at)
-  claim if recipe.bounds(box) returns bounds and recipe.value(at) returns value {
-    bounds.has(value)
-  }
+pub fn ask_2d(recipe: Recipe<2>, seed: Int, low: [F64; 2], high: [F64; 2]) -> Side {
+  require noise.is_box(low, high)
 
-  plan.bounds_hold(recipe, box, at)
+  ask(recipe, seed, low, high)
 }
 
-pub proof fn bounds_hold_4d(recipe: Plan<4>, box: [Interval; 4], at: [F64; 4]) {
-  require encloses(box, at)
-  claim if recipe.bounds(box) returns bounds and recipe.value(at) returns value {
-    bounds.has(value)
-  }
+pub fn ask_3d(recipe: Recipe<3>, seed: Int, low: [F64; 3], high: [F64; 3]) -> Side {
+  require noise.is_box(low, high)
 
-  plan.bounds_hold(recipe, box, at)
+  ask(recipe, seed, low, high)
+}
+
+pub fn ask_4d(recipe: Recipe<4>, seed: Int, low: [F64; 4], high: [F64; 4]) -> Side {
+  require noise.is_box(low, high)
+
+  ask(recipe, seed, low, high)
 }

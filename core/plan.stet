@@ -11,11 +11,13 @@ import ./sample { Sample, weighted_sum }
 
 pub type Plan<n> =
   | constant(Bounded)
-  | coordinate(Int, Axis)
+  | coordinate(AxisIndex<n>, Axis)
   | basic(Basic<n>)
   | join(Join, Plan<n>, Plan<n>)
   | fold(Fold, Plan<n>)
   | warp(Pushes<n>, Plan<n>)
+
+pub type AxisIndex<n> = Int where 0 <= it < n
 
 // How far a warp moves the position along each axis.
 pub type Pushes<n> = List<Plan<n>> where it.size == n

@@ -5,11 +5,11 @@ import ./hash { Purpose }
 import ./limits { bounded }
 import ./operations { Fold, Join }
 import ./periods { Rhythm }
-import ./plan { Plan }
+import ./plan { AxisIndex, Plan }
 
 pub type Step<n> =
   | constant(F64)
-  | coordinate(Int)
+  | coordinate(AxisIndex<n>)
   | basic(Kind)
   | join(Join, Step<n>, Step<n>)
   | fold(Fold, Step<n>)

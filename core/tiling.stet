@@ -1,5 +1,7 @@
 // A repeating lattice only repeats to within rounding, since positions a period apart round
 // differently. To make it exact, a field first moves each position into the tile at the origin.
+part proofs/tiling
+
 import ./interval { Interval }
 import ./periods { Period }
 import ./plan { Plan }
@@ -21,8 +23,16 @@ pub inline fn Tiling.wrap<n>(self, at: [F64; n]) -> [F64; n] {
 // The whole part is wrapped as an integer, so that it's exact.
 fn wrap(x: F64, period: Period) -> F64 { F64(Int(x.floor()).floor_mod(period)) + (x - x.floor()) }
 
+fn tile_of(x: F64, period: Period) -> Int { Int(x.floor()).floor_div(period) }
+
 // Holds the plan's value at every position in a box, once that position is wrapped.
 pub fn Tiling.bounds<n>(self, plan: Plan<n>, box: [Interval; n]) -> Interval {
+  (first, rest) = @wrap_box(box)
+  bounds_of_parts(plan, first, rest, 0)
+}
+
+// Returns the first part along each axis, and any second part.
+fn Tiling.wrap_box<n>(self, box: [Interval; n]) -> ([Interval; n], [Interval?; n]) {
   var first = box, rest: [Interval?; n] = [none; n]
   for axis in 0..n {
     if @periods[axis] is some(period) {
@@ -30,13 +40,13 @@ pub fn Tiling.bounds<n>(self, plan: Plan<n>, box: [Interval; n]) -> Interval {
     }
   }
 
-  bounds_of_parts(plan, first, rest, 0)
+  (first, rest)
 }
 
 // An interval that crosses one seam wraps to two parts.
 fn wrap_interval(xs: Interval, period: Period) -> (Interval, Interval?) {
   (low, high) = (wrap(xs.low, period), wrap(xs.high, period))
-  match Int(xs.high.floor()).floor_div(period) - Int(xs.low.floor()).floor_div(period) {
+  match tile_of(xs.high, period) - tile_of(xs.low, period) {
     0 => (Interval { low, high }, none)
     1 => (Interval { low, high: F64(period) }, Interval { low: 0.0, high })
     else => (Interval { low: 0.0, high: F64(period) }, none)
@@ -55,7 +65,12 @@ fn bounds_of_parts<n>(
 
   if axis == n { return plan.bounds(box) }
   first = bounds_of_parts(plan, box, rest, axis + 1)
-  var other = copy box
-  other[axis] = rest[axis] else return first
-  first.hull(bounds_of_parts(plan, other, rest, axis + 1))
+  part = rest[axis] else return first
+  first.hull(bounds_of_parts(plan, with_interval(box, axis, part), rest, axis + 1))
+}
+
+inline fn with_interval<n>(box: [Interval; n], axis: Int, xs: Interval) -> [Interval; n] {
+  var changed = box
+  changed[axis] = xs
+  changed
 }

@@ -9,9 +9,7 @@ pub proof fn bounds_hold<n>(plan: Plan<n>, box: [Interval; n], at: [F64; n]) {
 
   unfold Plan.bounds
   unfold Plan.value
-  if plan is :coordinate(index, axis) and 0 <= index < n {
-    lattice.axis_bounds_hold(axis, box[index], at[index])
-  }
+  if plan is :coordinate(index, axis) { lattice.axis_bounds_hold(axis, box[index], at[index]) }
 
   if plan is :basic(noise) { basic.bounds_hold(noise, box, at) }
   if plan is :join(join, a, b)
