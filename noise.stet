@@ -256,7 +256,9 @@ pub fn Field.value<n>(self, at: [F64; n]) -> F64 {
 // comparing nearby values. On a crease, such as a fold makes, it's the slope of one of the sides.
 pub fn Field.sample<n>(self, at: [F64; n]) -> Sample<n> {
   require 1 <= n <= 4, is_position(at)
+  claim if @value(at) returns value { identical(result.value, value) }
 
+  proof plan.sample_has_value(@plan, @tiling.wrap(at))
   @plan.sample(@tiling.wrap(at))
 }
 

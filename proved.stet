@@ -7,7 +7,7 @@ fn ask<n>(recipe: Recipe<n>, seed: Int, low: [F64; n], high: [F64; n]) -> Side {
 
   field = recipe.field(seed)
   proof noise.repeats_exactly(field, low, low)
-  field.side(low, high, field.value(low))
+  field.side(low, high, field.sample(low).value + field.value(low))
 }
 
 pub fn ask_1d(recipe: Recipe<1>, seed: Int, low: [F64; 1], high: [F64; 1]) -> Side {

@@ -21,6 +21,8 @@ inline fn Basic.value_at<n>(self, spot: Spot<n>) -> F64 {
 }
 
 pub fn Basic.sample<n>(self, at: [F64; n]) -> Sample<n> {
+  claim identical(result.value, @value(at))
+
   spot = @lattice.locate(at)
   var sample = match @kind {
     :gradient => gradient.sample(@lattice, spot)

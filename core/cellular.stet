@@ -43,6 +43,8 @@ pub fn value<n>(lattice: Lattice<n>, measure: Measure, spot: Spot<n>) -> F64 {
 
 // The same value as `value` gives, with its slope for each cell moved.
 pub fn sample<n>(lattice: Lattice<n>, measure: Measure, spot: Spot<n>) -> Sample<n> {
+  claim identical(result.value, value(lattice, measure, spot))
+
   search = Search.new(lattice, measure, spot.cell, spot.fraction, spot.fraction)
   found = search.run()
 

@@ -111,6 +111,8 @@ pub inline fn sample<n>(lattice: Lattice<n>, spot: Spot<n>) -> Sample<n> {
 }
 
 fn blend_sample<n, axis>(sides: Sides<n>, corner: u64, offset: [F64; n]) -> Sample<n> {
+  claim identical(result.value, blend<n, axis>(sides, corner, offset))
+
   if axis == n {
     var slope = [0.0; n]
     for along in 0..n { slope[along] = direction<n>(corner)[along] }

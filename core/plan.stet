@@ -53,15 +53,7 @@ pub fn Plan.sample<n>(self, at: [F64; n]) -> Sample<n> {
     :fold(fold, inner) => fold.sample(inner.sample(at))
     :warp(pushes, inner) => {
       (moved, push_slopes) = pushed_with_slopes(pushes, at)
-      there = inner.sample(moved)
-
-      // A step along one axis also changes each push, so the chain rule adds a term for each.
-      var slope = there.slope
-      for axis in 0..n {
-        slope = weighted_sum(1.0, slope, there.slope[axis], push_slopes[axis])
-      }
-
-      Sample { value: there.value, slope }
+      chained(inner.sample(moved), push_slopes)
     }
   }
 }
@@ -76,6 +68,16 @@ fn pushed_with_slopes<n>(pushes: Pushes<n>, at: [F64; n]) -> ([F64; n], [[F64; n
   }
 
   (moved, slopes)
+}
+
+// A step along one axis also changes each push, so the chain rule adds a term for each.
+fn chained<n>(there: Sample<n>, push_slopes: [[F64; n]; n]) -> Sample<n> {
+  var slope = there.slope
+  for axis in 0..n {
+    slope = weighted_sum(1.0, slope, there.slope[axis], push_slopes[axis])
+  }
+
+  Sample { value: there.value, slope }
 }
 
 // Holds the value at every position in a box. Fails if a number on the way could be too large.

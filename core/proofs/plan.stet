@@ -40,3 +40,43 @@ pub proof fn bounds_hold<n>(plan: Plan<n>, box: [Interval; n], at: [F64; n]) {
     bounds_hold(inner, moved_box, moved)
   }
 }
+
+pub proof fn sample_has_value<n>(plan: Plan<n>, at: [F64; n]) {
+  require 1 <= n <= 4
+  claim if plan.sample(at) returns sample and plan.value(at) returns value {
+    identical(sample.value, value)
+  }
+
+  unfold Plan.sample
+  unfold Plan.value
+  cases plan
+  if plan is :basic(noise) and noise.sample(at) returns sample and noise.value(at) returns value {
+    prove identical(sample.value, value)
+  }
+
+  if plan is :join(join, a, b)
+      and a.sample(at) returns x
+      and b.sample(at) returns y
+      and a.value(at) returns u
+      and b.value(at) returns v {
+    sample_has_value(a, at)
+    sample_has_value(b, at)
+    prove identical(join.sample(x, y).value, join.value(u, v))
+  }
+
+  if plan is :fold(fold, inner) and inner.sample(at) returns x and inner.value(at) returns u {
+    sample_has_value(inner, at)
+    prove identical(fold.sample(x).value, fold.value(u))
+  }
+
+  if plan is :warp(pushes, inner)
+      and pushed_with_slopes(pushes, at) returns (same, _)
+      and pushed(pushes, at) returns moved {
+    prove every axis in 0..n { identical(same[axis], moved[axis]) } by {
+      sample_has_value(pushes[axis], at)
+    }
+
+    prove identical(same, moved)
+    sample_has_value(inner, moved)
+  }
+}
