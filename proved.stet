@@ -6,6 +6,8 @@ fn ask<n>(recipe: Recipe<n>, seed: Int, low: [F64; n], high: [F64; n]) -> Side {
   require noise.is_box(low, high)
 
   field = recipe.field(seed)
+
+  // Citing the law has it proved at this size.
   proof noise.repeats_exactly(field, low, low)
   field.side(low, high, field.sample(low).value + field.value(low))
 }

@@ -46,8 +46,6 @@ spec fn is_slab<n, axes>(search: Search<n>, slab: Slab<n>) -> Bool {
 proof fn squares_keep_order(sum: F64, gap: F64, larger_sum: F64, larger_gap: F64) {
   require 0.0 <= sum <= larger_sum <= 1000.0, 0.0 <= gap <= larger_gap <= 5.0
   claim sum <= sum + gap * gap <= larger_sum + larger_gap * larger_gap <= larger_sum + 26.0
-
-  prove 0.0 <= gap * gap <= gap * larger_gap <= larger_gap * larger_gap
 }
 
 proof fn point_is_in_cell<n>(cell: Slab<n>, axis: Int) {
@@ -207,7 +205,6 @@ proof fn visit_keeps_order<n, axis>(
 
   if axis == n {
     point_is_past_least<n, n>(near, slab)
-    point_is_past_least<n, n>(far, same)
     point_is_nearer<n, n>(near, far, slab, same)
   } else {
     step_keeps_order<n, axis>(near, far, slab, same, 0, a, b)

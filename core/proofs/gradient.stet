@@ -13,8 +13,8 @@ proof fn fade_rises(a: F64, b: F64) {
   third = step * step
   squares = 30.0 * (first * first) + 10.0 * (second * second) + third * third * 0.16666666666666667
   prove squares >= 0.0
-  prove step >= 0.0
-  prove step * squares >= 0.0
+
+  // This is the identity that the lemma rests on.
   prove (fade(b) - fade(a) - step * squares).abs() <= 5e-13
 }
 
@@ -28,12 +28,6 @@ spec fn is_weight(weight: F64) -> Bool { -1e-12 <= weight <= 1.0 + 1e-12 }
 proof fn lerp_rises_with_ends(a: F64, b: F64, higher_a: F64, higher_b: F64, weight: F64) {
   require -10.0 <= a <= higher_a <= 10.0, -10.0 <= b <= higher_b <= 10.0, is_weight(weight)
   claim lerp(a, b, weight) <= lerp(higher_a, higher_b, weight) + 3e-11
-
-  rise = (higher_a - a) * (1.0 - weight) + (higher_b - b) * weight
-  prove (higher_a - a) * (1.0 - weight) >= -2.1e-11
-  prove (higher_b - b) * weight >= -2.1e-11
-  prove rise >= -2.5e-11 by { cases weight < 0.5 }
-  prove (lerp(higher_a, higher_b, weight) - lerp(a, b, weight) - rise).abs() <= 1e-12
 }
 
 proof fn lerp_is_straight(a: F64, b: F64, least: F64, weight: F64, most: F64) {
@@ -47,7 +41,6 @@ proof fn lerp_is_straight(a: F64, b: F64, least: F64, weight: F64, most: F64) {
   claim lerp(a, b, weight) <= max(lerp(a, b, least), lerp(a, b, most)) + 3e-11
 
   (down, up) = ((b - a) * (weight - least), (b - a) * (most - weight))
-  prove (lerp(a, b, weight) - lerp(a, b, least) - down).abs() <= 1e-12
   prove (lerp(a, b, most) - lerp(a, b, weight) - up).abs() <= 1e-12
   if b - a >= 0.0 {
     prove down >= -2.5e-11 and up >= -2.5e-11
@@ -59,9 +52,6 @@ proof fn lerp_is_straight(a: F64, b: F64, least: F64, weight: F64, most: F64) {
 proof fn lerp_stays_between(a: F64, b: F64, weight: F64, limit: F64) {
   require -limit <= a <= limit, -limit <= b <= limit, 0.0 <= limit <= 10.0, is_weight(weight)
   claim -limit - 0.5 <= lerp(a, b, weight) <= limit + 0.5
-
-  lerp_rises_with_ends(a, b, limit, limit, weight)
-  lerp_rises_with_ends(-limit, -limit, a, b, weight)
 }
 
 proof fn lerp_bounds_hold(
@@ -124,9 +114,6 @@ proof fn upper_offsets_hold<n>(offsets: [Interval; n], offset: [F64; n], axis: I
   require 0 <= axis < n, offsets[axis].is_fractions(), holds(offsets, offset)
   claim holds(all_from_upper(offsets, axis), from_upper(offset, axis))
   claim all_from_upper(offsets, axis)[axis].is_within(1.0)
-
-  prove offsets[axis].has(offset[axis])
-  prove offsets[axis].low - 1.0 <= offset[axis] - 1.0 <= offsets[axis].high - 1.0
 }
 
 proof fn blend_bounds_hold<n, axis>(

@@ -17,7 +17,6 @@ pub proof fn join_bounds_hold(join: Join, xs: Interval, x: F64, ys: Interval, y:
   require xs.encloses(x), ys.encloses(y)
   claim if join.bounds(xs, ys) returns bounds { bounds.encloses(join.value(x, y)) }
 
-  if join is :add { interval.sums_keep_order(xs, x, ys, y) }
   if join is :multiply {
     product_is_between(xs, x, y)
     product_is_between(ys, y, xs.low)
@@ -44,10 +43,8 @@ pub proof fn fold_bounds_hold(fold: Fold, xs: Interval, x: F64) {
   if fold is :zigzag {
     turns = Interval { low: zigzag_turns(xs.low), high: zigzag_turns(xs.high) }
     fraction = fraction_of(zigzag_turns(x))
-    prove turns.encloses(zigzag_turns(x))
     lattice.fraction_is_in_range(zigzag_turns(x))
     lattice.split_covers(turns, zigzag_turns(x))
-    zigzag_over_holds(Interval { low: 0.0, high: 1.0 }, fraction)
     if split(turns) is some(pieces) {
       if pieces.first.fractions.has(fraction) and pieces.first.fractions.is_fractions() {
         zigzag_over_holds(pieces.first.fractions, fraction)

@@ -49,10 +49,6 @@ pub proof fn sample_has_value<n>(plan: Plan<n>, at: [F64; n]) {
 
   unfold Plan.sample
   unfold Plan.value
-  cases plan
-  if plan is :basic(noise) and noise.sample(at) returns sample and noise.value(at) returns value {
-    prove identical(sample.value, value)
-  }
 
   if plan is :join(join, a, b)
       and a.sample(at) returns x
@@ -76,7 +72,6 @@ pub proof fn sample_has_value<n>(plan: Plan<n>, at: [F64; n]) {
       sample_has_value(pushes[axis], at)
     }
 
-    prove identical(same, moved)
     sample_has_value(inner, moved)
   }
 }

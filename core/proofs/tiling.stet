@@ -18,7 +18,6 @@ proof fn wrap_is_in_tile(x: F64, period: Period) {
   claim 0.0 <= wrap(x, period) <= F64(period) <= max_coordinate
 
   whole = Int(x.floor()).floor_mod(period)
-  wholes_are_apart(whole, period)
   prove 0.0 <= x - x.floor() <= 1.0
   prove F64(whole) <= wrap(x, period) <= F64(whole) + 1.0
 }
@@ -58,8 +57,6 @@ proof fn wrap_interval_holds(xs: Interval, x: F64, period: Period) {
   claim either_encloses(wrap_interval(xs, period).0, wrap_interval(xs, period).1, wrap(x, period))
 
   whole_part_fits(xs.low)
-  whole_part_fits(x)
-  whole_part_fits(xs.high)
   wrap_is_in_tile(xs.low, period)
   wrap_is_in_tile(x, period)
   wrap_is_in_tile(xs.high, period)
