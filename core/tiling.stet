@@ -1,5 +1,6 @@
 // A repeating lattice only repeats to within rounding, since positions a period apart round
-// differently. To make it exact, a field first moves each position into the tile at the origin.
+// differently. To make it exact, a field first moves each position into one tile. That tile is
+// centered on the origin, so that positions near it keep their precision however long the period.
 part proofs/tiling
 
 import ./interval { Interval }
@@ -21,9 +22,15 @@ pub inline fn Tiling.wrap<n>(self, at: [F64; n]) -> [F64; n] {
 }
 
 // The whole part is wrapped as an integer, so that it's exact.
-fn wrap(x: F64, period: Period) -> F64 { F64(Int(x.floor()).floor_mod(period)) + (x - x.floor()) }
+fn wrap(x: F64, period: Period) -> F64 { F64(wrap_whole(Int(x.floor()), period)) + (x - x.floor()) }
 
-fn tile_of(x: F64, period: Period) -> Int { Int(x.floor()).floor_div(period) }
+fn wrap_whole(whole: Int, period: Period) -> Int {
+  (whole - start(period)).floor_mod(period) + start(period)
+}
+
+inline fn start(period: Period) -> Int { -(period / 2) }
+
+fn tile_of(x: F64, period: Period) -> Int { (Int(x.floor()) - start(period)).floor_div(period) }
 
 // Holds the plan's value at every position in a box, once that position is wrapped.
 pub fn Tiling.bounds<n>(self, plan: Plan<n>, box: [Interval; n]) -> Interval {
@@ -46,10 +53,11 @@ fn Tiling.wrap_box<n>(self, box: [Interval; n]) -> ([Interval; n], [Interval?; n
 // An interval that crosses one seam wraps to two parts.
 fn wrap_interval(xs: Interval, period: Period) -> (Interval, Interval?) {
   (low, high) = (wrap(xs.low, period), wrap(xs.high, period))
+  tile = Interval { low: F64(start(period)), high: F64(start(period) + period) }
   match tile_of(xs.high, period) - tile_of(xs.low, period) {
     0 => (Interval { low, high }, none)
-    1 => (Interval { low, high: F64(period) }, Interval { low: 0.0, high })
-    else => (Interval { low: 0.0, high: F64(period) }, none)
+    1 => (Interval { low, high: tile.high }, Interval { low: tile.low, high })
+    else => (tile, none)
   }
 }
 

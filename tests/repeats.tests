@@ -2,6 +2,9 @@ import noise { Recipe }
 import random
 import ./helpers { any_recipe, inside, moved, somewhere }
 
+// Where a field wraps its positions, which is where a seam would show.
+fn seam(period: Int) -> F64 { F64(period - period / 2) }
+
 fn check_seams<n>(seed: Int) {
   var rng = random.new(seed)
   period = 1 + rng.below(20)
@@ -13,7 +16,7 @@ fn check_seams<n>(seed: Int) {
   for axis in 0..n {
     var at = somewhere<n>(edit rng, 50.0)
     expect (field.value(moved(at, axis, F64(period))) - field.value(at)).abs() < 1e-9
-    at[axis] = 0.0
+    at[axis] = seam(period)
     (before, after) = (field.sample(moved(at, axis, -1e-11)), field.sample(moved(at, axis, 1e-11)))
     expect (before.value - after.value).abs() < 1e-7
     expect (before.slope[axis] - after.slope[axis]).abs() < 1e-5
@@ -107,23 +110,28 @@ test "a recipe that's made of repeating ones repeats exactly too" {
 }
 
 // A wrong period would still match exactly, but would leave a jump where positions are wrapped.
-test "any recipe is continuous at 0, whatever period it's found to have" (seed: Int) {
+test "any recipe is continuous at its seam, whatever period it's found to have" (seed: Int) {
   var rng = random.new(seed)
   (a, b) = (any_recipe<2>(edit rng, 2, true), any_recipe<2>(edit rng, 2, true))
   (p, q) = (1 + rng.below(9), 1 + rng.below(9))
   stretched = b.repeating(q).stretched(F64(1 + rng.below(30)) / 10.0)
   field = a.repeating(p).octaves(2, lacunarity: 1.9).warped(stretched, 0.5).field(seed)
-  expect field.period(0) is not none
-  expect (field.value([-1e-11, 0.3]) - field.value([1e-11, 0.3])).abs() < 1e-7
+  x = seam(field.period(0) else panic("both parts repeat"))
+  expect (field.value([x - 1e-11, 0.3]) - field.value([x + 1e-11, 0.3])).abs() < 1e-7
 }
 
 test "bounds hold across a seam, and stay close there" (seed: Int) {
   var rng = random.new(seed)
   field = any_recipe<3>(edit rng, 2, can_repeat: true).repeating(10).field(seed)
-  for reach in [0.0, 1e-20, 1e-6, 0.2, 8.0, 25.0] {
-    (low, high) = ([-reach, 10.0 - reach, 3.0], [reach, 10.0, 3.0 + reach])
+  for reach in [0.0, 1e-15, 1e-6, 0.2, 8.0, 25.0] {
+    (low, high) = ([5.0 - reach, -5.0 - reach, -1e-20], [5.0 + reach, -5.0, reach])
     bounds = field.bounds(low, high)
     for _ in 0..8 { expect bounds.has(field.value(inside(edit rng, low, high))) }
     if reach <= 1e-6 { expect bounds.high - bounds.low < 0.01 }
   }
+}
+
+test "a long period costs no precision just below 0" {
+  field = noise.gradient<1>().repeating(1 << 50).field(1)
+  expect field.value([-0.3]) != field.value([-0.300001])
 }

@@ -4,8 +4,8 @@ part of tiling
 pub spec fn is_coordinate(x: F64) -> Bool { -max_coordinate <= x <= max_coordinate }
 
 proof fn wholes_are_apart(a: Int, b: Int) {
-  require 0 <= a < b <= 1 << 53
-  claim 0.0 <= F64(a) and F64(a) + 1.0 <= F64(b) <= max_coordinate
+  require -(1 << 53) <= a < b <= 1 << 53
+  claim -max_coordinate <= F64(a) and F64(a) + 1.0 <= F64(b) <= max_coordinate
 }
 
 proof fn whole_part_fits(x: F64) {
@@ -15,9 +15,12 @@ proof fn whole_part_fits(x: F64) {
 
 proof fn wrap_is_in_tile(x: F64, period: Period) {
   require is_coordinate(x)
-  claim 0.0 <= wrap(x, period) <= F64(period) <= max_coordinate
+  claim -max_coordinate <= F64(start(period)) <= wrap(x, period)
+  claim wrap(x, period) <= F64(start(period) + period) <= max_coordinate
 
-  whole = Int(x.floor()).floor_mod(period)
+  whole = wrap_whole(Int(x.floor()), period)
+  wholes_are_apart(whole, start(period) + period)
+  prove F64(start(period)) <= F64(whole)
   prove 0.0 <= x - x.floor() <= 1.0
   prove F64(whole) <= wrap(x, period) <= F64(whole) + 1.0
 }
@@ -37,14 +40,14 @@ proof fn wrap_keeps_order(x: F64, y: F64, period: Period) {
 
   (a, b) = (Int(x.floor()), Int(y.floor()))
   prove a <= b
-  tiles_keep_order(a, b, period)
+  tiles_keep_order(a - start(period), b - start(period), period)
   prove 0.0 <= x - x.floor() <= 1.0 and 0.0 <= y - y.floor() <= 1.0
   if a == b {
     prove x - x.floor() <= y - y.floor()
   } else if tile_of(x, period) == tile_of(y, period) {
-    wholes_are_apart(a.floor_mod(period), b.floor_mod(period))
-    prove wrap(x, period) <= F64(a.floor_mod(period)) + 1.0
-    prove F64(b.floor_mod(period)) <= wrap(y, period)
+    wholes_are_apart(wrap_whole(a, period), wrap_whole(b, period))
+    prove wrap(x, period) <= F64(wrap_whole(a, period)) + 1.0
+    prove F64(wrap_whole(b, period)) <= wrap(y, period)
   }
 }
 
@@ -130,7 +133,7 @@ proof fn wrap_repeats(x: F64, y: F64, period: Period) {
   require are_periods_apart(x, y, period)
   claim identical(wrap(x, period), wrap(y, period))
 
-  prove Int(x).floor_mod(period) == Int(y).floor_mod(period)
+  prove wrap_whole(Int(x), period) == wrap_whole(Int(y), period)
 }
 
 pub proof fn repeats<n>(tiles: Tiling<n>, a: [F64; n], b: [F64; n]) {
