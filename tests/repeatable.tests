@@ -1,3 +1,4 @@
+import noise
 import random
 import ./helpers { any_recipe, somewhere }
 
@@ -13,4 +14,16 @@ test "the order of asking makes no difference" (seed: Int) {
     expect again.sample(at).value.bits() == values[i]
     expect field.value(at).bits() == values[i]
   }
+}
+
+fn everything<n>() -> F64 {
+  hills = noise.gradient<n>()
+  mixed = hills.octaves(3).plus(noise.cellular<n>(:border).reseeded(2)).warped(hills, 0.4)
+  mixed.stretched(7.0).repeating(64).field(2027).value([-12.5; n])
+}
+
+// Users keep only a seed, so a change to these values would change the worlds that they've made.
+test "values are the same in every run and every version" {
+  expect [everything<1>(), everything<2>(), everything<3>(), everything<4>()]
+    == [0.376292673204467, 0.20668594636033, 0.7037416590477299, -0.06575737681221283]
 }
