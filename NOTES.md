@@ -14,3 +14,19 @@
 4. I never see a jump: not between cells, and not where a repeat starts again.
 5. A slope tells me how the value really changes there, and comes with that same value.
 6. I never get a value that's infinite or not a number.
+
+## Other rules
+- A box includes its faces. One that touches a threshold is neither above nor below it, and every
+  box is unsure against a NaN.
+- On a crease, the slope is that of one side. At a cellular noise's own point, that point's distance
+  has a slope of 0.
+- A slope can overflow, unlike a value, but only if a recipe multiplies it past 1e308.
+- Each noise's lattice is moved by a seeded part of a cell, so whole-number positions aren't all 0.
+- More octaves keep the first layer's shapes. Octaves of a repeating recipe keep its period.
+- Stretching a repeating recipe stretches its period, and combining two gives their least common
+  multiple. A period that isn't whole is reported as its least whole multiple, so 7.5 gives 15. If
+  that takes over 1,000 repeats, or is over 2^53, the field has no period.
+- A repeat inside another is resized, so that a whole number of its periods fit in the outer one.
+- Detail fades with distance from the origin, as a float's does. Past 2^52 cells, a noise no longer
+  varies smoothly.
+- A seed's values are part of the interface: changing them changes users' worlds.

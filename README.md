@@ -1,2 +1,96 @@
 # noise
-Gradient and cellular noise in one to four dimensions, combined through recipes.
+Gradient and cellular noise in one to four dimensions, for terrain, clouds, wood grain and camera
+shake. You build a **recipe**, which is an ordinary value, and give it a seed to get a **field**. A
+field gives values and slopes, and guaranteed bounds over any box, so that you can skip areas that
+are wholly above or below a threshold.
+
+Add it to a program with `stet add FOLDER me/noise`.
+
+```stet
+import me/noise
+
+fn main() {
+  // Hills that are about 200 wide and up to 80 high, with finer detail and bent ridges.
+  hills = noise.gradient<2>()
+  terrain = hills.octaves(5).warped(hills, 0.3).stretched(200.0).scaled(80.0).field(42)
+
+  height = terrain.value([10.0, 25.5])
+  slope = terrain.sample([10.0, 25.5]).slope
+  Console.print("The ground is at {height}, and rises {slope[0]} for each step east.")
+
+  match terrain.side([0.0, 0.0], [4.0, 4.0], threshold: -30.0) {
+    :above => Console.print("This chunk is all dry.")
+    :below => Console.print("This chunk is all under water.")
+    :unsure => Console.print("This chunk may have a shore, so split it or sample it.")
+  }
+
+  // A texture that tiles every 256 pixels.
+  stones = noise.cellular<2>(:border).stretched(32.0).repeating(256).field(42)
+  Console.print("{stones.value([3.0, 7.0]) == stones.value([259.0, 7.0])}")
+}
+```
+
+demo/main.stet draws a map and skips the open sea. demo/gallery.stet draws clouds, mountains, smoke,
+wood, paving and a tile. Build either with, for example, `stet build demo/main.stet -o tmp/demo`.
+
+## Recipes
+`n` is the number of dimensions, and a position is an `[F64; n]`. noise.stet describes each call.
+
+| To | Call |
+|-|-|
+| Start with smooth noise, from -1 to 1 | `gradient<n>()` |
+| Start with distances to scattered points, from 0 to 2 | `cellular<n>(:nearest)`, `:second` or `:border` |
+| Start with a number, or with the position along an axis | `constant<n>(value)`, `coordinate<n>(axis)` |
+| Combine two recipes | `plus`, `minus`, `times`, `min`, `max` |
+| Change the values | `scaled(factor)`, `raised(amount)`, `clamped(low, high)` |
+| Fold the values | `abs()`, `ridged()`, `zigzag()` |
+| Resize or move the pattern, whose cells start 1 wide | `stretched(factor)`, `stretched_axes(factors)`, `shifted(to)` |
+| Add finer layers | `octaves(count, gain: 0.5, lacunarity: 2.0)` |
+| Bend the pattern | `warped(push, distance)`, `warped_axes(pushes)` |
+| Repeat with no seam | `repeating(period)`, `repeating_axes([256, none])` |
+| Get an unrelated pattern | `reseeded(number)` |
+
+- A recipe that's used twice has the same pattern both times, unless you reseed one of them.
+  `octaves` and `warped` do that for you.
+- `repeating` resizes each noise to the nearest size that puts a whole number of cells in a period.
+- `field(seed)` fails with `:cannot_repeat` if a recipe repeats along an axis whose `coordinate` it
+  uses, and with `:out_of_range` if its numbers are so extreme that one could pass 1e50.
+
+## Fields
+| Call | What it gives |
+|-|-|
+| `value(at)` | The value at a position |
+| `sample(at)` | That same `value`, and its `slope` along each axis |
+| `bounds(low, high)` | A `low` and a `high` that hold every value in the box with those corners |
+| `side(low, high, threshold)` | `:above` or `:below` if the whole box is, and otherwise `:unsure` |
+| `range` | Bounds for all of space |
+| `period(axis)` | The whole number after which the field repeats, or none |
+
+Coordinates run from -2^53 to 2^53. Passing NaN, a larger one or a box whose corners are out of
+order panics, so test outside input with `is_position` or `is_box`.
+
+Bounds are safe but not tight, so `:unsure` doesn't mean that a box crosses the threshold. For five
+octaves in 2D they're four or five times as wide as the true range. A noise whose cells are much
+smaller than the box counts for its whole range. So split an unsure box, as the demo does.
+
+One layer of gradient noise takes roughly 20 ns in 2D and 40 ns in 3D, and cellular noise three or
+four times that. A small box's bounds cost about five values. bench/main.stet measures these.
+
+## What's proved
+These hold for every recipe and seed, in each of the four dimensions, with floating-point rounding
+included. They're about calls that return.
+- Every value in a box is within the box's bounds. A box is `:above` or `:below` only if every value
+  in it is.
+- Every value is finite, and within the field's `range`.
+- If a field has a period, whole-number positions that are a whole number of periods apart have the
+  identical value and slope. Working out the period from the recipe is only tested.
+- `sample` gives the identical value to `value`.
+
+The order of asking can't matter, since a field never changes and the package uses no clock, random
+source or other state.
+
+## What's only tested
+- That each step of a recipe does what it says, and that both noises agree with plain versions.
+- That slopes match how the values change, and that nothing jumps between cells or at a seam.
+- That bounds are close enough to be useful.
+- That valid arguments cause no panic. Arguments are checked on every call.

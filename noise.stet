@@ -225,7 +225,8 @@ pub fn Field.period<n>(self, axis: Int) -> Period? {
   @tiling.periods[axis]
 }
 
-// Along each axis, `a` and `b` are the same, or are whole numbers a whole number of periods apart.
+// Two positions match exactly if, along each axis, they're the same or are whole numbers that are a
+// whole number of periods apart.
 pub proof fn repeats_exactly<n>(field: Field<n>, a: [F64; n], b: [F64; n]) {
   require 1 <= n <= 4,
     is_position(a),
@@ -283,8 +284,8 @@ pub fn Field.bounds<n>(self, low: [F64; n], high: [F64; n]) -> Bounds {
   var box = [Interval { low: 0.0, high: 0.0 }; n]
   for axis in 0..n { box[axis] = Interval { low: low[axis], high: high[axis] } }
 
-  // All of space was bounded without overflow, so a box in it can only fail by a margin's width at
-  // the very limit. The range is still a true answer there.
+  // All of space was bounded without overflow, so only rounding at the very limit could make a box
+  // in it overflow. The range is still a true answer then.
   bounds = @tiling.bounds(@plan, box) catch _ { return @range }
   prove every at: [F64; n] {
     if is_inside(at, low, high) and @value(at) returns value { bounds.has(value) }

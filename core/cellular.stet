@@ -41,7 +41,7 @@ pub fn value<n>(lattice: Lattice<n>, measure: Measure, spot: Spot<n>) -> F64 {
   measure.of(Search.new(lattice, measure, spot.cell, spot.fraction, spot.fraction).run())
 }
 
-// The same value as `value` gives, with its slope for each cell moved.
+// The same value as `value` gives, with its slope per cell.
 pub fn sample<n>(lattice: Lattice<n>, measure: Measure, spot: Spot<n>) -> Sample<n> {
   claim identical(result.value, value(lattice, measure, spot))
 

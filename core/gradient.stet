@@ -104,7 +104,7 @@ fn ramp<n, axes>(toward: [Component; 4], offset: [F64; n]) -> F64 {
   if axes == 1 { last } else { ramp<n, axes - 1>(toward, offset) + last }
 }
 
-// The same value as `value` gives, with its slope for each cell moved.
+// The same value as `value` gives, with its slope per cell.
 pub inline fn sample<n>(lattice: Lattice<n>, spot: Spot<n>) -> Sample<n> {
   blended = blend_sample<n, 0>(sides_of(lattice, spot.cell), lattice.key, spot.fraction)
   Sample { value: scaled<n>(blended.value), slope: multiple(scales[n - 1], blended.slope) }

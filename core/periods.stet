@@ -5,8 +5,7 @@ pub type Rhythm = flat | repeats(F64) | irregular
 
 pub type Period = Int where 1 <= it <= 1 << 53
 
-// A length such as 7.5 has a whole multiple, but one that only has a larger one than this is taken
-// to have none.
+// How many repeats of a length such as 7.5 are tried, in looking for a whole number of units.
 const max_multiple = 1000
 
 pub fn Rhythm.length(self) -> F64? {
