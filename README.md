@@ -73,8 +73,8 @@ Bounds are safe but not tight, so `:unsure` doesn't mean that a box crosses the 
 octaves in 2D they're four or five times as wide as the true range. A noise whose cells are much
 smaller than the box counts for its whole range. So split an unsure box, as the demo does.
 
-One layer of gradient noise takes roughly 20 ns in 2D and 40 ns in 3D, and cellular noise three or
-four times that. A small box's bounds cost about five values. bench/main.stet measures these.
+One layer of gradient noise takes roughly 25 ns in 2D and 50 ns in 3D, and cellular noise three to
+five times that. A small box's bounds cost about five values. bench/main.stet measures these.
 
 ## What's proved
 These hold for every recipe and seed, in each of the four dimensions, with floating-point rounding

@@ -17,6 +17,8 @@ import ./core/tiling { Tiling }
 // The largest size of a coordinate. Past it, a float can't hold every whole number.
 pub const max_coordinate = tiling.max_coordinate
 
+const least_positive = 5e-324
+
 pub type Finite = F64 where it.is_finite()
 pub type Positive = Finite where it > 0.0
 pub type Period = periodic.Period
@@ -125,14 +127,14 @@ pub fn Recipe.stretched<n>(take self, factor: Positive) -> Recipe<n> {
 
 // Stretches each axis by its own factor, as for the long fibers of wood.
 pub fn Recipe.stretched_axes<n>(take self, factors: [F64; n]) -> Recipe<n> {
-  require factors.all(factor => factor.is_finite() and factor > 0.0)
+  require are_between(factors, [least_positive; n], [F64.max_value(); n])
 
   Recipe { step: :stretch(factors, @step) }
 }
 
 // Moves every feature, so that what was at the origin is at `to`.
 pub fn Recipe.shifted<n>(take self, to: [F64; n]) -> Recipe<n> {
-  require to.all(x => x.is_finite())
+  require are_between(to, [-F64.max_value(); n], [F64.max_value(); n])
 
   Recipe { step: :shift(to, @step) }
 }
@@ -243,8 +245,24 @@ pub proof fn repeats_exactly<n>(field: Field<n>, a: [F64; n], b: [F64; n]) {
   tiling.repeats(field.tiling, a, b)
 }
 
+// This has no loop, since a `require` that runs one gives each caller a warning about its speed.
+fn are_between<n>(xs: [F64; n], low: [F64; n], high: [F64; n]) -> Bool {
+  first_are_between<n, n>(xs, low, high)
+}
+
+fn first_are_between<n, count>(xs: [F64; n], low: [F64; n], high: [F64; n]) -> Bool {
+  if count == 0 {
+    true
+  } else {
+    first_are_between<n, count - 1>(xs, low, high)
+      and low[count - 1] <= xs[count - 1] <= high[count - 1]
+  }
+}
+
 // Says whether a field can be asked about this position. NaN and the infinities are ruled out.
-pub fn is_position<n>(at: [F64; n]) -> Bool { at.all(x => -max_coordinate <= x <= max_coordinate) }
+pub fn is_position<n>(at: [F64; n]) -> Bool {
+  are_between(at, [-max_coordinate; n], [max_coordinate; n])
+}
 
 pub fn Field.value<n>(self, at: [F64; n]) -> F64 {
   require 1 <= n <= 4, is_position(at)
@@ -266,7 +284,7 @@ pub fn Field.sample<n>(self, at: [F64; n]) -> Sample<n> {
 // Says whether these are the lower and upper corners of a box. A box includes its faces, and may be
 // flat or a single point.
 pub fn is_box<n>(low: [F64; n], high: [F64; n]) -> Bool {
-  is_position(low) and is_position(high) and every axis in 0..n { low[axis] <= high[axis] }
+  is_position(low) and are_between(high, low, [max_coordinate; n])
 }
 
 pub spec fn is_inside<n>(at: [F64; n], low: [F64; n], high: [F64; n]) -> Bool {

@@ -24,10 +24,9 @@ const scales: [F64; 4] = [2.0, 1.414213562373095, 1.154700538379251, 1.0]
 
 // Directions come in opposite pairs, so that the noise averages 0.
 fn random_directions(dimensions: Int) -> [[Component; 4]; 256] {
-  var all: [[Component; 4]; 256] = [[0.0; 4]; 256], filled = 0, attempt = 0
-  while filled < 256 {
+  var all: [[Component; 4]; 256] = [[0.0; 4]; 256], filled = 0
+  for attempt in 0..10_000 {
     key = hash.derive(u64(dimensions), :direction, attempt)
-    attempt += 1
     var point = [0.0; 4], square = 0.0
     for axis in 0..dimensions {
       point[axis] = 2.0 * hash.to_fraction(hash.derive(key, :direction, axis)) - 1.0
@@ -45,9 +44,10 @@ fn random_directions(dimensions: Int) -> [[Component; 4]; 256] {
     }
 
     filled += 2
+    if filled == 256 { return all }
   }
 
-  all
+  panic("at least three attempts in ten succeed")
 }
 
 inline fn direction<n>(corner: u64) -> [Component; 4] {

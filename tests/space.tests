@@ -52,6 +52,7 @@ test "sizes that a float can't carry are refused" {
   expect hills.octaves(200).field(0) fails :out_of_range
   expect hills.octaves(3, gain: 1e300).field(0) fails :out_of_range
   expect hills.stretched(1e300).stretched(1e300).field(0) fails :out_of_range
+  expect hills.stretched(5e-324).field(0) fails :out_of_range
   expect hills.shifted([0.0, 1e300]).field(0) fails :out_of_range
 }
 
