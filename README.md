@@ -92,5 +92,5 @@ source or other state.
 ## What's only tested
 - That each step of a recipe does what it says, and that both noises agree with plain versions.
 - That slopes match how the values change, and that nothing jumps between cells or at a seam.
-- That bounds are close enough to be useful.
+- That bounds are close enough to be useful, so that `side` settles most small boxes.
 - That valid arguments cause no panic. Arguments are checked on every call.
