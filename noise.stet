@@ -179,10 +179,10 @@ pub fn Recipe.repeating<n>(take self, period: Period) -> Recipe<n> { @repeating_
 
 // Gives each axis its own period, and leaves an axis alone if that's none. To loop an animation,
 // repeat just the axis that's time.
-pub fn Recipe.repeating_axes<n>(take self, periods: [Int?; n]) -> Recipe<n> {
+pub fn Recipe.repeating_axes<n>(take self, periods: [Period?; n]) -> Recipe<n> {
   var lengths: [F64?; n] = [none; n]
   for axis in 0..n {
-    if periods[axis] is some(period) { lengths[axis] = F64(Period(period)) }
+    if periods[axis] is some(period) { lengths[axis] = F64(period) }
   }
 
   Recipe { step: :repeat(lengths, @step) }

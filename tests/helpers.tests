@@ -1,4 +1,4 @@
-import noise { Recipe }
+import noise { Period, Recipe }
 import random
 
 // A position within `reach` of the origin along each axis.
@@ -45,7 +45,7 @@ pub fn any_recipe<n>(edit rng: random.Rng, depth: Int, can_repeat: Bool = false)
     13 => inner.warped(other, between(edit rng, -1.0, 1.0))
     14 => inner.repeating(1 + rng.below(6))
     else => {
-      var periods: [Int?; n] = [none; n]
+      var periods: [Period?; n] = [none; n]
       periods[rng.below(n)] = 1 + rng.below(6)
       inner.repeating_axes(periods)
     }

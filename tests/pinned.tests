@@ -1,6 +1,6 @@
 // Users keep only a seed, so a change to any value here would change the worlds that they've made.
 // If one of these tests fails, mend the code and not the numbers.
-import noise { Recipe }
+import noise { Period, Recipe }
 
 const seeds = [0, 1, -1, 2027, 1 << 32, Int.min_value(), Int.max_value()]
 
@@ -47,7 +47,7 @@ fn first_of<n>(numbers: [F64; 4]) -> [F64; n] {
 // One recipe for each step, so that a failure says which step changed.
 fn recipes<n>() -> Map<Text, Recipe<n>> {
   (hills, pits) = (noise.gradient<n>(), noise.cellular<n>())
-  var last_axis: [Int?; n] = [none; n], pushes = [hills; n]
+  var last_axis: [Period?; n] = [none; n], pushes = [hills; n]
   last_axis[n - 1] = 12
   pushes[0] = pits
   uneven = hills.repeating(3).stretched(1.1).plus(pits.repeating(7).stretched(0.3))

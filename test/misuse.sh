@@ -1,0 +1,23 @@
+#!/bin/sh
+# A bad argument is the caller's error, which `stet check` reports at the caller's own line.
+set -eu
+mkdir -p tmp
+trap 'rm -f tmp/misuse.stet' EXIT
+
+check() {
+  printf 'import noise\n\nfn main() { _ = noise.gradient<2>().%s }\n' "$1" >tmp/misuse.stet
+  stet check tmp/misuse.stet 2>&1
+}
+
+# Takes a good call, and then the same call with a bad argument.
+expect_refused() {
+  report=$(check "$1") || { echo "$1 was refused: $report"; exit 1; }
+  check "$2" | grep -q '^tmp/misuse.stet:3:[0-9]*: error' || { echo "$2 was accepted"; exit 1; }
+}
+
+expect_refused 'repeating(1)' 'repeating(0)'
+expect_refused 'repeating_axes([1, none])' 'repeating_axes([0, none])'
+expect_refused 'repeating_axes([none, 8])' 'repeating_axes([none, -8])'
+expect_refused 'repeating_axes([8, 9007199254740992])' 'repeating_axes([8, 9007199254740993])'
+expect_refused 'stretched(0.5)' 'stretched(0.0)'
+expect_refused 'octaves(1)' 'octaves(0)'
