@@ -5,6 +5,10 @@
   would rule out most sizes, so `repeating` resizes each noise to the nearest size that fits.
 - The spec doesn't say how close bounds have to be. They may be wider than the true range, so a box
   that lies on one side of a threshold may be reported as unsure.
+- An exact repeat was put ahead of a seed's old values. A few recipes used to get no period or a
+  wrong one: some that combine repeats of fractional lengths, such as 504.5 and 1013, and some with
+  periods over 1e11. Their values moved when that was mended, mostly by rounding, but by more under
+  `octaves`, whose layers are now fitted to the period. Do users need to be told?
 
 ## Rules that must always hold
 1. The same recipe, seed and position give me the identical value, whatever I asked before.
@@ -25,7 +29,10 @@
 - More octaves keep the first layer's shapes. Octaves of a repeating recipe keep its period.
 - Stretching a repeating recipe stretches its period, and combining two gives their least common
   multiple. A period that isn't whole is reported as its least whole multiple, so 7.5 gives 15. If
-  that takes over 1,000 repeats, or is over 2^53, the field has no period.
+  that takes over 1,000 repeats, or is over 2^53 after any step, the field has no period.
+- A factor such as 1.1 or 1/3 counts as the exact fraction, if its denominator is at most 1,000.
+  After any other factor, a length that's within one part in 1e14 of such a fraction counts as it.
+- Octaves of a repeat whose period is over 2^53 may be refused as out of range.
 - A repeat inside another is resized, so that a whole number of its periods fit in the outer one.
 - Detail fades with distance from the origin, as a float's does. Past 2^52 cells, a noise no longer
   varies smoothly.

@@ -180,12 +180,7 @@ pub fn Recipe.repeating<n>(take self, period: Period) -> Recipe<n> { @repeating_
 // Gives each axis its own period, and leaves an axis alone if that's none. To loop an animation,
 // repeat just the axis that's time.
 pub fn Recipe.repeating_axes<n>(take self, periods: [Period?; n]) -> Recipe<n> {
-  var lengths: [F64?; n] = [none; n]
-  for axis in 0..n {
-    if periods[axis] is some(period) { lengths[axis] = F64(period) }
-  }
-
-  Recipe { step: :repeat(lengths, @step) }
+  Recipe { step: :repeat(periods, @step) }
 }
 
 // A recipe with a seed, which has a value at every position. `range` holds all of those values.

@@ -1,19 +1,34 @@
 // Works out a recipe's period from those of its parts.
 
 // How a recipe varies along one axis.
-pub type Rhythm = flat | repeats(F64) | irregular
+pub type Rhythm = flat | repeats(Length) | irregular
 
 pub type Period = Int where 1 <= it <= 1 << 53
+
+// Noises are fitted to the `rounded` length. The period comes from the `exact` one, since a long
+// length's float no longer shows which fraction it was.
+pub data Length { rounded: F64, exact: Exactly }
+
+// A length is `:unknown` after a stretch such as the square root of 2, which another may undo. It's
+// `:too_large` once a term of its fraction has passed 2^53.
+pub type Exactly = fraction(Fraction) | unknown | too_large
+
+pub data Fraction { numerator: Period, denominator: Period }
 
 // How many repeats of a length such as 7.5 are tried, in looking for a whole number of units.
 const max_multiple = 1000
 
+pub fn Rhythm.with_period(period: Period) -> Rhythm {
+  whole = Fraction { numerator: period, denominator: 1 }
+  :repeats(Length { rounded: F64(period), exact: :fraction(whole) })
+}
+
 pub fn Rhythm.length(self) -> F64? {
-  if self is :repeats(length) { length } else { none }
+  if self is :repeats(length) { length.rounded } else { none }
 }
 
 pub fn Rhythm.stretched(self, factor: F64) -> Rhythm {
-  if self is :repeats(length) { :repeats(length * factor) } else { self }
+  if self is :repeats(length) { :repeats(length.stretched(factor)) } else { self }
 }
 
 // The rhythm of anything that's made from two recipes.
@@ -21,31 +36,80 @@ pub fn Rhythm.joined(self, other: Rhythm) -> Rhythm {
   match (self, other) {
     (:flat, _) => other
     (_, :flat) => self
-    (:repeats(a), :repeats(b)) =>
-      common_multiple(a, b).map(length => Rhythm.repeats(length)) else :irregular
+    (:repeats(a), :repeats(b)) => :repeats(a.common_multiple(b) else return :irregular)
     (:irregular, _) | (_, :irregular) => :irregular
   }
 }
 
 // The shortest whole number of units after which it repeats.
 pub fn Rhythm.period(self) -> Period? {
-  length = try @length()
-  nearly_whole(length * try whole_multiplier(length))
+  :repeats(Length { exact: :fraction(length), .. }) = self else return none
+  if length.denominator <= max_multiple { length.numerator } else { none }
 }
 
-fn common_multiple(a: F64, b: F64) -> F64? {
-  if nearly_whole(a) is some(x) and nearly_whole(b) is some(y) { return F64(x / x.gcd(y)) * F64(y) }
-  (shorter, longer) = (min(a, b), max(a, b))
-  longer * try whole_multiplier(longer / shorter)
-}
-
-// The least whole number that makes `x` whole when it multiplies it.
-fn whole_multiplier(x: F64) -> F64? {
-  for multiplier in 1..=max_multiple {
-    if nearly_whole(x * F64(multiplier)) is not none { return F64(multiplier) }
+fn Length.stretched(self, factor: F64) -> Length {
+  rounded = @rounded * factor
+  exact: Exactly = match (@exact, guess(factor)) {
+    (:too_large, _) => :too_large
+    (:fraction(length), :fraction(ratio)) if ratio.rounded() == factor => length.times(ratio)
+    else => guess(rounded)
   }
 
-  none
+  Length { rounded, exact }
+}
+
+fn Length.common_multiple(self, other: Length) -> Length? {
+  estimate = estimate_common_multiple(@rounded, other.rounded)
+  exact: Exactly = match (@exact, other.exact) {
+    (:too_large, _) | (_, :too_large) => :too_large
+    (:fraction(a), :fraction(b)) => a.common_multiple(b)
+    else => guess(try estimate)
+  }
+
+  :fraction(length) = exact else return Length { rounded: try estimate, exact }
+
+  // Octaves are fitted to the estimate, so its last bits are part of a seed's values. It's only
+  // replaced if it's missing or wrong.
+  if estimate is some(rounded) and (rounded - length.rounded()).abs() <= 1e-12 * rounded {
+    return Length { rounded, exact }
+  }
+
+  Length { rounded: length.rounded(), exact }
+}
+
+fn Fraction.rounded(self) -> F64 { F64(@numerator) / F64(@denominator) }
+
+fn Fraction.times(self, other: Fraction) -> Exactly {
+  (a, b) = (@numerator.gcd(other.denominator), other.numerator.gcd(@denominator))
+  numerator = product(@numerator / a, other.numerator / b) else return :too_large
+  denominator = product(@denominator / b, other.denominator / a) else return :too_large
+  :fraction(Fraction { numerator, denominator })
+}
+
+fn Fraction.common_multiple(self, other: Fraction) -> Exactly {
+  shared = @numerator.gcd(other.numerator)
+  numerator = product(@numerator / shared, other.numerator) else return :too_large
+  :fraction(Fraction { numerator, denominator: @denominator.gcd(other.denominator) })
+}
+
+fn product(a: Int, b: Int) -> Period? { Period.of(try a.checked_mul(b)) }
+
+fn estimate_common_multiple(a: F64, b: F64) -> F64? {
+  if nearly_whole(a) is some(x) and nearly_whole(b) is some(y) { return F64(x / x.gcd(y)) * F64(y) }
+  (shorter, longer) = (min(a, b), max(a, b))
+  :fraction(ratio) = guess(longer / shorter) else return none
+  longer * F64(ratio.denominator)
+}
+
+// The simplest fraction that could have been rounded to `x`.
+fn guess(x: F64) -> Exactly {
+  for denominator in 1..=max_multiple {
+    if nearly_whole(x * F64(denominator)) is some(numerator) {
+      return :fraction(Fraction { numerator, denominator })
+    }
+  }
+
+  :unknown
 }
 
 // Allows for rounding, by which 50 * 1.1 isn't quite 55.

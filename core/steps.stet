@@ -4,7 +4,7 @@ import ./frame { Frame }
 import ./hash { Purpose }
 import ./limits { bounded }
 import ./operations { Fold, Join }
-import ./periods { Rhythm }
+import ./periods { Period, Rhythm }
 import ./plan { AxisIndex, Plan }
 
 pub type Step<n> =
@@ -18,7 +18,7 @@ pub type Step<n> =
   | reseed(Purpose, Int, Step<n>)
   | octaves(Octaves, Step<n>)
   | warp(List<Step<n>>, Step<n>)
-  | repeat([F64?; n], Step<n>)
+  | repeat([Period?; n], Step<n>)
 
 pub data Octaves { count: Int, gain: F64, lacunarity: F64 }
 
@@ -46,7 +46,11 @@ pub fn Step.plan<n>(self, frame: Frame<n>) -> Plan<n> {
       plans = List.filled_by(n, axis => scaled(pushes[axis].plan(frame), frame.unit(axis)))
       :warp(plans, inner.plan(frame))
     }
-    :repeat(periods, inner) => inner.plan(frame.repeating(periods))
+    :repeat(periods, inner) => {
+      var lengths: [F64?; n] = [none; n]
+      for axis in 0..n { lengths[axis] = periods[axis].map(period => F64(period)) }
+      inner.plan(frame.repeating(lengths))
+    }
   }
 }
 
@@ -65,7 +69,7 @@ pub fn Step.rhythm<n>(self, axis: Int) -> Rhythm {
       rhythm
     }
     :repeat(periods, inner) => if periods[axis] is some(period) {
-      :repeats(period)
+      Rhythm.with_period(period)
     } else {
       inner.rhythm(axis)
     }

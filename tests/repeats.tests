@@ -55,6 +55,9 @@ test "an axis with no period doesn't repeat, and may use its coordinate" {
 test "a period with more cells than a float can count is refused" {
   expect noise.gradient<1>().repeating(1 << 53).field(0) succeeds
   expect noise.gradient<1>().stretched(0.5).repeating(1 << 53).field(0) fails :out_of_range
+
+  // Octaves are fitted to a period even if it's too long to be reported.
+  expect tile(1).plus(tile(7)).plus(tile(1 << 52)).octaves(2).field(0) fails :out_of_range
 }
 
 fn check_exact<n>(seed: Int) {
@@ -96,6 +99,14 @@ test "a recipe that's made of repeating ones repeats exactly too" {
     (tile(6).warped(noise.gradient<1>(), 0.3), none),
     (tile(6).plus(noise.coordinate<1>(0)), none),
     (tile(6).stretched(2.0.sqrt()), none),
+    (tile(6).stretched(2.0.sqrt()).plus(tile(4).stretched(2.0.sqrt())).stretched(2.0.sqrt()), 24),
+    (tile(20_000).stretched(1.0001), 20_002),
+    (tile(7).stretched(1.0 / 1000.0), 7),
+    (tile(2).stretched(1.0 / 1001.0), none),
+    (tile(1009).stretched(0.5).plus(tile(1013)), 1009 * 1013),
+    (tile(1 << 50).stretched(0.1), 1 << 49),
+    (tile(1 << 50).plus(tile(1).stretched(1.5)), 3 << 50),
+    (tile(((1 << 53) + 1) / 3).stretched(3.0), none),
     (tile(1 << 40).plus(tile((1 << 40) - 1)), none),
   ]
 
