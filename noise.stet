@@ -175,12 +175,27 @@ pub fn Recipe.warped_axes<n>(take self, pushes: [Recipe<n>; n]) -> Recipe<n> {
 
 // Makes the pattern repeat along every axis, with no seam. Each noise in it is resized to the
 // nearest size that puts a whole number of its cells, and at least one, in a period.
-pub fn Recipe.repeating<n>(take self, period: Period) -> Recipe<n> { @repeating_axes([period; n]) }
+pub fn Recipe.repeating<n>(take self, period: Period) -> Recipe<n> {
+  claim every axis in 0..n { result.has_period(axis, period) }
+
+  @repeating_axes([period; n])
+}
 
 // Gives each axis its own period, and leaves an axis alone if that's none. To loop an animation,
 // repeat just the axis that's time.
 pub fn Recipe.repeating_axes<n>(take self, periods: [Period?; n]) -> Recipe<n> {
+  claim every axis in 0..n {
+    if periods[axis] is some(period) { result.has_period(axis, period) }
+  }
+
   Recipe { step: :repeat(periods, @step) }
+}
+
+// Says that this recipe's fields have this period along an axis, whatever their seed.
+pub spec fn Recipe.has_period<n>(self, axis: Int, period: Period) -> Bool {
+  require 0 <= axis < n
+
+  if @step.rhythm(axis) returns rhythm { rhythm.period() == period }
 }
 
 // A recipe with a seed, which has a value at every position. `range` holds all of those values.
@@ -193,6 +208,11 @@ pub type Field<n> { plan: Plan<n>, tiling: Tiling<n>, pub readonly range: Bounds
 
 pub fn Recipe.field<n>(self, seed: Int) -> Field<n> fails Problem {
   require 1 <= n <= 4
+  claim if succeeds {
+    every axis in 0..n, period: Period {
+      if @has_period(axis, period) { result.period(axis) == period }
+    }
+  }
 
   plan = @step.plan(Frame.new<n>(seed))
   var periods: [Period?; n] = [none; n]
@@ -238,6 +258,52 @@ pub proof fn repeats_exactly<n>(field: Field<n>, a: [F64; n], b: [F64; n]) {
   claim if field.sample(a) returns x and field.sample(b) returns y { identical(x, y) }
 
   tiling.repeats(field.tiling, a, b)
+}
+
+// The same, starting from the recipe. Whatever the recipe and the seed, `repeating` makes positions
+// match exactly if they're a whole number of that very period apart.
+pub proof fn repeating_is_exact<n>(
+  recipe: Recipe<n>,
+  period: Period,
+  seed: Int,
+  a: [F64; n],
+  b: [F64; n],
+) {
+  require 1 <= n <= 4, are_periods_apart(a, b, [period; n])
+  claim if recipe.repeating(period).field(seed) returns field { field.matches_at(a, b) }
+
+  if recipe.repeating(period).field(seed) returns field { repeats_exactly(field, a, b) }
+}
+
+// So does `repeating_axes`, along each axis that it's given a period for.
+pub proof fn repeating_axes_is_exact<n>(
+  recipe: Recipe<n>,
+  periods: [Period?; n],
+  seed: Int,
+  a: [F64; n],
+  b: [F64; n],
+) {
+  require 1 <= n <= 4, are_periods_apart(a, b, periods)
+  claim if recipe.repeating_axes(periods).field(seed) returns field { field.matches_at(a, b) }
+
+  if recipe.repeating_axes(periods).field(seed) returns field { repeats_exactly(field, a, b) }
+}
+
+// Says that along each axis, two positions are the same, or are whole numbers that are a whole
+// number of that axis's periods apart.
+pub spec fn are_periods_apart<n>(a: [F64; n], b: [F64; n], periods: [Period?; n]) -> Bool {
+  is_position(a) and is_position(b) and every axis in 0..n {
+    identical(a[axis], b[axis])
+      or (periods[axis] is some(period) and tiling.are_periods_apart(a[axis], b[axis], period))
+  }
+}
+
+// Says that two positions have the identical value and slope.
+pub spec fn Field.matches_at<n>(self, a: [F64; n], b: [F64; n]) -> Bool {
+  require 1 <= n <= 4, is_position(a), is_position(b)
+
+  (if @value(a) returns x and @value(b) returns y { identical(x, y) })
+    and (if @sample(a) returns x and @sample(b) returns y { identical(x, y) })
 }
 
 // This has no loop, since a `require` that runs one gives each caller a warning about its speed.

@@ -5,10 +5,12 @@ import ./noise { Recipe, Side }
 fn ask<n>(recipe: Recipe<n>, seed: Int, low: [F64; n], high: [F64; n]) -> Side {
   require noise.is_box(low, high)
 
-  field = recipe.field(seed)
+  field = recipe.repeating(8).field(seed)
 
-  // Citing the law has it proved at this size.
+  // Citing a law has it proved at this size.
   proof noise.repeats_exactly(field, low, low)
+  proof noise.repeating_is_exact(recipe, 1, seed, low, low)
+  proof noise.repeating_axes_is_exact(recipe, [none; n], seed, low, low)
   field.side(low, high, field.sample(low).value + field.value(low))
 }
 

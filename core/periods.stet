@@ -33,6 +33,18 @@ pub fn Rhythm.stretched(self, factor: F64) -> Rhythm {
 
 // The rhythm of anything that's made from two recipes.
 pub fn Rhythm.joined(self, other: Rhythm) -> Rhythm {
+  // Two periods give their least common multiple, unless that's too long to be a period.
+  claim if @period() is some(a) and other.period() is some(b) {
+    result.period() == Period.of(a / a.gcd(b) * b)
+  }
+
+  // A field is wrapped at its period, which would tear a part that hadn't come round by then.
+  claim if result.period() is some(both) and @period() is some(a) and other.period() is some(b) {
+    both % a == 0 and both % b == 0
+  }
+
+  claim if self is :irregular or other is :irregular { result.period() is none }
+
   match (self, other) {
     (:flat, _) => other
     (_, :flat) => self

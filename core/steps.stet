@@ -55,6 +55,11 @@ pub fn Step.plan<n>(self, frame: Frame<n>) -> Plan<n> {
 }
 
 pub fn Step.rhythm<n>(self, axis: Int) -> Rhythm {
+  require 0 <= axis < n
+  claim if self is :repeat(periods, _) and periods[axis] is some(period) {
+    result.period() == period
+  }
+
   match self {
     :constant(_) => :flat
     :coordinate(used) => if used == axis { :irregular } else { :flat }
