@@ -87,38 +87,79 @@ fn Recipe.joined<n>(take self, join: Join, take other: Recipe<n>) -> Recipe<n> {
   Recipe { step: :join(join, @step, other.step) }
 }
 
-pub fn Recipe.plus<n>(take self, take other: Recipe<n>) -> Recipe<n> { @joined(:add, other) }
+pub fn Recipe.plus<n>(take self, take other: Recipe<n>) -> Recipe<n> {
+  claim result.has_common_periods_of(self, other)
 
-pub fn Recipe.minus<n>(take self, take other: Recipe<n>) -> Recipe<n> { @plus(other.scaled(-1.0)) }
+  @joined(:add, other)
+}
 
-pub fn Recipe.times<n>(take self, take other: Recipe<n>) -> Recipe<n> { @joined(:multiply, other) }
+pub fn Recipe.minus<n>(take self, take other: Recipe<n>) -> Recipe<n> {
+  claim result.has_common_periods_of(self, other)
 
-pub fn Recipe.min<n>(take self, take other: Recipe<n>) -> Recipe<n> { @joined(:min, other) }
+  @plus(other.scaled(-1.0))
+}
 
-pub fn Recipe.max<n>(take self, take other: Recipe<n>) -> Recipe<n> { @joined(:max, other) }
+pub fn Recipe.times<n>(take self, take other: Recipe<n>) -> Recipe<n> {
+  claim result.has_common_periods_of(self, other)
+
+  @joined(:multiply, other)
+}
+
+pub fn Recipe.min<n>(take self, take other: Recipe<n>) -> Recipe<n> {
+  claim result.has_common_periods_of(self, other)
+
+  @joined(:min, other)
+}
+
+pub fn Recipe.max<n>(take self, take other: Recipe<n>) -> Recipe<n> {
+  claim result.has_common_periods_of(self, other)
+
+  @joined(:max, other)
+}
 
 // Multiplies each value by `factor`.
-pub fn Recipe.scaled<n>(take self, factor: Finite) -> Recipe<n> { @times(constant<n>(factor)) }
+pub fn Recipe.scaled<n>(take self, factor: Finite) -> Recipe<n> {
+  claim result.has_periods_of(self)
+
+  @times(constant<n>(factor))
+}
 
 // Adds `amount` to each value.
-pub fn Recipe.raised<n>(take self, amount: Finite) -> Recipe<n> { @plus(constant<n>(amount)) }
+pub fn Recipe.raised<n>(take self, amount: Finite) -> Recipe<n> {
+  claim result.has_periods_of(self)
+
+  @plus(constant<n>(amount))
+}
 
 // Flattens whatever is below `low` or above `high`.
 pub fn Recipe.clamped<n>(take self, low: Finite, high: Finite) -> Recipe<n> {
   require low <= high
+  claim result.has_periods_of(self)
 
   @max(constant<n>(low)).min(constant<n>(high))
 }
 
 // Folds the negative values upward, which makes billows with creases between them.
-pub fn Recipe.abs<n>(take self) -> Recipe<n> { Recipe { step: :fold(:abs, @step) } }
+pub fn Recipe.abs<n>(take self) -> Recipe<n> {
+  claim result.has_periods_of(self)
+
+  Recipe { step: :fold(:abs, @step) }
+}
 
 // 1 less the absolute value, which makes sharp ridges where the value was 0.
-pub fn Recipe.ridged<n>(take self) -> Recipe<n> { @abs().scaled(-1.0).raised(1.0) }
+pub fn Recipe.ridged<n>(take self) -> Recipe<n> {
+  claim result.has_periods_of(self)
+
+  @abs().scaled(-1.0).raised(1.0)
+}
 
 // Folds the values back and forth between -1 and 1, so that a steady rise becomes stripes, with one
 // stripe for each rise of 4.
-pub fn Recipe.zigzag<n>(take self) -> Recipe<n> { Recipe { step: :fold(:zigzag, @step) } }
+pub fn Recipe.zigzag<n>(take self) -> Recipe<n> {
+  claim result.has_periods_of(self)
+
+  Recipe { step: :fold(:zigzag, @step) }
+}
 
 // Makes every feature `factor` times as wide, without changing how high it is.
 pub fn Recipe.stretched<n>(take self, factor: Positive) -> Recipe<n> {
@@ -135,6 +176,7 @@ pub fn Recipe.stretched_axes<n>(take self, factors: [F64; n]) -> Recipe<n> {
 // Moves every feature, so that what was at the origin is at `to`.
 pub fn Recipe.shifted<n>(take self, to: [F64; n]) -> Recipe<n> {
   require are_between(to, [-F64.max_value(); n], [F64.max_value(); n])
+  claim result.has_periods_of(self)
 
   Recipe { step: :shift(to, @step) }
 }
@@ -142,6 +184,8 @@ pub fn Recipe.shifted<n>(take self, to: [F64; n]) -> Recipe<n> {
 // The same kind of pattern, but unrelated to this one and to that of any other number. Without
 // this, a recipe that's used twice has the same pattern both times, so `a.minus(a)` is 0.
 pub fn Recipe.reseeded<n>(take self, number: Int) -> Recipe<n> {
+  claim result.has_periods_of(self)
+
   Recipe { step: :reseed(:variant, number, @step) }
 }
 
@@ -155,6 +199,7 @@ pub fn Recipe.octaves<n>(
   lacunarity: Positive = 2.0,
 ) -> Recipe<n> {
   require count >= 1
+  claim result.has_periods_of(self)
 
   Recipe { step: :octaves(Octaves { count, gain, lacunarity }, @step) }
 }
@@ -195,7 +240,26 @@ pub fn Recipe.repeating_axes<n>(take self, periods: [Period?; n]) -> Recipe<n> {
 pub spec fn Recipe.has_period<n>(self, axis: Int, period: Period) -> Bool {
   require 0 <= axis < n
 
-  if @step.rhythm(axis) returns rhythm { rhythm.period() == period }
+  @step.has_period(axis, period)
+}
+
+// Says that wherever `other` has a period, this has the same one.
+pub spec fn Recipe.has_periods_of<n>(self, other: Recipe<n>) -> Bool {
+  every axis in 0..n, period: Period {
+    if other.has_period(axis, period) { @has_period(axis, period) }
+  }
+}
+
+// Says that where `a` and `b` both have a period, this has their least common multiple, unless
+// that's over 2^53.
+pub spec fn Recipe.has_common_periods_of<n>(self, a: Recipe<n>, b: Recipe<n>) -> Bool {
+  every axis in 0..n, p: Period, q: Period {
+    if a.has_period(axis, p)
+        and b.has_period(axis, q)
+        and Period.of(p / p.gcd(q) * q) is some(both) {
+      @has_period(axis, both)
+    }
+  }
 }
 
 // A recipe with a seed, which has a value at every position. `range` holds all of those values.

@@ -2,10 +2,22 @@
 // so this uses the package in each number of dimensions.
 import ./noise { Recipe, Side }
 
+// Calling each step has its claims proved at this size.
+fn every_step<n>(recipe: Recipe<n>) -> Recipe<n> {
+  require 1 <= n <= 4
+
+  sum = recipe.plus(noise.gradient<n>()).minus(noise.cellular<n>()).times(recipe)
+  limited = sum.min(recipe).max(noise.constant<n>(0.0)).scaled(2.0).raised(1.0).clamped(0.0, 9.0)
+  folded = limited.abs().ridged().zigzag().reseeded(1).octaves(2)
+  moved = folded.stretched(2.0).stretched_axes([2.0; n]).shifted([1.0; n])
+  warped = moved.warped(recipe, 1.0).warped_axes([recipe; n])
+  warped.repeating(8).repeating_axes([none; n]).plus(noise.coordinate<n>(0))
+}
+
 fn ask<n>(recipe: Recipe<n>, seed: Int, low: [F64; n], high: [F64; n]) -> Side {
   require noise.is_box(low, high)
 
-  field = recipe.repeating(8).field(seed)
+  field = every_step(recipe).field(seed)
 
   // Citing a law has it proved at this size.
   proof noise.repeats_exactly(field, low, low)

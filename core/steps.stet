@@ -1,4 +1,6 @@
 // A recipe as its user wrote it, and how that's turned into a plan.
+part proofs/steps
+
 import ./basic { Basic, Kind }
 import ./frame { Frame }
 import ./hash { Purpose }
@@ -54,8 +56,15 @@ pub fn Step.plan<n>(self, frame: Frame<n>) -> Plan<n> {
   }
 }
 
+pub spec fn Step.has_period<n>(self, axis: Int, period: Period) -> Bool {
+  require 0 <= axis < n
+
+  if @rhythm(axis) returns rhythm { rhythm.period() == period }
+}
+
 pub fn Step.rhythm<n>(self, axis: Int) -> Rhythm {
   require 0 <= axis < n
+  claim if self is :constant(_) { result is :flat }
   claim if self is :repeat(periods, _) and periods[axis] is some(period) {
     result.period() == period
   }
@@ -68,17 +77,21 @@ pub fn Step.rhythm<n>(self, axis: Int) -> Rhythm {
     :fold(_, inner) | :shift(_, inner) | :reseed(_, _, inner) | :octaves(_, inner) =>
       inner.rhythm(axis)
     :stretch(factors, inner) => inner.rhythm(axis).stretched(factors[axis])
-    :warp(pushes, inner) => {
-      var rhythm = inner.rhythm(axis)
-      for push in pushes { rhythm = rhythm.joined(push.rhythm(axis)) }
-      rhythm
-    }
+    :warp(pushes, inner) => pushed_rhythm(pushes, inner.rhythm(axis), axis)
     :repeat(periods, inner) => if periods[axis] is some(period) {
       Rhythm.with_period(period)
     } else {
       inner.rhythm(axis)
     }
   }
+}
+
+fn pushed_rhythm<n>(pushes: [Step<n>], unpushed: Rhythm, axis: Int) -> Rhythm {
+  require 0 <= axis < n
+
+  var rhythm = unpushed
+  for push in pushes { rhythm = rhythm.joined(push.rhythm(axis)) }
+  rhythm
 }
 
 // The first layer keeps its seed, so that more octaves add detail to the same large shapes.
