@@ -19,6 +19,9 @@ pub const range = Interval { low: 0.0, high: max_distance }
 // the second keeps it equal to the first, and so passes over more cells.
 data Nearest { first: F64, second: F64 }
 
+// The slopes of the distances to those two points.
+data Slopes<n> { first: [F64; n]?, second: [F64; n] }
+
 // `terms` has what the cells from 2 below to 2 above add to a hash, along each axis.
 //
 // Distances are measured downward from `above` and upward from `below`. For one spot, they're the
@@ -47,19 +50,10 @@ pub fn sample<n>(lattice: Lattice<n>, measure: Measure, spot: Spot<n>) -> Sample
 
   search = Search.new(lattice, measure, spot.cell, spot.fraction, spot.fraction)
   found = search.run()
+  Slopes { first, second } = search.slopes(found)
 
-  // Going back for the two points is cheap, and keeps that work out of `value`.
-  var first: [F64; n]? = none, second = [0.0; n]
-  each_cell_within<n, 0>(search, search.everything(), found.second, cell => {
-    squared = squared_distance<n, n>(search, cell)
-    if squared == found.first and first is none {
-      first = search.away_from(cell)
-    } else if squared == found.second {
-      second = search.away_from(cell)
-    }
-  })
-
-  nearest = first else panic("the search found a point at this distance")
+  // With no point in reach, the distance stays at `max_distance`, and so has no slope.
+  nearest = first else [0.0; n]
   slope = match measure {
     :nearest => nearest
     :second => second
@@ -139,14 +133,44 @@ fn visit<n, axis>(search: Search<n>, slab: Slab<n>, found: Nearest) -> Nearest {
   }
 }
 
-// Calls `action` on each of a slab's cells that could have a point within this squared distance.
-fn each_cell_within<n, axis>(search: Search<n>, slab: Slab<n>, squared: F64, action: fn(Slab<n>)) {
-  if slab.least > squared { return }
+// Goes back for the points that a search found. That's cheap, and keeps this work out of `value`.
+inline fn Search.slopes<n>(self, found: Nearest) -> Slopes<n> {
+  // The nearest point is always found again, unless the search stopped at its limit without one.
+  claim if @is_in_cell() and identical(found, @run()) {
+    result.first is not none or found.first == max_distance * max_distance
+  }
+
+  proof run_finds_a_point(self)
+  var slopes = Slopes<n> { first: none, second: [0.0; n] }
+  revisit<n, 0>(self, @everything(), found, edit slopes)
+  slopes
+}
+
+// Looks at each of a slab's cells that could have one of the points that were found.
+fn revisit<n, axis>(search: Search<n>, slab: Slab<n>, found: Nearest, edit slopes: Slopes<n>) {
+  claim if (old slopes).first is not none
+      or (found.first <= found.second and has_point<n, axis>(search, slab, found.first)) {
+    slopes.first is not none
+  }
+
+  if slab.least > found.second { return }
   if axis == n {
-    action(slab)
+    squared = squared_distance<n, n>(search, slab)
+    if squared == found.first and slopes.first is none {
+      slopes.first = search.away_from(slab)
+    } else if squared == found.second {
+      slopes.second = search.away_from(slab)
+    }
   } else {
     for step in -2..3 {
-      each_cell_within<n, axis + 1>(search, search.narrowed(slab, axis, step), squared, action)
+      invariant if (old slopes).first is not none
+          or (found.first <= found.second and any done in -2..step {
+            has_point<n, axis + 1>(search, search.narrowed(slab, axis, done), found.first)
+          }) {
+        slopes.first is not none
+      }
+
+      revisit<n, axis + 1>(search, search.narrowed(slab, axis, step), found, edit slopes)
     }
   }
 }

@@ -1,5 +1,6 @@
 // Why cellular noise's bounds hold. Passing over a slab never changes what a search finds, and so a
-// search whose distances are all shorter finds shorter ones.
+// search whose distances are all shorter finds shorter ones. Also, why a second pass finds the
+// nearest point again.
 part of cellular
 
 spec fn Nearest.is_at_most(self, other: Nearest) -> Bool {
@@ -265,5 +266,59 @@ pub proof fn bounds_hold<n>(lattice: Lattice<n>, measure: Measure, patch: Patch<
     run_keeps_order(near, exact)
     run_keeps_order(exact, far)
     measure_bounds_hold(measure, near.run(), exact.run(), far.run(), exact.needs_second)
+  }
+}
+
+// Says that a slab has a point at this squared distance, which no `least` on the way to it exceeds.
+spec fn has_point<n, axis>(search: Search<n>, slab: Slab<n>, squared: F64) -> Bool {
+  if axis == n {
+    slab.least <= squared and squared_distance<n, n>(search, slab) == squared
+  } else {
+    slab.least <= squared and any step in -2..3 {
+      has_point<n, axis + 1>(search, search.narrowed(slab, axis, step), squared)
+    }
+  }
+}
+
+proof fn step_finds_a_point<n, axis>(search: Search<n>, slab: Slab<n>, step: Int, found: Nearest) {
+  require search.is_in_cell(), is_slab<n, axis>(search, slab), -2 <= step <= 2
+
+  spec first = after_step<n, axis>(search, slab, step, found).first
+  claim identical(first, found.first) or has_point<n, axis>(search, slab, first)
+
+  narrowed_is_slab<n, axis>(search, slab, step)
+  visit_finds_a_point<n, axis + 1>(search, search.narrowed(slab, axis, step), found)
+}
+
+proof fn visit_finds_a_point<n, axis>(search: Search<n>, slab: Slab<n>, found: Nearest) {
+  require search.is_in_cell(), is_slab<n, axis>(search, slab)
+
+  spec first = visit<n, axis>(search, slab, found).first
+  claim identical(first, found.first) or has_point<n, axis>(search, slab, first)
+
+  if axis == n {
+    point_is_past_least<n, n>(search, slab)
+  } else {
+    step_finds_a_point<n, axis>(search, slab, 0, found)
+    a = after_step<n, axis>(search, slab, 0, found)
+    step_finds_a_point<n, axis>(search, slab, -1, a)
+    b = after_step<n, axis>(search, slab, -1, a)
+    step_finds_a_point<n, axis>(search, slab, 1, b)
+    c = after_step<n, axis>(search, slab, 1, b)
+    step_finds_a_point<n, axis>(search, slab, -2, c)
+    step_finds_a_point<n, axis>(search, slab, 2, after_step<n, axis>(search, slab, -2, c))
+  }
+}
+
+proof fn run_finds_a_point<n>(search: Search<n>) {
+  spec found = search.run()
+  claim if search.is_in_cell() {
+    found.first <= found.second
+      and (found.first == 4.0 or has_point<n, 0>(search, search.everything(), found.first))
+  }
+
+  if search.is_in_cell() {
+    run_keeps_order(search, search)
+    visit_finds_a_point<n, 0>(search, search.everything(), Nearest { first: 4.0, second: 4.0 })
   }
 }
