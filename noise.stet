@@ -163,7 +163,7 @@ pub fn Recipe.zigzag<n>(take self) -> Recipe<n> {
 
 // Makes every feature `factor` times as wide, without changing how high it is.
 pub fn Recipe.stretched<n>(take self, factor: Positive) -> Recipe<n> {
-  @stretched_axes([factor; n])
+  Recipe { step: :stretch([factor; n], @step) }
 }
 
 // Stretches each axis by its own factor, as for the long fibers of wood.

@@ -1,5 +1,10 @@
 // This file is only here for its proofs. Generic code is proved for the sizes that it's used with,
 // so this uses the package in each number of dimensions.
+
+// A call whose arguments are accepted mustn't stop inside the package, so every guard is proved.
+// Don't move this line to noise.stet, where it makes `stet add` run out of memory.
+must only panic explicitly
+
 import ./noise { Recipe, Side }
 
 // Calling each step has its claims proved at this size.

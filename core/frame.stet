@@ -1,7 +1,7 @@
 // What the steps around a part of a recipe have done to its space and its seed. Stretches and
 // shifts are gathered here and built into each lattice, so they cost nothing at a position.
 import ./hash { Purpose }
-import ./lattice { Axis, Count, Lattice }
+import ./lattice { Axis, Count, Frequency, Lattice }
 import ./limits { Problem, bounded }
 
 // Along one axis, where the part's 0 is among the field's positions, how long its unit is, and
@@ -43,10 +43,16 @@ pub fn Frame.repeating<n>(self, periods: [F64?; n]) -> Frame<n> {
 }
 
 // How long one of the part's units is in the field.
-pub fn Frame.unit<n>(self, axis: Int) -> F64 { @rulers[axis].unit }
+pub fn Frame.unit<n>(self, axis: Int) -> F64 {
+  require 0 <= axis < n
+
+  @rulers[axis].unit
+}
 
 // Turns a position in the field into the part's own coordinate.
 pub fn Frame.coordinate<n>(self, axis: Int) -> Axis {
+  require 0 <= axis < n
+
   if @rulers[axis].period is not none { fail Problem.cannot_repeat(axis) }
   @rulers[axis].axis(0.0)
 }
@@ -64,7 +70,7 @@ pub fn Frame.lattice<n>(self) -> Lattice<n> {
 
 // The axis that reads `at_origin` at the ruler's origin.
 fn Ruler.axis(self, at_origin: F64) -> Axis {
-  frequency = bounded(1.0 / bounded(@unit))
+  frequency = Frequency.of(1.0 / bounded(@unit)) else fail Problem.out_of_range
   Axis { frequency, offset: bounded(at_origin - @origin * frequency) }
 }
 

@@ -12,19 +12,26 @@ type Component = F64 where -1.0 <= it <= 1.0
 pub const range = Interval { low: -1.0, high: 1.0 }
 
 // For each number of dimensions, the directions that a corner can have.
-const directions: [[[Component; 4]; 256]; 4] = [
-  random_directions(1),
-  random_directions(2),
-  random_directions(3),
-  random_directions(4),
-]
+const directions: [[[Component; 4]; 256]; 4] =
+  all_directions() else panic("at least three attempts in ten succeed")
 
 // A blend reaches sqrt(n) / 2 when every corner points at the center. These scale that to 1.
 const scales: [F64; 4] = [2.0, 1.414213562373095, 1.154700538379251, 1.0]
 
+fn all_directions() -> [[[Component; 4]; 256]; 4]? {
+  [
+    try random_directions(1),
+    try random_directions(2),
+    try random_directions(3),
+    try random_directions(4),
+  ]
+}
+
 // Directions come in opposite pairs, so that the noise averages 0.
-fn random_directions(dimensions: Int) -> [[Component; 4]; 256] {
-  var all: [[Component; 4]; 256] = [[0.0; 4]; 256], filled = 0
+fn random_directions(dimensions: Int) -> [[Component; 4]; 256]? {
+  require 1 <= dimensions <= 4
+
+  var all: [[Component; 4]; 256] = [[0.0; 4]; 256], pairs = 0
   for attempt in 0..10_000 {
     key = hash.derive(u64(dimensions), :direction, attempt)
     var point = [0.0; 4], square = 0.0
@@ -39,15 +46,16 @@ fn random_directions(dimensions: Int) -> [[Component; 4]; 256] {
     // A line has only two directions, so there the lengths are left to vary.
     length = if dimensions == 1 { 1.0 } else { square.sqrt() }
     for axis in 0..dimensions {
-      all[filled][axis] = point[axis] / length
-      all[filled + 1][axis] = -point[axis] / length
+      component = try Component.of(point[axis] / length)
+      all[2 * pairs][axis] = component
+      all[2 * pairs + 1][axis] = -component
     }
 
-    filled += 2
-    if filled == 256 { return all }
+    pairs += 1
+    if pairs == 128 { return all }
   }
 
-  panic("at least three attempts in ten succeed")
+  none
 }
 
 inline fn direction<n>(corner: u64) -> [Component; 4] {

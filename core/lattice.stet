@@ -7,7 +7,9 @@ import ./limits { Bounded }
 
 // A position `x` is `x * frequency + offset` cells along this axis. If there's a number of `cells`,
 // the lattice starts again after that many.
-pub data Axis { frequency: Bounded, offset: Bounded, cells: Count? = none } where frequency >= 0.0
+pub data Axis { frequency: Frequency, offset: Bounded, cells: Count? = none }
+
+pub type Frequency = Bounded where it >= 0.0
 
 pub type Count = Int where 1 <= it <= 1 << 53
 
@@ -103,6 +105,8 @@ pub inline fn split_box<n>(along: [Interval; n]) -> (Patch<n>, [Piece?; n])? {
 }
 
 pub inline fn Patch.with_piece<n>(self, axis: Int, piece: Piece) -> Patch<n> {
+  require 0 <= axis < n
+
   var patch = self
   patch.cell[axis] = piece.cell
   patch.fractions[axis] = piece.fractions
@@ -111,6 +115,8 @@ pub inline fn Patch.with_piece<n>(self, axis: Int, piece: Piece) -> Patch<n> {
 
 // What a cell's index along one axis adds to its hash.
 pub inline fn Lattice.term<n>(self, axis: Int, cell: Int) -> u64 {
+  require 0 <= axis < n <= 4
+
   index = if @axes[axis].cells is some(cells) and not (0 <= cell < cells) {
     cell.floor_mod(cells)
   } else {

@@ -19,8 +19,11 @@ pub type Step<n> =
   | shift([F64; n], Step<n>)
   | reseed(Purpose, Int, Step<n>)
   | octaves(Octaves, Step<n>)
-  | warp(List<Step<n>>, Step<n>)
+  | warp(Pushes<n>, Step<n>)
   | repeat([Period?; n], Step<n>)
+
+// A warp has one push for each axis.
+pub type Pushes<n> = List<Step<n>> where it.size == n
 
 pub data Octaves { count: Int, gain: F64, lacunarity: F64 }
 
