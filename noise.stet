@@ -272,6 +272,7 @@ pub type Field<n> { plan: Plan<n>, tiling: Tiling<n>, pub readonly range: Bounds
 
 pub fn Recipe.field<n>(self, seed: Int) -> Field<n> fails Problem {
   require 1 <= n <= 4
+  claim never panics except ["deep recursion"]
   claim if succeeds {
     every axis in 0..n, period: Period {
       if @has_period(axis, period) { result.period(axis) == period }
@@ -391,6 +392,7 @@ pub fn is_position<n>(at: [F64; n]) -> Bool {
 
 pub fn Field.value<n>(self, at: [F64; n]) -> F64 {
   require 1 <= n <= 4, is_position(at)
+  claim never panics except ["deep recursion"]
   claim @range.has(result) and result.is_finite()
 
   @plan.value(@tiling.wrap(at))
@@ -400,6 +402,7 @@ pub fn Field.value<n>(self, at: [F64; n]) -> F64 {
 // comparing nearby values. On a crease, such as a fold makes, it's the slope of one of the sides.
 pub fn Field.sample<n>(self, at: [F64; n]) -> Sample<n> {
   require 1 <= n <= 4, is_position(at)
+  claim never panics except ["deep recursion"]
   claim if @value(at) returns value { identical(result.value, value) }
 
   proof plan.sample_has_value(@plan, @tiling.wrap(at))
@@ -420,6 +423,7 @@ pub spec fn is_inside<n>(at: [F64; n], low: [F64; n], high: [F64; n]) -> Bool {
 // than the values are, and close in on them as the box shrinks.
 pub fn Field.bounds<n>(self, low: [F64; n], high: [F64; n]) -> Bounds {
   require 1 <= n <= 4, is_box(low, high)
+  claim never panics except ["deep recursion"]
   claim every at: [F64; n] {
     if is_inside(at, low, high) and @value(at) returns value { result.has(value) }
   }
@@ -443,6 +447,7 @@ pub fn Field.bounds<n>(self, low: [F64; n], high: [F64; n]) -> Bounds {
 // every one is less.
 pub fn Field.side<n>(self, low: [F64; n], high: [F64; n], threshold: F64) -> Side {
   require 1 <= n <= 4, is_box(low, high)
+  claim never panics except ["deep recursion"]
   claim every at: [F64; n] {
     if is_inside(at, low, high) and @value(at) returns value {
       (result != :above or value > threshold) and (result != :below or value < threshold)

@@ -1,0 +1,73 @@
+// Recipes and positions at the ends of what the signatures accept.
+import noise { Recipe }
+import random
+import ./helpers { any_recipe }
+
+const sizes = [5e-324, 1e-300, 1e-30, 1e-9, 0.1, 1.0, 3.0, 1e9, 1e16, 1e30, 1e50, F64.max_value()]
+const periods = [1, 3, 1 << 31, (1 << 53) - 1, 1 << 53]
+const distances = [0.0, 5e-324, 1e-17, 0.5, 1.0, 4_503_599_627_370_495.5, noise.max_coordinate]
+
+fn signed(edit rng: random.Rng, choices: [F64]) -> F64 {
+  choices[rng.below(choices.size)] * [1.0, -1.0][rng.below(2)]
+}
+
+fn extreme_recipe<n>(edit rng: random.Rng, depth: Int) -> Recipe<n> {
+  if depth == 0 { return any_recipe<n>(edit rng, 1, can_repeat: true) }
+  inner = extreme_recipe<n>(edit rng, depth - 1)
+  other = extreme_recipe<n>(edit rng, rng.below(depth))
+  number = signed(edit rng, sizes)
+  match rng.below(8) {
+    0 => inner.scaled(number).zigzag()
+    1 => inner.stretched(number.abs())
+    2 => inner.shifted([number; n])
+    3 => inner.octaves(3, gain: number.abs())
+    4 => inner.octaves(2, lacunarity: number.abs())
+    5 => inner.warped(other, number)
+    6 => inner.raised(number).times(other)
+    else => inner.repeating(periods[rng.below(periods.size)])
+  }
+}
+
+// Returns false if the recipe was refused.
+fn try_extreme<n>(edit rng: random.Rng) -> Bool {
+  field = extreme_recipe<n>(edit rng, 1 + rng.below(4)).field(1) catch :out_of_range {
+    return false
+  }
+
+  var low = [0.0; n], high = [0.0; n]
+  for axis in 0..n {
+    a = signed(edit rng, distances)
+    b = signed(edit rng, distances)
+    (low[axis], high[axis]) = (min(a, b), max(a, b))
+  }
+
+  bounds = field.bounds(low, high)
+  expect bounds.low.is_finite() and bounds.high.is_finite()
+  for at in [low, high] {
+    expect bounds.has(field.value(at))
+    expect field.sample(at).slope.all(slope => slope.is_finite())
+  }
+
+  true
+}
+
+test "an extreme recipe is refused, or else has finite bounds and slopes" (seed: Int) {
+  var rng = random.new(seed), accepted = 0
+  for _ in 0..25 {
+    accepted += Int(try_extreme<1>(edit rng))
+    accepted += Int(try_extreme<2>(edit rng))
+    accepted += Int(try_extreme<3>(edit rng))
+    accepted += Int(try_extreme<4>(edit rng))
+  }
+
+  expect accepted > 25
+}
+
+test "a recipe that's a thousand steps deep fits on the stack" {
+  var recipe = noise.coordinate<4>(0)
+  for _ in 0..1000 { recipe = recipe.raised(1.0) }
+  field = recipe.field(0)
+  expect field.value([0.5; 4]) == 1000.5
+  expect field.sample([0.5; 4]).slope == [1.0, 0.0, 0.0, 0.0]
+  expect field.side([0.0; 4], [1.0; 4], 999.0) == :above
+}
