@@ -1,0 +1,17 @@
+#!/bin/sh
+# Generic code is only proved at the sizes that a program builds it at, and `stet prove` passes even
+# if that's none. This checks that proved.stet leaves out no claim, no step and no dimension.
+set -eu
+report=$(stet prove proved.stet -v 2>&1) || { echo "$report"; exit 1; }
+
+if echo "$report" | grep "^Not proved, since"; then exit 1; fi
+
+# The claims on functions, which are all but the one on the type Field.
+lines=$(awk '/^(pub )?type / { on_type = 1 } /^[a-z ]*fn / { on_type = 0 }
+  /^  claim / && !on_type { print NR }' noise.stet)
+test -n "$lines"
+
+for line in $lines; do
+  echo "$report" | grep -q "^noise.stet:$line: proved (for these instances: .*<1>.*<2>.*<3>.*<4>" ||
+    { echo "noise.stet:$line isn't proved in all four dimensions"; exit 1; }
+done
