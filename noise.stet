@@ -454,6 +454,11 @@ pub fn Field.side<n>(self, low: [F64; n], high: [F64; n], threshold: F64) -> Sid
     }
   }
 
+  // It's only unsure if the box's bounds don't settle it.
+  claim if result == :unsure and @bounds(low, high) returns found {
+    not (found.low > threshold or found.high < threshold)
+  }
+
   bounds = @bounds(low, high)
   if bounds.low > threshold { :above } else if bounds.high < threshold { :below } else { :unsure }
 }
