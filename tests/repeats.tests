@@ -107,6 +107,10 @@ test "a recipe that's made of repeating ones repeats exactly too" {
     (tile(1 << 50).stretched(0.1), 1 << 49),
     (tile(1 << 50).plus(tile(1).stretched(1.5)), 3 << 50),
     (tile(((1 << 53) + 1) / 3).stretched(3.0), none),
+    (noise.constant<1>(1.0).minus(tile(6)), 6),
+    (tile(6).stretched(1.0 + 1e-13), none),
+    (tile(1009).stretched(1e12 / 1009.0), 1_000_000_000_000),
+    (tile(1 << 50).plus(tile(1).stretched(1.5)).stretched(1.0 / 1024.0), 3 << 40),
     (tile(1 << 40).plus(tile((1 << 40) - 1)), none),
   ]
 
@@ -117,6 +121,24 @@ test "a recipe that's made of repeating ones repeats exactly too" {
     for x in -20..20 {
       expect field.value([F64(x)]).bits() == field.value([F64(x + period)]).bits()
     }
+  }
+}
+
+test "each axis gets its period from the parts that vary along it" {
+  (hills, still) = (noise.gradient<3>(), noise.constant<3>(0.0))
+  (block, height) = (hills.repeating_axes([4, 6, 9]), noise.coordinate<3>(1))
+  cases: List<(Recipe<3>, [Int?; 3])> = [
+    (block.minus(height), [4, none, 9]),
+    (height.minus(block), [4, none, 9]),
+    (height.warped(block, 1.0), [4, none, 9]),
+    (block.warped_axes([height, still, still]), [4, none, 9]),
+    (block.warped_axes([still, hills.repeating(5), hills.repeating(3)]), [60, 30, 45]),
+    (block.warped_axes([still, still, hills]), [none, none, none]),
+    (hills.repeating_axes([2, none, none]).repeating_axes([none, none, 5]), [2, none, 5]),
+  ]
+
+  for (recipe, expected) in cases {
+    for axis in 0..3 { expect recipe.field(1).period(axis) == expected[axis] }
   }
 }
 
