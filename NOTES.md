@@ -18,6 +18,8 @@
 4. I never see a jump: not between cells, and not where a repeat starts again.
 5. A slope tells me how the value really changes there, and comes with that same value.
 6. I never get a value that's infinite or not a number.
+7. If my arguments are accepted, the call doesn't panic inside the package, short of running out of
+   stack or memory.
 
 ## Other rules
 - A box includes its faces. One that touches a threshold is neither above nor below it, and every

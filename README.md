@@ -78,19 +78,41 @@ five times that. A small box's bounds cost about five values. bench/main.stet me
 
 ## What's proved
 These hold for every recipe and seed, in each of the four dimensions, with floating-point rounding
-included. They're about calls that return.
+included. They're about recipes that `field` accepts, and calls that return.
 - Every value in a box is within the box's bounds. A box is `:above` or `:below` only if every value
-  in it is.
+  in it is, and `:unsure` only if its bounds don't settle it.
 - Every value is finite, and within the field's `range`.
+- `repeating` and `repeating_axes` give the field exactly the periods that you asked for.
+- `scaled`, `raised`, `clamped`, the folds, `shifted`, `reseeded` and `octaves` keep a period.
+  `plus`, `minus`, `times`, `min` and `max` give the least common multiple of two periods, if that's
+  at most 2^53. The period after a stretch or a warp is only tested.
 - If a field has a period, whole-number positions that are a whole number of periods apart have the
-  identical value and slope. Working out the period from the recipe is only tested.
+  identical value and slope.
 - `sample` gives the identical value to `value`.
+- Once their arguments are accepted, `field`, `value`, `sample`, `bounds` and `side` never panic,
+  unless a recipe is so large that they run out of stack or memory. Each step or octave adds depth,
+  and a thousand steps are tested.
 
 The order of asking can't matter, since a field never changes and the package uses no clock, random
 source or other state.
 
+## What's checked on every call
+Arguments, such as a position, a box, a period or a factor. A bad one panics at your call, unless
+`stet check` has already refused it, as it does a period of 0.
+
 ## What's only tested
 - That each step of a recipe does what it says, and that both noises agree with plain versions.
+- That `field` accepts ordinary recipes.
+- The periods of stretched and warped repeats, against exact arithmetic in all four dimensions.
 - That slopes match how the values change, and that nothing jumps between cells or at a seam.
-- That bounds are close enough to be useful, so that `side` settles most small boxes.
-- That valid arguments cause no panic. Arguments are checked on every call.
+- That bounds are close enough to be useful, for each noise in each dimension, on boxes from a
+  fiftieth to a half of a cell wide. tests/closeness.tests has the figures.
+- That a seed's values stay the same from one version to the next. tests/pinned.tests holds them for
+  every step in each dimension, with seven seeds and twelve positions.
+
+## Two messages that you may see
+- `stet add` counts about a dozen unproved guards, as it only searches briefly. `stet prove` proves
+  every guard but those on the stack's depth.
+- `stet prove` lists a few proof steps as "not proved, since this program doesn't build their code".
+  That's about a demo or the benchmark, each of which uses only part of the package. The same run
+  proves those steps for proved.stet, and test/proved.sh fails if that file leaves any out.
