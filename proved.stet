@@ -26,7 +26,11 @@ fn ask<n>(recipe: Recipe<n>, seed: Int, low: [F64; n], high: [F64; n]) -> Side {
 
   // Citing a law has it proved at this size.
   proof noise.repeats_exactly(field, low, low)
+
+  // The same for the law about `repeating`. Without a comment, pruning would remove it.
   proof noise.repeating_is_exact(recipe, 1, seed, low, low)
+
+  // The same for the law about `repeating_axes`.
   proof noise.repeating_axes_is_exact(recipe, [none; n], seed, low, low)
   field.side(low, high, field.sample(low).value + field.value(low))
 }

@@ -70,7 +70,6 @@ pub proof fn bounds_hold<n>(basic: Basic<n>, box: [Interval; n], at: [F64; n]) {
     lattice.bounds_hold(basic.lattice, box, at)
     range_holds(basic, spot)
     if split_box(along) is some((patch, rest)) {
-      prove will_reach(patch, rest, 0, spot)
       bounds_of_patches_hold(basic, patch, rest, 0, spot)
     }
   }

@@ -8,19 +8,12 @@ proof fn wholes_are_apart(a: Int, b: Int) {
   claim -max_coordinate <= F64(a) and F64(a) + 1.0 <= F64(b) <= max_coordinate
 }
 
-proof fn whole_part_fits(x: F64) {
-  require is_coordinate(x)
-  claim -1e16 <= x.floor() <= 1e16
-}
-
 proof fn wrap_is_in_tile(x: F64, period: Period) {
   require is_coordinate(x)
   claim -max_coordinate <= F64(start(period)) <= wrap(x, period)
   claim wrap(x, period) <= F64(start(period) + period) <= max_coordinate
 
   whole = wrap_whole(Int(x.floor()), period)
-  wholes_are_apart(whole, start(period) + period)
-  prove F64(start(period)) <= F64(whole)
   prove 0.0 <= x - x.floor() <= 1.0
   prove F64(whole) <= wrap(x, period) <= F64(whole) + 1.0
 }
@@ -59,7 +52,6 @@ proof fn wrap_interval_holds(xs: Interval, x: F64, period: Period) {
   require xs.has(x), xs.is_within(max_coordinate)
   claim either_encloses(wrap_interval(xs, period).0, wrap_interval(xs, period).1, wrap(x, period))
 
-  whole_part_fits(xs.low)
   wrap_is_in_tile(xs.low, period)
   wrap_is_in_tile(x, period)
   wrap_is_in_tile(xs.high, period)
