@@ -275,7 +275,7 @@ pub fn Recipe.field<n>(self, seed: Int) -> Field<n> fails Problem {
   claim never panics except ["deep recursion"]
   claim if succeeds {
     every axis in 0..n, period: Period {
-      if @has_period(axis, period) { result.period(axis) == period }
+      (result.period(axis) == period) == @has_period(axis, period)
     }
   }
 
