@@ -1,0 +1,97 @@
+// A drawn position never lands on a crease. So these tests choose the position first, and then
+// build a recipe that has all of its creases there. Their arithmetic is exact.
+import noise { Field, Recipe }
+import random
+import ./helpers { moved }
+
+const seed_of_fields = 1
+
+// Raises a recipe so that it's 0 at a position.
+fn zero_at<n>(at: [F64; n], take recipe: Recipe<n>) -> Recipe<n> {
+  value = recipe.field(seed_of_fields).value(at)
+  recipe.raised(-value)
+}
+
+// A recipe of up to `depth` nested steps, which is 0 at a position, as each of its parts is.
+fn creased<n>(edit rng: random.Rng, at: [F64; n], starts: [Recipe<n>], depth: Int) -> Recipe<n> {
+  if depth == 0 {
+    return zero_at(at, starts[rng.below(starts.size)].scaled(F64(rng.below(5) - 2)))
+  }
+
+  inner = creased(edit rng, at, starts, depth - 1)
+  other = creased(edit rng, at, starts, rng.below(depth))
+  match rng.below(7) {
+    0 => inner.plus(other)
+    1 => inner.min(other)
+    2 => inner.max(other)
+    3 => inner.abs()
+    4 => inner.scaled(-1.0)
+    5 => zero_at(at, inner.raised(F64(rng.below(9) - 4)).zigzag())
+    else => {
+      var pushes = [other; n]
+      for axis in 1..n { pushes[axis] = creased(edit rng, at, starts, 0) }
+      inner.warped_axes(pushes)
+    }
+  }
+}
+
+// Steps along each axis in turn. Each step is far shorter than the one before, so that it stays on
+// the side that has been reached.
+fn check_slope<n>(field: Field<n>, at: [F64; n], first_step: F64) {
+  var here = at, step = first_step, rises = [0.0; n]
+  for axis in 0..n {
+    next = moved(here, axis, step)
+    rises[axis] = (field.value(next) - field.value(here)) / step
+    (here, step) = (next, step / 4096.0)
+  }
+
+  expect field.sample(at).slope == rises
+}
+
+fn check_coordinates<n>(edit rng: random.Rng) {
+  var at = [0.0; n]
+  for axis in 0..n { at[axis] = F64(rng.below(7) - 3) }
+  starts = List.filled_by(n, axis => noise.coordinate<n>(axis))
+  recipe = creased(edit rng, at, starts, 1 + rng.below(3))
+  check_slope(recipe.field(seed_of_fields), at, 1.0 / 4096.0)
+}
+
+test "however many creases meet, the slope is that of the side with greater coordinates" (
+  seed: Int,
+) {
+  var rng = random.new(seed)
+  for _ in 0..5 {
+    check_coordinates<1>(edit rng)
+    check_coordinates<2>(edit rng)
+    check_coordinates<3>(edit rng)
+    check_coordinates<4>(edit rng)
+  }
+}
+
+// This far out, positions and distances are all multiples of `finest`.
+const far = 1_048_576.0
+const finest = 1.0 / 4_294_967_296.0
+
+// On a line, the second distance is straight until two points are equally far away.
+fn next_tie(from: F64) -> F64 {
+  field = noise.cellular<1>(:second).field(seed_of_fields)
+  start = field.sample([from])
+  var length = 0.0, step = 2.0
+  while step >= finest {
+    longer = length + step
+    if field.value([from + longer]) == start.value + start.slope[0] * longer { length = longer }
+    step /= 2.0
+  }
+
+  from + length
+}
+
+test "so it is where two of a cellular noise's points are equally far away" (seed: Int) {
+  var rng = random.new(seed)
+  starts = noise.Measure.all.map(measure => noise.cellular<1>(measure))
+  for _ in 0..5 {
+    at = [next_tie(far + F64(rng.below(100)))]
+    recipe = creased(edit rng, at, starts, rng.below(4))
+    check_slope(recipe.field(seed_of_fields), at, finest)
+  }
+}
