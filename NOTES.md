@@ -24,8 +24,9 @@
 ## Other rules
 - A box includes its faces. One that touches a threshold is neither above nor below it, and every
   box is unsure against a NaN.
-- On a crease, the slope is that of one side. At a cellular noise's own point, that point's distance
-  has a slope of 0.
+- On a crease, the slope is that of the side with greater coordinates, taking the axes in order,
+  however many creases meet there. Creases that rounding has set apart have a sliver between them,
+  with a slope of its own. At a cellular noise's own point, that point's distance has a slope of 0.
 - A slope can overflow, unlike a value, but only if a recipe multiplies it past 1e308.
 - Each noise's lattice is moved by a seeded part of a cell, so whole-number positions aren't all 0.
 - More octaves keep the first layer's shapes. Octaves of a repeating recipe keep its period.

@@ -104,7 +104,8 @@ Arguments, such as a position, a box, a period or a factor. A bad one panics at 
 - That each step of a recipe does what it says, and that both noises agree with plain versions.
 - That `field` accepts ordinary recipes.
 - The periods of stretched and warped repeats, against exact arithmetic in all four dimensions.
-- That slopes match how the values change, and that nothing jumps between cells or at a seam.
+- That slopes match how the values change, even where creases meet, and that nothing jumps between
+  cells or at a seam.
 - That bounds are close enough to be useful, for each noise in each dimension, on boxes from a
   fiftieth to a half of a cell wide. tests/closeness.tests has the figures.
 - That a seed's values stay the same from one version to the next. tests/pinned.tests holds them for

@@ -399,14 +399,15 @@ pub fn Field.value<n>(self, at: [F64; n]) -> F64 {
 }
 
 // The same value as `value` gives, with its slope. The slope is worked out by calculus, and not by
-// comparing nearby values. On a crease, such as a fold makes, it's the slope of one of the sides.
+// comparing nearby values. On a crease, such as a fold makes, it's the slope of the side with
+// greater coordinates, taking the axes in order.
 pub fn Field.sample<n>(self, at: [F64; n]) -> Sample<n> {
   require 1 <= n <= 4, is_position(at)
   claim never panics except ["deep recursion"]
   claim if @value(at) returns value { identical(result.value, value) }
 
-  proof plan.sample_has_value(@plan, @tiling.wrap(at))
-  @plan.sample(@tiling.wrap(at))
+  proof plan.sample_has_value(@plan, @tiling.wrap(at), sample.unwarped<n>())
+  @plan.sample(@tiling.wrap(at), sample.unwarped<n>())
 }
 
 // Says whether these are the lower and upper corners of a box. A box includes its faces, and may be

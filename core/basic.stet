@@ -5,7 +5,7 @@ import ./cellular
 import ./gradient
 import ./interval { Interval, encloses }
 import ./lattice { Lattice, Patch, Piece, Spot, split_box }
-import ./sample { Sample }
+import ./sample { Rates, Sample, multiple }
 
 pub type Kind = gradient | cellular(cellular.Measure)
 
@@ -20,17 +20,19 @@ inline fn Basic.value_at<n>(self, spot: Spot<n>) -> F64 {
   }
 }
 
-pub fn Basic.sample<n>(self, at: [F64; n]) -> Sample<n> {
+pub fn Basic.sample<n>(self, at: [F64; n], rates: Rates<n>) -> Sample<n> {
   claim identical(result.value, @value(at))
 
   spot = @lattice.locate(at)
-  var sample = match @kind {
-    :gradient => gradient.sample(@lattice, spot)
-    :cellular(measure) => cellular.sample(@lattice, measure, spot)
+  var in_cells = rates
+  for axis in 0..n {
+    in_cells[axis] = multiple(@lattice.axes[axis].frequency, rates[axis])
   }
 
-  for axis in 0..n { sample.slope[axis] *= @lattice.axes[axis].frequency }
-  sample
+  match @kind {
+    :gradient => gradient.sample(@lattice, spot, in_cells)
+    :cellular(measure) => cellular.sample(@lattice, measure, spot, in_cells)
+  }
 }
 
 // Holds the value at every position in a box. A box that's more than a cell or so wide has most of

@@ -5,7 +5,7 @@ part proofs/cellular
 import ./hash
 import ./interval { Interval, corners, greater, lesser, margin }
 import ./lattice { Cell, Lattice, Patch, Spot }
-import ./sample { Sample, multiple, weighted_sum }
+import ./sample { Rates, Sample, chained, weighted_sum }
 
 pub type Measure = nearest | second | border
 
@@ -20,7 +20,7 @@ pub const range = Interval { low: 0.0, high: max_distance }
 data Nearest { first: F64, second: F64 }
 
 // The slopes of the distances to those two points.
-data Slopes<n> { first: [F64; n]?, second: [F64; n] }
+data Slopes<n> { first: [F64; n]?, second: [F64; n]? }
 
 // `terms` has what the cells from 2 below to 2 above add to a hash, along each axis.
 //
@@ -44,16 +44,21 @@ pub fn value<n>(lattice: Lattice<n>, measure: Measure, spot: Spot<n>) -> F64 {
   measure.of(Search.new(lattice, measure, spot.cell, spot.fraction, spot.fraction).run())
 }
 
-// The same value as `value` gives, with its slope per cell.
-pub fn sample<n>(lattice: Lattice<n>, measure: Measure, spot: Spot<n>) -> Sample<n> {
+// The same value as `value` gives, with its slope. The rates are in cells.
+pub fn sample<n>(
+  lattice: Lattice<n>,
+  measure: Measure,
+  spot: Spot<n>,
+  rates: Rates<n>,
+) -> Sample<n> {
   claim identical(result.value, value(lattice, measure, spot))
 
   search = Search.new(lattice, measure, spot.cell, spot.fraction, spot.fraction)
   found = search.run()
-  Slopes { first, second } = search.slopes(found)
+  slopes = search.slopes(found, rates)
 
   // With no point in reach, the distance stays at `max_distance`, and so has no slope.
-  nearest = first else [0.0; n]
+  (nearest, second) = (slopes.first else [0.0; n], slopes.second else [0.0; n])
   slope = match measure {
     :nearest => nearest
     :second => second
@@ -134,20 +139,26 @@ fn visit<n, axis>(search: Search<n>, slab: Slab<n>, found: Nearest) -> Nearest {
 }
 
 // Goes back for the points that a search found. That's cheap, and keeps this work out of `value`.
-inline fn Search.slopes<n>(self, found: Nearest) -> Slopes<n> {
+inline fn Search.slopes<n>(self, found: Nearest, rates: Rates<n>) -> Slopes<n> {
   // The nearest point is always found again, unless the search stopped at its limit without one.
   claim if @is_in_cell() and identical(found, @run()) {
     result.first is not none or found.first == max_distance * max_distance
   }
 
   proof run_finds_a_point(self)
-  var slopes = Slopes<n> { first: none, second: [0.0; n] }
-  revisit<n, 0>(self, @everything(), found, edit slopes)
+  var slopes = Slopes<n> { first: none, second: none }
+  revisit<n, 0>(self, @everything(), found, rates, edit slopes)
   slopes
 }
 
 // Looks at each of a slab's cells that could have one of the points that were found.
-fn revisit<n, axis>(search: Search<n>, slab: Slab<n>, found: Nearest, edit slopes: Slopes<n>) {
+fn revisit<n, axis>(
+  search: Search<n>,
+  slab: Slab<n>,
+  found: Nearest,
+  rates: Rates<n>,
+  edit slopes: Slopes<n>,
+) {
   claim if (old slopes).first is not none
       or (found.first <= found.second and has_point<n, axis>(search, slab, found.first)) {
     slopes.first is not none
@@ -156,10 +167,10 @@ fn revisit<n, axis>(search: Search<n>, slab: Slab<n>, found: Nearest, edit slope
   if slab.least > found.second { return }
   if axis == n {
     squared = squared_distance<n, n>(search, slab)
-    if squared == found.first and slopes.first is none {
-      slopes.first = search.away_from(slab)
+    if squared == found.first {
+      slopes.offer_first(chained(search.away_from(slab), rates))
     } else if squared == found.second {
-      slopes.second = search.away_from(slab)
+      slopes.offer_second(chained(search.away_from(slab), rates))
     }
   } else {
     for step in -2..3 {
@@ -170,9 +181,24 @@ fn revisit<n, axis>(search: Search<n>, slab: Slab<n>, found: Nearest, edit slope
         slopes.first is not none
       }
 
-      revisit<n, axis + 1>(search, search.narrowed(slab, axis, step), found, edit slopes)
+      revisit<n, axis + 1>(search, search.narrowed(slab, axis, step), found, rates, edit slopes)
     }
   }
+}
+
+// Points that are equally far away are ranked by their slopes, as in `Sample.is_below`.
+inline fn Slopes.offer_first<n>(edit self, slope: [F64; n]) {
+  if @first is some(rival) {
+    @offer_second(if slope < rival { rival } else { slope })
+    if slope < rival { @first = slope }
+  } else {
+    @first = slope
+  }
+}
+
+inline fn Slopes.offer_second<n>(edit self, slope: [F64; n]) {
+  if @second is some(rival) and rival <= slope { return }
+  @second = slope
 }
 
 inline fn Search.narrowed<n>(self, slab: Slab<n>, axis: Int, step: Int) -> Slab<n> {
@@ -195,10 +221,11 @@ fn squared_distance<n, axes>(search: Search<n>, cell: Slab<n>) -> F64 {
 
 // The slope of the distance to a single cell's point, which is taken to be 0 at the point itself.
 fn Search.away_from<n>(self, cell: Slab<n>) -> [F64; n] {
-  var offset = @above
-  for axis in 0..n { offset[axis] -= cell.point(axis) }
+  var slope = [0.0; n]
   distance = squared_distance<n, n>(self, cell).sqrt()
-  multiple(if distance > 0.0 { 1.0 / distance } else { 0.0 }, offset)
+  if distance == 0.0 { return slope }
+  for axis in 0..n { slope[axis] = (@above[axis] - cell.point(axis)) / distance }
+  slope
 }
 
 // Where a single cell's point is. Each axis uses 16 bits of the hash.

@@ -51,6 +51,6 @@ test "the search finds the same two points as measuring to all of them" {
 test "the slope at a point itself is 0, and not NaN" {
   lattice = Frame.new<1>(0).lattice()
   point = F64(hash.mix(lattice.key) % 65536) / 65536.0
-  expect sample(lattice, :nearest, Spot { cell: [0], fraction: [point] })
+  expect sample(lattice, :nearest, Spot { cell: [0], fraction: [point] }, [[1.0]])
     == Sample { value: 0.0, slope: [0.0] }
 }

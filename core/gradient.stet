@@ -5,7 +5,7 @@ part proofs/gradient
 import ./hash
 import ./interval { Interval, greater, holds, lesser, margin }
 import ./lattice { Cell, Lattice, Patch, Spot }
-import ./sample { Sample, multiple, weighted_sum }
+import ./sample { Rates, Sample, chained, multiple, weighted_sum }
 
 type Component = F64 where -1.0 <= it <= 1.0
 
@@ -112,10 +112,11 @@ fn ramp<n, axes>(toward: [Component; 4], offset: [F64; n]) -> F64 {
   if axes == 1 { last } else { ramp<n, axes - 1>(toward, offset) + last }
 }
 
-// The same value as `value` gives, with its slope per cell.
-pub inline fn sample<n>(lattice: Lattice<n>, spot: Spot<n>) -> Sample<n> {
+// The same value as `value` gives, with its slope. The rates are in cells.
+pub inline fn sample<n>(lattice: Lattice<n>, spot: Spot<n>, rates: Rates<n>) -> Sample<n> {
   blended = blend_sample<n, 0>(sides_of(lattice, spot.cell), lattice.key, spot.fraction)
-  Sample { value: scaled<n>(blended.value), slope: multiple(scales[n - 1], blended.slope) }
+  slope = chained(multiple(scales[n - 1], blended.slope), rates)
+  Sample { value: scaled<n>(blended.value), slope }
 }
 
 fn blend_sample<n, axis>(sides: Sides<n>, corner: u64, offset: [F64; n]) -> Sample<n> {

@@ -21,8 +21,8 @@ pub inline fn Join.sample<n>(self, a: Sample<n>, b: Sample<n>) -> Sample<n> {
   slope = match self {
     :add => weighted_sum(1.0, a.slope, 1.0, b.slope)
     :multiply => weighted_sum(b.value, a.slope, a.value, b.slope)
-    :min => if a.value <= b.value { a.slope } else { b.slope }
-    :max => if a.value >= b.value { a.slope } else { b.slope }
+    :min => if a.is_below(b) { a.slope } else { b.slope }
+    :max => if a.is_below(b) { b.slope } else { a.slope }
   }
 
   Sample { value: @value(a.value, b.value), slope }
@@ -46,8 +46,11 @@ pub inline fn Fold.value(self, x: F64) -> F64 {
 
 pub inline fn Fold.sample<n>(self, inner: Sample<n>) -> Sample<n> {
   is_flipped = match self {
-    :abs => inner.value < 0.0
-    :zigzag => fraction_of(zigzag_turns(inner.value)) < 0.5
+    :abs => inner.is_below(Sample { value: 0.0, slope: [0.0; n] })
+    :zigzag => {
+      fraction = fraction_of(zigzag_turns(inner.value))
+      if inner.is_falling() { 0.0 < fraction <= 0.5 } else { fraction < 0.5 }
+    }
   }
 
   slope = multiple(if is_flipped { -1.0 } else { 1.0 }, inner.slope)

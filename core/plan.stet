@@ -7,7 +7,7 @@ import ./interval { Interval, encloses }
 import ./lattice { Axis }
 import ./limits { Bounded }
 import ./operations { Fold, Join }
-import ./sample { Sample, weighted_sum }
+import ./sample { Rates, Sample, multiple, weighted_sum }
 
 pub type Plan<n> =
   | constant(Bounded)
@@ -39,45 +39,33 @@ fn pushed<n>(pushes: Pushes<n>, at: [F64; n]) -> [F64; n] {
   moved
 }
 
-// The same value as `value` gives, with its slope.
-pub fn Plan.sample<n>(self, at: [F64; n]) -> Sample<n> {
+// The same value as `value` gives, with its slope along the field's axes.
+pub fn Plan.sample<n>(self, at: [F64; n], rates: Rates<n>) -> Sample<n> {
   match self {
     :constant(value) => Sample { value, slope: [0.0; n] }
-    :coordinate(index, axis) => {
-      var slope = [0.0; n]
-      slope[index] = axis.frequency
-      Sample { value: axis.along(at[index]), slope }
+    :coordinate(index, axis) => Sample {
+      value: axis.along(at[index]),
+      slope: multiple(axis.frequency, rates[index]),
     }
-    :basic(basic) => basic.sample(at)
-    :join(join, a, b) => join.sample(a.sample(at), b.sample(at))
-    :fold(fold, inner) => fold.sample(inner.sample(at))
+    :basic(basic) => basic.sample(at, rates)
+    :join(join, a, b) => join.sample(a.sample(at, rates), b.sample(at, rates))
+    :fold(fold, inner) => fold.sample(inner.sample(at, rates))
     :warp(pushes, inner) => {
-      (moved, push_slopes) = pushed_with_slopes(pushes, at)
-      chained(inner.sample(moved), push_slopes)
+      (moved, moved_rates) = pushed_with_rates(pushes, at, rates)
+      inner.sample(moved, moved_rates)
     }
   }
 }
 
-// Where a position is pushed to, and the slope of each push.
-fn pushed_with_slopes<n>(pushes: Pushes<n>, at: [F64; n]) -> ([F64; n], [[F64; n]; n]) {
-  var moved = at, slopes = [[0.0; n]; n]
+fn pushed_with_rates<n>(pushes: Pushes<n>, at: [F64; n], rates: Rates<n>) -> ([F64; n], Rates<n>) {
+  var moved = at, moved_rates = rates
   for axis in 0..n {
-    push = pushes[axis].sample(at)
+    push = pushes[axis].sample(at, rates)
     moved[axis] += push.value
-    slopes[axis] = push.slope
+    moved_rates[axis] = weighted_sum(1.0, rates[axis], 1.0, push.slope)
   }
 
-  (moved, slopes)
-}
-
-// A step along one axis also changes each push, so the chain rule adds a term for each.
-fn chained<n>(there: Sample<n>, push_slopes: [[F64; n]; n]) -> Sample<n> {
-  var slope = there.slope
-  for axis in 0..n {
-    slope = weighted_sum(1.0, slope, there.slope[axis], push_slopes[axis])
-  }
-
-  Sample { value: there.value, slope }
+  (moved, moved_rates)
 }
 
 // Holds the value at every position in a box. Fails if a number on the way could be too large.

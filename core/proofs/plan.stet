@@ -41,9 +41,9 @@ pub proof fn bounds_hold<n>(plan: Plan<n>, box: [Interval; n], at: [F64; n]) {
   }
 }
 
-pub proof fn sample_has_value<n>(plan: Plan<n>, at: [F64; n]) {
+pub proof fn sample_has_value<n>(plan: Plan<n>, at: [F64; n], rates: Rates<n>) {
   require 1 <= n <= 4
-  claim if plan.sample(at) returns sample and plan.value(at) returns value {
+  claim if plan.sample(at, rates) returns sample and plan.value(at) returns value {
     identical(sample.value, value)
   }
 
@@ -51,27 +51,29 @@ pub proof fn sample_has_value<n>(plan: Plan<n>, at: [F64; n]) {
   unfold Plan.value
 
   if plan is :join(join, a, b)
-      and a.sample(at) returns x
-      and b.sample(at) returns y
+      and a.sample(at, rates) returns x
+      and b.sample(at, rates) returns y
       and a.value(at) returns u
       and b.value(at) returns v {
-    sample_has_value(a, at)
-    sample_has_value(b, at)
+    sample_has_value(a, at, rates)
+    sample_has_value(b, at, rates)
     prove identical(join.sample(x, y).value, join.value(u, v))
   }
 
-  if plan is :fold(fold, inner) and inner.sample(at) returns x and inner.value(at) returns u {
-    sample_has_value(inner, at)
+  if plan is :fold(fold, inner)
+      and inner.sample(at, rates) returns x
+      and inner.value(at) returns u {
+    sample_has_value(inner, at, rates)
     prove identical(fold.sample(x).value, fold.value(u))
   }
 
   if plan is :warp(pushes, inner)
-      and pushed_with_slopes(pushes, at) returns (same, _)
+      and pushed_with_rates(pushes, at, rates) returns (same, moved_rates)
       and pushed(pushes, at) returns moved {
     prove every axis in 0..n { identical(same[axis], moved[axis]) } by {
-      sample_has_value(pushes[axis], at)
+      sample_has_value(pushes[axis], at, rates)
     }
 
-    sample_has_value(inner, moved)
+    sample_has_value(inner, moved, moved_rates)
   }
 }
