@@ -60,6 +60,16 @@ test "a period with more cells than a float can count is refused" {
   expect tile(1).plus(tile(7)).plus(tile(1 << 52)).octaves(2).field(0) fails :out_of_range
 }
 
+test "tiles whose common period is too long to report can still have octaves" {
+  var tiles = noise.constant<1>(0.0)
+  for period in [1009, 1013, 1019, 1021, 1031, 1033] {
+    tiles = tiles.plus(noise.gradient<1>().repeating(period))
+  }
+
+  expect tiles.field(0).period(0) is none
+  expect tiles.octaves(5).field(0) succeeds
+}
+
 fn check_exact<n>(seed: Int) {
   var rng = random.new(seed)
   period = 1 + rng.below(1000)
