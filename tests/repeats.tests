@@ -70,6 +70,33 @@ test "tiles whose common period is too long to report can still have octaves" {
   expect tiles.octaves(5).field(0) succeeds
 }
 
+// Tiles of any lengths, which are stretched and combined in up to `depth` nested steps.
+fn any_tiles(edit rng: random.Rng, depth: Int) -> Recipe<2> {
+  if depth == 0 {
+    return noise.gradient<2>().repeating(1 + rng.below(1 << rng.below(54)))
+  }
+
+  inner = any_tiles(edit rng, depth - 1)
+  other = any_tiles(edit rng, rng.below(depth))
+  match rng.below(5) {
+    0 => inner.stretched(F64(1 + rng.below(30)) / 10.0)
+    1 => inner.octaves(2)
+    2 => inner.warped(other, 0.3)
+    else => inner.plus(other)
+  }
+}
+
+test "whatever their common period, tiles take octaves and keep their shapes" (seed: Int) {
+  var rng = random.new(seed)
+  for _ in 0..10 {
+    tiles = any_tiles(edit rng, 1 + rng.below(4))
+    detailed = tiles.octaves(1 + rng.below(8), gain: 1e-9)
+    expect detailed.field(seed) succeeds
+    at = somewhere<2>(edit rng, 50.0)
+    expect (detailed.field(seed).value(at) - tiles.field(seed).value(at)).abs() < 1e-6
+  }
+}
+
 fn check_exact<n>(seed: Int) {
   var rng = random.new(seed)
   period = 1 + rng.below(1000)
