@@ -35,7 +35,6 @@
   that takes over 1,000 repeats, or is over 2^53 after any step, the field has no period.
 - A factor such as 1.1 or 1/3 counts as the exact fraction, if its denominator is at most 1,000.
   After any other factor, a length that's within one part in 1e14 of such a fraction counts as it.
-- Octaves of a repeat whose period is over 2^53 may be refused as out of range.
 - A repeat inside another is resized, so that a whole number of its periods fit in the outer one.
 - Detail fades with distance from the origin, as a float's does. Past 2^52 cells, a noise no longer
   varies smoothly.

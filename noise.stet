@@ -25,7 +25,7 @@ pub type Period = periodic.Period
 
 // Why a recipe can't be made into a field:
 // - `:out_of_range`: some number in it could pass 1e50, as the frequency of a 200th octave would,
-//   or a period would have more than 2^53 cells in it.
+//   or a noise would have more than 2^53 cells in the innermost repeat that it's in.
 // - `:cannot_repeat(axis)`: it's made to repeat along an axis whose `coordinate` it uses.
 pub type Problem = limits.Problem
 

@@ -76,7 +76,7 @@ fn Ruler.axis(self, at_origin: F64) -> Axis {
 
 fn Ruler.lattice_axis(self, at_origin: F64) -> Axis {
   period = @period else return @axis(at_origin)
-  cells = times_within(period, @unit)
+  cells: Count = times_within(period, @unit).to_int(1, 1 << 53) else fail Problem.out_of_range
   fitted = Ruler { ..self, unit: period / F64(cells) }
   Axis { ..fitted.axis(at_origin), cells }
 }
@@ -84,11 +84,9 @@ fn Ruler.lattice_axis(self, at_origin: F64) -> Axis {
 // Inside another repeat, the part is resized so that a whole number of its periods fit in that one.
 fn Ruler.repeating(self, period: F64) -> Ruler {
   outer = @period else return Ruler { ..self, period: period * @unit }
-  length = outer / F64(times_within(outer, period * @unit))
+  length = outer / times_within(outer, period * @unit)
   Ruler { ..self, unit: length / period, period: length }
 }
 
 // The whole number of times, at least one, that's nearest to how often `length` goes into `period`.
-fn times_within(period: F64, length: F64) -> Count {
-  max(1.0, (period / length).round()).to_int(1, 1 << 53) else fail Problem.out_of_range
-}
+fn times_within(period: F64, length: F64) -> F64 { max(1.0, (period / length).round()) }

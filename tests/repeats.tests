@@ -56,8 +56,9 @@ test "a period with more cells than a float can count is refused" {
   expect noise.gradient<1>().repeating(1 << 53).field(0) succeeds
   expect noise.gradient<1>().stretched(0.5).repeating(1 << 53).field(0) fails :out_of_range
 
-  // Octaves are fitted to a period even if it's too long to be reported.
-  expect tile(1).plus(tile(7)).plus(tile(1 << 52)).octaves(2).field(0) fails :out_of_range
+  // Only a noise's own period counts, and not one that it shares or is fitted into.
+  expect tile(1).plus(tile(7)).plus(tile(1 << 52)).octaves(2).field(0) succeeds
+  expect tile(1).stretched(0.5).repeating(1 << 53).field(0) succeeds
 }
 
 test "tiles whose common period is too long to report can still have octaves" {
