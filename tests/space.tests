@@ -20,6 +20,12 @@ test "stretches and shifts apply in the order that they're written" (seed: Int) 
   }
 }
 
+test "a stretched tile is the same tile, even if its period was two and a half cells" {
+  tile = noise.gradient<1>().stretched(40.0).repeating(100)
+  (small, large) = (tile.field(1), tile.stretched(2.3).field(1))
+  expect (large.value([69.0]) - small.value([30.0])).abs() < 1e-11
+}
+
 test "each reseeding gives another pattern" {
   a = noise.gradient<1>()
   recipes = [a, a.reseeded(0), a.reseeded(1), a.reseeded(-1), a.reseeded(1).reseeded(1)]
