@@ -1,6 +1,6 @@
 import noise
 import random
-import ./helpers { somewhere }
+import ./helpers { any_recipe, between, somewhere }
 
 test "stretches and shifts apply in the order that they're written" (seed: Int) {
   base = noise.gradient<2>().plus(noise.cellular<2>()).plus(noise.coordinate<2>(1))
@@ -24,6 +24,40 @@ test "a stretched tile is the same tile, even if its period was two and a half c
   tile = noise.gradient<1>().stretched(40.0).repeating(100)
   (small, large) = (tile.field(1), tile.stretched(2.3).field(1))
   expect (large.value([69.0]) - small.value([30.0])).abs() < 1e-11
+}
+
+// Round sizes and periods often leave a count of cells or of repeats exactly between two numbers.
+fn check_resizing<n>(edit rng: random.Rng) {
+  inner = any_recipe<n>(edit rng, rng.below(4), can_repeat: true)
+  period = 1 + rng.below(30)
+  tile = inner.stretched(F64(1 + rng.below(20)) / 2.0).repeating(period)
+
+  // A tile is resized by a stretch, and by being fitted into a longer repeat.
+  factor = between(edit rng, 0.1, 10.0)
+  longer = 10 * period + rng.below(period / 2 + 1) / 2
+  cases = [
+    (tile.stretched(factor), factor),
+    (tile.octaves(1).stretched(factor), factor),
+    (tile.repeating(longer), F64(longer) / F64(10 * period)),
+  ]
+
+  at = somewhere<n>(edit rng, 20.0)
+  expected = tile.field(1).value(at)
+  for (resized, scale) in cases {
+    var there = copy at
+    for axis in 0..n { there[axis] *= scale }
+    expect (resized.field(1).value(there) - expected).abs() < 1e-8
+  }
+}
+
+test "resizing any tile keeps its pattern" (seed: Int) {
+  var rng = random.new(seed)
+  for _ in 0..5 {
+    check_resizing<1>(edit rng)
+    check_resizing<2>(edit rng)
+    check_resizing<3>(edit rng)
+    check_resizing<4>(edit rng)
+  }
 }
 
 test "each reseeding gives another pattern" {
