@@ -5,8 +5,12 @@ import ./lattice { Axis, Count, Frequency, Lattice }
 import ./limits { Problem, bounded }
 
 // Along one axis, where the part's 0 is among the field's positions, how long its unit is, and
-// the length in the field after which it has to repeat.
-data Ruler { origin: F64 = 0.0, unit: F64 = 1.0, period: F64? = none }
+// the innermost repeat that it's in.
+data Ruler { origin: F64 = 0.0, unit: F64 = 1.0, repeat: Repeat? = none }
+
+// A repeat is `length` long in the field. Its `period` and the part's `unit` are in the repeat's
+// own units, so that no step outside it can round a count such as 2.5 the other way.
+data Repeat { length: F64, period: F64, unit: F64 = 1.0 }
 
 pub type Frame<n> { key: u64, rulers: [Ruler; n] }
 
@@ -20,7 +24,7 @@ pub fn Frame.reseeded<n>(self, purpose: Purpose, number: Int) -> Frame<n> {
 
 pub fn Frame.stretched<n>(self, factors: [F64; n]) -> Frame<n> {
   var frame = self
-  for axis in 0..n { frame.rulers[axis].unit *= factors[axis] }
+  for axis in 0..n { frame.rulers[axis] = @rulers[axis].stretched(factors[axis]) }
   frame
 }
 
@@ -53,7 +57,7 @@ pub fn Frame.unit<n>(self, axis: Int) -> F64 {
 pub fn Frame.coordinate<n>(self, axis: Int) -> Axis {
   require 0 <= axis < n
 
-  if @rulers[axis].period is not none { fail Problem.cannot_repeat(axis) }
+  if @rulers[axis].repeat is not none { fail Problem.cannot_repeat(axis) }
   @rulers[axis].axis(0.0)
 }
 
@@ -75,18 +79,24 @@ fn Ruler.axis(self, at_origin: F64) -> Axis {
 }
 
 fn Ruler.lattice_axis(self, at_origin: F64) -> Axis {
-  period = @period else return @axis(at_origin)
-  cells: Count = times_within(period, @unit).to_int(1, 1 << 53) else fail Problem.out_of_range
-  fitted = Ruler { ..self, unit: period / F64(cells) }
+  repeat = @repeat else return @axis(at_origin)
+  cells: Count = repeat.count(1.0).to_int(1, 1 << 53) else fail Problem.out_of_range
+  fitted = Ruler { ..self, unit: repeat.length / F64(cells) }
   Axis { ..fitted.axis(at_origin), cells }
+}
+
+fn Ruler.stretched(self, factor: F64) -> Ruler {
+  repeat = @repeat.map(repeat => Repeat { ..repeat, unit: repeat.unit * factor })
+  Ruler { ..self, unit: @unit * factor, repeat }
 }
 
 // Inside another repeat, the part is resized so that a whole number of its periods fit in that one.
 fn Ruler.repeating(self, period: F64) -> Ruler {
-  outer = @period else return Ruler { ..self, period: period * @unit }
-  length = outer / times_within(outer, period * @unit)
-  Ruler { ..self, unit: length / period, period: length }
+  outer = @repeat else return Ruler { ..self, repeat: Repeat { length: period * @unit, period } }
+  length = outer.length / outer.count(period)
+  Ruler { ..self, unit: length / period, repeat: Repeat { length, period } }
 }
 
-// The whole number of times, at least one, that's nearest to how often `length` goes into `period`.
-fn times_within(period: F64, length: F64) -> F64 { max(1.0, (period / length).round()) }
+// The whole number, at least 1, that's nearest to how often this many of the part's units go into
+// a period.
+fn Repeat.count(self, units: F64) -> F64 { max(1.0, (@period / (units * @unit)).round()) }

@@ -26,6 +26,13 @@ test "a stretched tile is the same tile, even if its period was two and a half c
   expect (large.value([69.0]) - small.value([30.0])).abs() < 1e-11
 }
 
+test "so it is if its period has so many cells that a rounding would lose one" {
+  hills = noise.gradient<1>()
+  tiles = hills.repeating(4_203_881_371_027_850).plus(hills.repeating(16_357_040_023))
+  resized = tiles.stretched(2.5).octaves(1)
+  expect (resized.field(1).value([-25.0]) - tiles.field(1).value([-10.0])).abs() < 1e-11
+}
+
 // Round sizes and periods often leave a count of cells or of repeats exactly between two numbers.
 fn check_resizing<n>(edit rng: random.Rng) {
   inner = any_recipe<n>(edit rng, rng.below(4), can_repeat: true)
