@@ -109,7 +109,7 @@ inline fn from_upper<n>(offset: [F64; n], axis: Int) -> [F64; n] {
 // The height of a corner's ramp, counting the first few axes.
 fn ramp<n, axes>(toward: [Component; 4], offset: [F64; n]) -> F64 {
   last = toward[axes - 1] * offset[axes - 1]
-  if axes == 1 { last } else { ramp<n, axes - 1>(toward, offset) + last }
+  if axes <= 1 { last } else { ramp<n, axes - 1>(toward, offset) + last }
 }
 
 // The same value as `value` gives, with its slope. The rates are in cells.
@@ -164,7 +164,7 @@ inline fn all_from_upper<n>(offsets: [Interval; n], axis: Int) -> [Interval; n] 
 fn ramp_bounds<n, axes>(toward: [Component; 4], offsets: [Interval; n]) -> Interval {
   (a, b) = (toward[axes - 1] * offsets[axes - 1].low, toward[axes - 1] * offsets[axes - 1].high)
   last = Interval { low: lesser(a, b), high: greater(a, b) }
-  if axes == 1 {
+  if axes <= 1 {
     last
   } else {
     earlier = ramp_bounds<n, axes - 1>(toward, offsets)
