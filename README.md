@@ -54,7 +54,8 @@ wood, paving and a tile. Build either with, for example, `stet build demo/main.s
   `octaves` and `warped` do that for you.
 - `repeating` resizes each noise to the nearest size that puts a whole number of cells in a period.
 - `field(seed)` fails with `:cannot_repeat` if a recipe repeats along an axis whose `coordinate` it
-  uses, and with `:out_of_range` if its numbers are so extreme that one could pass 1e50.
+  uses. It fails with `:out_of_range` if its numbers are so extreme that one could pass 1e50, or if a
+  repeat has over 2^53 cells in it, as 50 octaves in a period of 256 do.
 
 ## Fields
 | Call | What it gives |

@@ -11,7 +11,8 @@ pub type Problem = out_of_range | cannot_repeat(Int)
 pub Problem is Shown {
   fn text(self) -> Text {
     match self {
-      :out_of_range => "the recipe's values or sizes are too extreme: some number could pass 1e50"
+      :out_of_range =>
+        "the recipe is too extreme: a number could pass 1e50, or a repeat has over 2^53 cells"
       :cannot_repeat(axis) =>
         "the recipe can't repeat along axis {axis}, as it uses that coordinate"
     }

@@ -61,6 +61,13 @@ test "a period with more cells than a float can count is refused" {
   expect tile(1).stretched(0.5).repeating(1 << 53).field(0) succeeds
 }
 
+test "a refusal's message gives its reason" {
+  too_fine = noise.gradient<1>().octaves(50).repeating(256)
+  expect too_fine.field(0) fails :out_of_range
+  expect "{noise.Problem.out_of_range}".contains("over 2^53 cells")
+  expect "{noise.Problem.cannot_repeat(1)}".contains("axis 1")
+}
+
 test "tiles whose common period is too long to report can still have octaves" {
   var tiles = noise.constant<1>(0.0)
   for period in [1009, 1013, 1019, 1021, 1031, 1033] {
