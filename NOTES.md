@@ -1,14 +1,29 @@
 # Notes
 
 ## Open questions
+- Should a repeat that's longer than the one around it be squeezed? It is, with no warning, so
+  `repeating(4096).repeating(256)` makes features 16 times as small. Octaves count as one repeat of
+  their parts' common period. So tiles of 256 and 250 keep their size in a repeat of 1,024, but get
+  31 times as small if `octaves` comes between. Ignoring the inner repeat would keep the sizes, and
+  would change those recipes' values.
+- Should nested octaves and warps be unrelated without a `reseeded`? They aren't: two of the four
+  layers of `octaves(2).octaves(2)` are the same, and `warped(push, 0.01).warped(push, -0.01)` all
+  but cancels. Mending it would change the values of every recipe that nests them.
+- Should octaves of a repeat keep their `lacunarity`? Each layer is a whole copy that's resized to
+  fit, so at 1.4 the second is no finer than the first. Fitting each noise instead would keep it,
+  and would change those recipes' values.
+- Should a very long repeat have a period after a factor such as pi? It may get one that's only
+  right to one part in 1e14, which breaks rule 4. A tile of 2^40 cells then jumps by 0.06, at 5e12
+  from the origin. A stricter match would give such fields no period, and change their values.
+- Correct answers were put ahead of a seed's old values in two kinds of recipe. Do users need to be
+  told? Some that combine repeats of fractional lengths, such as 504.5 and 1013, or have periods
+  over 1e11, moved by rounding, or by more under `octaves`. Some with a count of cells that's a tie,
+  such as 2.5, or is over 1e15, got another pattern, if the repeat is then stretched, repeated again
+  or given octaves.
 - The spec doesn't say what happens when a period isn't a whole number of a noise's cells. Refusing
-  would rule out most sizes, so `repeating` resizes each noise to the nearest size that fits.
+  would rule out most sizes, so `repeating` resizes each noise to fit.
 - The spec doesn't say how close bounds have to be. They may be wider than the true range, so a box
   that lies on one side of a threshold may be reported as unsure.
-- An exact repeat was put ahead of a seed's old values. A few recipes used to get no period or a
-  wrong one: some that combine repeats of fractional lengths, such as 504.5 and 1013, and some with
-  periods over 1e11. Their values moved when that was mended, mostly by rounding, but by more under
-  `octaves`, whose layers are now fitted to the period. Do users need to be told?
 
 ## Rules that must always hold
 1. The same recipe, seed and position give me the identical value, whatever I asked before.
@@ -27,15 +42,17 @@
 - On a crease, the slope is that of the side with greater coordinates, taking the axes in order,
   however many creases meet there. Creases that rounding has set apart have a sliver between them,
   with a slope of its own. At a cellular noise's own point, that point's distance has a slope of 0.
-- A slope can overflow, unlike a value, but only if a recipe multiplies it past 1e308.
+- A slope can be infinite or NaN, unlike a value, but only if a recipe multiplies it past 1e308.
 - Each noise's lattice is moved by a seeded part of a cell, so whole-number positions aren't all 0.
 - More octaves keep the first layer's shapes. Octaves of a repeating recipe keep its period.
 - Stretching a repeating recipe stretches its period, and combining two gives their least common
   multiple. A period that isn't whole is reported as its least whole multiple, so 7.5 gives 15. If
-  that takes over 1,000 repeats, or is over 2^53 after any step, the field has no period.
+  that takes over 1,000 repeats, or is over 2^53, the field has no period. One that passes 2^53 may
+  stay lost even if a later step shrinks it, as after twenty stretches by 1.1 and twenty back.
 - A factor such as 1.1 or 1/3 counts as the exact fraction, if its denominator is at most 1,000.
   After any other factor, a length that's within one part in 1e14 of such a fraction counts as it.
-- A repeat inside another is resized, so that a whole number of its periods fit in the outer one.
+- A count of cells or of inner repeats that's a tie, such as 2.5, is rounded up. No later step
+  changes that count.
 - Detail fades with distance from the origin, as a float's does. Past 2^52 cells, a noise no longer
   varies smoothly.
 - A seed's values are part of the interface: changing them changes users' worlds.

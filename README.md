@@ -51,11 +51,15 @@ wood, paving and a tile. Build either with, for example, `stet build demo/main.s
 | Get an unrelated pattern | `reseeded(number)` |
 
 - A recipe that's used twice has the same pattern both times, unless you reseed one of them.
-  `octaves` and `warped` do that for you.
-- `repeating` resizes each noise to the nearest size that puts a whole number of cells in a period.
+  `octaves` and `warped` reseed their own layers and pushes, but in the same way each time. So for
+  octaves of octaves, or two warps by one push, put a `reseeded` between them.
+- `repeating` resizes each noise, by rounding its count of cells in a period to a whole number.
+- Repeat once, and last, if you can. A repeat inside another is resized as a whole, so
+  `repeating(4096).repeating(256)` makes every feature 16 times as small. Octaves of a repeat are
+  resized to fit it too, which can change their `lacunarity`.
 - `field(seed)` fails with `:cannot_repeat` if a recipe repeats along an axis whose `coordinate` it
-  uses. It fails with `:out_of_range` if its numbers are so extreme that one could pass 1e50, or if a
-  repeat has over 2^53 cells in it, as 50 octaves in a period of 256 do.
+  uses. It fails with `:out_of_range` if its numbers are so extreme that one could pass 1e50, or if
+  a repeat has over 2^53 cells in it, as 50 octaves in a period of 256 do.
 
 ## Fields
 | Call | What it gives |
@@ -102,7 +106,8 @@ Arguments, such as a position, a box, a period or a factor. A bad one panics at 
 `stet check` has already refused it, as it does a period of 0.
 
 ## What's only tested
-- That each step of a recipe does what it says, and that both noises agree with plain versions.
+- That each step of a recipe does what it says, that resizing a repeat keeps its pattern, and that
+  both noises agree with plain versions.
 - That `field` accepts ordinary recipes.
 - The periods of stretched and warped repeats, against exact arithmetic in all four dimensions.
 - That slopes match how the values change, even where creases meet, and that nothing jumps between

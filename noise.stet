@@ -191,7 +191,8 @@ pub fn Recipe.reseeded<n>(take self, number: Int) -> Recipe<n> {
 
 // Adds detail, by averaging `count` unrelated layers of this recipe. Each is `lacunarity` times as
 // fine as the one before, and weighs `gain` times as much. The range of values stays the same,
-// and so does any period.
+// and so does any period, to which each layer is resized. Octaves of octaves have some layers in
+// common, unless there's a `reseeded` between the two.
 pub fn Recipe.octaves<n>(
   take self,
   count: Int,
@@ -205,7 +206,8 @@ pub fn Recipe.octaves<n>(
 }
 
 // Bends the pattern into swirls. Along each axis, the position is first moved by `distance` times
-// an unrelated copy of `push`.
+// an unrelated copy of `push`. Another warp by the same push gets the same copies, unless there's a
+// `reseeded` between the two.
 pub fn Recipe.warped<n>(take self, push: Recipe<n>, distance: Finite) -> Recipe<n> {
   scaled = push.scaled(distance)
   pushes = List.filled_by(n, axis => Step<n>.reseed(:warp, axis, copy scaled.step))
@@ -218,8 +220,9 @@ pub fn Recipe.warped_axes<n>(take self, pushes: [Recipe<n>; n]) -> Recipe<n> {
   Recipe { step: :warp(pushes.map(push => push.step), @step) }
 }
 
-// Makes the pattern repeat along every axis, with no seam. Each noise in it is resized to the
-// nearest size that puts a whole number of its cells, and at least one, in a period.
+// Makes the pattern repeat along every axis, with no seam. Each noise in it is resized, by rounding
+// its count of cells in a period to a whole number that's at least 1. A part that already repeats
+// is resized as a whole in the same way, so one with a longer period is squeezed into this one.
 pub fn Recipe.repeating<n>(take self, period: Period) -> Recipe<n> {
   claim every axis in 0..n { result.has_period(axis, period) }
 
