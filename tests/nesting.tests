@@ -1,5 +1,7 @@
 // Repeats inside other repeats.
-import noise { Recipe }
+import noise { Period, Recipe }
+import random
+import ./helpers { any_recipe, somewhere }
 
 fn hills<n>() -> Recipe<n> { noise.gradient<n>().stretched(32.0) }
 
@@ -60,4 +62,87 @@ test "a repeat that's shorter, or equal but for rounding, is resized as a whole"
   expect gives(hills<1>().repeating(100).repeating(256), [10.0], 0.135280066)
   tie = noise.gradient<1>().stretched(20.0).repeating(50)
   expect gives(tie.stretched(1.1).repeating(55), [10.0], -0.191092241)
+}
+
+// How far a field goes, on average, before it turns from rising to falling or back.
+fn feature_size(recipe: Recipe<1>) -> F64 {
+  field = recipe.field(1)
+  rising = List.filled_by(4000, step => field.sample([F64(step) * 0.51]).slope[0] > 0.0)
+  2040.0 / F64(rising.chunks_by(is_rising => is_rising).size)
+}
+
+test "features keep about their size in any nest of repeats that have room for them" (seed: Int) {
+  var rng = random.new(seed), recipe = hills<1>()
+  for _ in 0..2 + rng.below(2) {
+    recipe = recipe.repeating(256 + rng.below(256 << rng.below(12)))
+    match rng.below(4) {
+      0 => recipe = recipe.octaves(1)
+      1 => recipe = recipe.plus(hills<1>().repeating(256 + rng.below(256))).octaves(1)
+      else => {}
+    }
+  }
+
+  // A cell has one to three turns, and each fit of a whole repeat may resize it by up to a half.
+  expect 5.0 < feature_size(recipe) < 80.0
+}
+
+// Takes one of the steps that can come between two repeats without changing their lengths.
+fn restyled<n>(recipe: Recipe<n>, step: Int, other: Recipe<n>) -> Recipe<n> {
+  match step {
+    0 => recipe.shifted([0.7; n]).abs().reseeded(1)
+    1 => recipe.plus(other)
+    2 => recipe.warped(other, 0.3)
+    3 => other.warped(recipe, 0.3)
+    else => recipe
+  }
+}
+
+// Round sizes and periods often leave a count of cells or of repeats exactly between two numbers.
+fn check_ignored<n>(edit rng: random.Rng) {
+  size = F64(1 + rng.below(20)) / 2.0
+  inner = any_recipe<n>(edit rng, rng.below(4), can_repeat: true).stretched(size)
+  var longer: [Period?; n] = [none; n], outer: [Period?; n] = [none; n], factors = [1.0; n]
+  for axis in 0..n {
+    (period, tenths) = (1 + rng.below(30), 1 + rng.below(30))
+    (outer[axis], factors[axis]) = (period, F64(tenths) / 10.0)
+    if rng.below(4) > 0 {
+      longer[axis] = period * 10 / tenths + 1 + rng.below(1 << rng.below(20))
+    }
+  }
+
+  (step, other) = (rng.below(5), any_recipe<n>(edit rng, 1, can_repeat: true))
+  (written, unwritten) =
+    (restyled(inner.repeating_axes(longer), step, other), restyled(inner, step, other))
+  at = somewhere<n>(edit rng, 50.0)
+  expect written.stretched_axes(factors).repeating_axes(outer).field(1).sample(at)
+    == unwritten.stretched_axes(factors).repeating_axes(outer).field(1).sample(at)
+}
+
+test "any recipe is the same with a longer repeat in it as without" (seed: Int) {
+  var rng = random.new(seed)
+  for _ in 0..5 {
+    check_ignored<1>(edit rng)
+    check_ignored<2>(edit rng)
+    check_ignored<3>(edit rng)
+    check_ignored<4>(edit rng)
+  }
+}
+
+test "a repeat that's longer by 1 is ignored, however long it is" {
+  period = (1 << each(8..=53)) - 1
+  tile = noise.gradient<1>().repeating(period + 1).repeating(period)
+  expect tile.field(1).value([-2.5]) == noise.gradient<1>().repeating(period).field(1).value([-2.5])
+}
+
+test "a tile that's stretched to the very length of a repeat keeps its pattern" {
+  (tens, tenths) = (each(1..=30), each(1..=30))
+
+  // It has two and a half cells, so fitting it afresh could round the other way.
+  tie = noise.gradient<1>().stretched(F64(4 * tens)).repeating(10 * tens)
+  factor = F64(tenths) / 10.0
+  for tile in [tie.stretched(factor), tie.stretched(factor.sqrt()).stretched(factor.sqrt())] {
+    expected = tile.field(1).value([-0.3])
+    expect gives(tile.repeating(tens * tenths), [-0.3], expected)
+    expect gives(tile.octaves(1).repeating(tens * tenths), [-0.3], expected)
+  }
 }
