@@ -1,11 +1,6 @@
 # Notes
 
 ## Open questions
-- Should a repeat that's longer than the one around it be squeezed? It is, with no warning, so
-  `repeating(4096).repeating(256)` makes features 16 times as small. Octaves count as one repeat of
-  their parts' common period. So tiles of 256 and 250 keep their size in a repeat of 1,024, but get
-  31 times as small if `octaves` comes between. Ignoring the inner repeat would keep the sizes, and
-  would change those recipes' values.
 - Should nested octaves and warps be unrelated without a `reseeded`? They aren't: two of the four
   layers of `octaves(2).octaves(2)` are the same, and `warped(push, 0.01).warped(push, -0.01)` all
   but cancels. Mending it would change the values of every recipe that nests them.
@@ -35,6 +30,7 @@
 6. I never get a value that's infinite or not a number.
 7. If my arguments are accepted, the call doesn't panic inside the package, short of running out of
    stack or memory.
+8. A repeat that's longer than the one around it never changes the size of my features.
 
 ## Other rules
 - A box includes its faces. One that touches a threshold is neither above nor below it, and every
@@ -45,6 +41,11 @@
 - A slope can be infinite or NaN, unlike a value, but only if a recipe multiplies it past 1e308.
 - Each noise's lattice is moved by a seeded part of a cell, so whole-number positions aren't all 0.
 - More octaves keep the first layer's shapes. Octaves of a repeating recipe keep its period.
+- Two nested repeats count as equal if their lengths are within one part in 1e14, as 50 times 1.1
+  and 55 are, unless they're known to be different fractions, as 2^50 + 1 and 2^50 are.
+- Octaves keep the period that their recipe has as written, even if an outer repeat then ignores it.
+  Each layer's repeats are compared at that layer's size. So in
+  `repeating(512).octaves(3).repeating(256)`, only the first layer's repeat is ignored.
 - Stretching a repeating recipe stretches its period, and combining two gives their least common
   multiple. A period that isn't whole is reported as its least whole multiple, so 7.5 gives 15. If
   that takes over 1,000 repeats, or is over 2^53, the field has no period. One that passes 2^53 may

@@ -54,9 +54,12 @@ wood, paving and a tile. Build either with, for example, `stet build demo/main.s
   `octaves` and `warped` reseed their own layers and pushes, but in the same way each time. So for
   octaves of octaves, or two warps by one push, put a `reseeded` between them.
 - `repeating` resizes each noise, by rounding its count of cells in a period to a whole number.
-- Repeat once, and last, if you can. A repeat inside another is resized as a whole, so
-  `repeating(4096).repeating(256)` makes every feature 16 times as small. Octaves of a repeat are
-  resized to fit it too, which can change their `lacunarity`.
+- Along each axis, a repeat that's longer than the one around it is ignored, so
+  `repeating(4096).repeating(256)` is just `repeating(256)`. One that's shorter or equal is resized
+  as a whole, to go into it a whole number of times. They're compared after any stretches between
+  them.
+- The period that `octaves` keeps counts as a repeat too, so a `lacunarity` under 1 gives coarser
+  layers within that period.
 - `field(seed)` fails with `:cannot_repeat` if a recipe repeats along an axis whose `coordinate` it
   uses. It fails with `:out_of_range` if its numbers are so extreme that one could pass 1e50, or if
   a repeat has over 2^53 cells in it, as 50 octaves in a period of 256 do.
@@ -108,6 +111,7 @@ Arguments, such as a position, a box, a period or a factor. A bad one panics at 
 ## What's only tested
 - That each step of a recipe does what it says, that resizing a repeat keeps its pattern, and that
   both noises agree with plain versions.
+- That a repeat that's longer than the one around it is ignored, and features keep about their size.
 - That `field` accepts ordinary recipes.
 - The periods of stretched and warped repeats, against exact arithmetic in all four dimensions.
 - That slopes match how the values change, even where creases meet, and that nothing jumps between

@@ -191,8 +191,8 @@ pub fn Recipe.reseeded<n>(take self, number: Int) -> Recipe<n> {
 
 // Adds detail, by averaging `count` unrelated layers of this recipe. Each is `lacunarity` times as
 // fine as the one before, and weighs `gain` times as much. The range of values stays the same,
-// and so does any period, to which each layer is resized. Octaves of octaves have some layers in
-// common, unless there's a `reseeded` between the two.
+// and so does any period, to which each layer is fitted as it would be by `repeating`. Octaves of
+// octaves have some layers in common, unless there's a `reseeded` between the two.
 pub fn Recipe.octaves<n>(
   take self,
   count: Int,
@@ -222,7 +222,8 @@ pub fn Recipe.warped_axes<n>(take self, pushes: [Recipe<n>; n]) -> Recipe<n> {
 
 // Makes the pattern repeat along every axis, with no seam. Each noise in it is resized, by rounding
 // its count of cells in a period to a whole number that's at least 1. A part that already repeats
-// is resized as a whole in the same way, so one with a longer period is squeezed into this one.
+// is resized as a whole in the same way, unless its repeat is longer than this one. That repeat is
+// then ignored, so that its features keep their size.
 pub fn Recipe.repeating<n>(take self, period: Period) -> Recipe<n> {
   claim every axis in 0..n { result.has_period(axis, period) }
 

@@ -3,6 +3,7 @@
 import ./hash { Purpose }
 import ./lattice { Axis, Count, Frequency, Lattice }
 import ./limits { Problem, bounded }
+import ./periods { Length }
 
 // Along one axis, where the part's 0 is among the field's positions, how long its unit is, and
 // the innermost repeat that it's in.
@@ -10,7 +11,7 @@ data Ruler { origin: F64 = 0.0, unit: F64 = 1.0, repeat: Repeat? = none }
 
 // A repeat is `length` long in the field. Its `period` and the part's `unit` are in the repeat's
 // own units, so that no step outside it can round a count such as 2.5 the other way.
-data Repeat { length: F64, period: F64, unit: F64 = 1.0 }
+data Repeat { length: F64, period: Length, unit: F64 = 1.0 }
 
 pub type Frame<n> { key: u64, rulers: [Ruler; n] }
 
@@ -37,7 +38,7 @@ pub fn Frame.shifted<n>(self, distances: [F64; n]) -> Frame<n> {
   frame
 }
 
-pub fn Frame.repeating<n>(self, periods: [F64?; n]) -> Frame<n> {
+pub fn Frame.repeating<n>(self, periods: [Length?; n]) -> Frame<n> {
   var frame = self
   for axis in 0..n {
     if periods[axis] is some(period) { frame.rulers[axis] = @rulers[axis].repeating(period) }
@@ -91,12 +92,16 @@ fn Ruler.stretched(self, factor: F64) -> Ruler {
 }
 
 // Inside another repeat, the part is resized so that a whole number of its periods fit in that one.
-fn Ruler.repeating(self, period: F64) -> Ruler {
-  outer = @repeat else return Ruler { ..self, repeat: Repeat { length: period * @unit, period } }
-  length = outer.length / outer.count(period)
-  Ruler { ..self, unit: length / period, repeat: Repeat { length, period } }
+// If it's longer than that one, it would have to be squeezed, so its own repeat is ignored.
+fn Ruler.repeating(self, period: Length) -> Ruler {
+  outer = @repeat
+    else return Ruler { ..self, repeat: Repeat { length: period.rounded * @unit, period } }
+
+  if period.is_longer(than: outer.period, stretch: outer.unit) { return self }
+  length = outer.length / outer.count(period.rounded)
+  Ruler { ..self, unit: length / period.rounded, repeat: Repeat { length, period } }
 }
 
 // The whole number, at least 1, that's nearest to how often this many of the part's units go into
 // a period.
-fn Repeat.count(self, units: F64) -> F64 { max(1.0, (@period / (units * @unit)).round()) }
+fn Repeat.count(self, units: F64) -> F64 { max(1.0, (@period.rounded / (units * @unit)).round()) }

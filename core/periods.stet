@@ -18,13 +18,13 @@ pub data Fraction { numerator: Period, denominator: Period }
 // How many repeats of a length such as 7.5 are tried, in looking for a whole number of units.
 const max_multiple = 1000
 
-pub fn Rhythm.with_period(period: Period) -> Rhythm {
-  whole = Fraction { numerator: period, denominator: 1 }
-  :repeats(Length { rounded: F64(period), exact: :fraction(whole) })
-}
+// The part of a length that's put down to rounding, by which 50 * 1.1 isn't quite 55.
+const tolerance = 1e-14
 
-pub fn Rhythm.length(self) -> F64? {
-  if self is :repeats(length) { length.rounded } else { none }
+pub fn Rhythm.with_period(period: Period) -> Rhythm { :repeats(Length.whole(period)) }
+
+pub fn Rhythm.length(self) -> Length? {
+  if self is :repeats(length) { length } else { none }
 }
 
 pub fn Rhythm.stretched(self, factor: F64) -> Rhythm {
@@ -57,6 +57,20 @@ pub fn Rhythm.joined(self, other: Rhythm) -> Rhythm {
 pub fn Rhythm.period(self) -> Period? {
   :repeats(Length { exact: :fraction(length), .. }) = self else return none
   if length.denominator <= max_multiple { length.numerator } else { none }
+}
+
+pub fn Length.whole(period: Period) -> Length {
+  Length { rounded: F64(period), exact: :fraction(Fraction { numerator: period, denominator: 1 }) }
+}
+
+// Says whether this is the longer one, by more than rounding, once it's been stretched.
+pub fn Length.is_longer(self, than: Length, stretch: F64) -> Bool {
+  ratio = @rounded * stretch / than.rounded
+  if (ratio - 1.0).abs() > tolerance { return ratio > 1.0 }
+
+  // Very long lengths, such as 2^50 + 1 and 2^50, can be this close with no rounding at all.
+  (@stretched(stretch).exact, than.exact) is (:fraction(a), :fraction(b))
+    and i128(a.numerator) * b.denominator > i128(b.numerator) * a.denominator
 }
 
 fn Length.stretched(self, factor: F64) -> Length {
@@ -124,8 +138,7 @@ fn guess(x: F64) -> Exactly {
   :unknown
 }
 
-// Allows for rounding, by which 50 * 1.1 isn't quite 55.
 fn nearly_whole(x: F64) -> Period? {
-  if (x - x.round()).abs() > 1e-14 * x { return none }
+  if (x - x.round()).abs() > tolerance * x { return none }
   x.round().to_int(1, 1 << 53)
 }

@@ -6,7 +6,7 @@ import ./frame { Frame }
 import ./hash { Purpose }
 import ./limits { bounded }
 import ./operations { Fold, Join }
-import ./periods { Period, Rhythm }
+import ./periods { Length, Period, Rhythm }
 import ./plan { AxisIndex, Plan }
 
 pub type Step<n> =
@@ -43,7 +43,7 @@ pub fn Step.plan<n>(self, frame: Frame<n>) -> Plan<n> {
     :reseed(purpose, number, inner) => inner.plan(frame.reseeded(purpose, number))
     :octaves(octaves, inner) => {
       // The finer layers are fitted to the first one's period, so that the sum keeps it.
-      var lengths: [F64?; n] = [none; n]
+      var lengths: [Length?; n] = [none; n]
       for axis in 0..n { lengths[axis] = inner.rhythm(axis).length() }
       plan_octaves(octaves, inner, frame.repeating(lengths))
     }
@@ -52,8 +52,11 @@ pub fn Step.plan<n>(self, frame: Frame<n>) -> Plan<n> {
       :warp(plans, inner.plan(frame))
     }
     :repeat(periods, inner) => {
-      var lengths: [F64?; n] = [none; n]
-      for axis in 0..n { lengths[axis] = periods[axis].map(period => F64(period)) }
+      var lengths: [Length?; n] = [none; n]
+      for axis in 0..n {
+        lengths[axis] = periods[axis].map(period => Length.whole(period))
+      }
+
       inner.plan(frame.repeating(lengths))
     }
   }
