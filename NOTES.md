@@ -7,9 +7,6 @@
 - Should octaves of a repeat keep their `lacunarity`? Each layer is a whole copy that's resized to
   fit, so at 1.4 the second is no finer than the first. Fitting each noise instead would keep it,
   and would change those recipes' values.
-- Should a very long repeat have a period after a factor such as pi? It may get one that's only
-  right to one part in 1e14, which breaks rule 4. A tile of 2^40 cells then jumps by 0.06, at 5e12
-  from the origin. A stricter match would give such fields no period, and change their values.
 - Correct answers were put ahead of a seed's old values in two kinds of recipe. Do users need to be
   told? Some that combine repeats of fractional lengths, such as 504.5 and 1013, or have periods
   over 1e11, moved by rounding, or by more under `octaves`. Some with a count of cells that's a tie,
@@ -48,10 +45,17 @@
   `repeating(512).octaves(3).repeating(256)`, only the first layer's repeat is ignored.
 - Stretching a repeating recipe stretches its period, and combining two gives their least common
   multiple. A period that isn't whole is reported as its least whole multiple, so 7.5 gives 15. If
-  that takes over 1,000 repeats, or is over 2^53, the field has no period. One that passes 2^53 may
-  stay lost even if a later step shrinks it, as after twenty stretches by 1.1 and twenty back.
-- A factor such as 1.1 or 1/3 counts as the exact fraction, if its denominator is at most 1,000.
-  After any other factor, a length that's within one part in 1e14 of such a fraction counts as it.
+  that takes over 1,000 repeats, or is over 2^53, the field has no period. Once it or its count of
+  repeats passes 2^53, it may stay lost even if a later step brings it back, as after twenty
+  stretches by 1.1 and twenty back.
+- After a factor that isn't exact, a nearby fraction is one that's within one part in 1e14 of the
+  length, and whose denominator is at most 1,000. A later step may find one where this step didn't.
+- An exact stretch may take a period that was found in that way past 100,000,000. But the limit
+  applies again whenever it's combined or warped with another repeat, until `repeating` gives it a
+  new period.
+- Such a period isn't refitted, so the pattern slips at its seam by up to 1e-14 of the period, which
+  is a millionth of a unit at the limit. Each further round of combining and stretching by an inexact
+  factor may add as much. That only shows if the cells are about as small.
 - A count of cells or of inner repeats that's a tie, such as 2.5, is rounded up. No later step
   changes that count.
 - Detail fades with distance from the origin, as a float's does. Past 2^52 cells, a noise no longer

@@ -60,6 +60,11 @@ wood, paving and a tile. Build either with, for example, `stet build demo/main.s
   them.
 - The period that `octaves` keeps counts as a repeat too, so a `lacunarity` under 1 gives coarser
   layers within that period.
+- A stretch keeps a period exactly if its factor is a power of two, or a fraction such as 1.1 or 1/3
+  whose denominator is at most 1,000. After any other factor, such as 1.0001 or pi, the length
+  counts as a nearby fraction only if that gives a period of at most 100,000,000 at that step.
+  Otherwise there's no period. The same limit holds where such a length is combined with any other.
+  A period that's found in this way is right to one part in 1e14.
 - `field(seed)` fails with `:cannot_repeat` if a recipe repeats along an axis whose `coordinate` it
   uses. It fails with `:out_of_range` if its numbers are so extreme that one could pass 1e50, or if
   a repeat has over 2^53 cells in it, as 50 octaves in a period of 256 do.
@@ -93,7 +98,9 @@ included. They're about recipes that `field` accepts, and calls that return.
 - `repeating` and `repeating_axes` give the field exactly the periods that you asked for.
 - `scaled`, `raised`, `clamped`, the folds, `shifted`, `reseeded` and `octaves` keep a period.
   `plus`, `minus`, `times`, `min` and `max` give the least common multiple of two periods, if that's
-  at most 2^53. The period after a stretch or a warp is only tested.
+  at most 100,000,000. They do so up to 2^53 if both periods are exact, as those from `repeating`
+  are and stay through all of these steps. The period after a stretch or a warp, and whether it's
+  exact, is only tested.
 - If a field has a period, whole-number positions that are a whole number of periods apart have the
   identical value and slope.
 - `sample` gives the identical value to `value`.
@@ -114,6 +121,7 @@ Arguments, such as a position, a box, a period or a factor. A bad one panics at 
 - That a repeat that's longer than the one around it is ignored, and features keep about their size.
 - That `field` accepts ordinary recipes.
 - The periods of stretched and warped repeats, against exact arithmetic in all four dimensions.
+- Which factors are exact, and that a field has no period past the limit for the others.
 - That slopes match how the values change, even where creases meet, and that nothing jumps between
   cells or at a seam.
 - That bounds are close enough to be useful, for each noise in each dimension, on boxes from a

@@ -161,7 +161,9 @@ pub fn Recipe.zigzag<n>(take self) -> Recipe<n> {
   Recipe { step: :fold(:zigzag, @step) }
 }
 
-// Makes every feature `factor` times as wide, without changing how high it is.
+// Makes every feature `factor` times as wide, without changing how high it is. A period is
+// stretched exactly by a power of two, or by a fraction whose denominator is at most 1,000. After
+// any other factor, there's only a period if one of at most 100,000,000 fits to one part in 1e14.
 pub fn Recipe.stretched<n>(take self, factor: Positive) -> Recipe<n> {
   Recipe { step: :stretch([factor; n], @step) }
 }
@@ -225,7 +227,7 @@ pub fn Recipe.warped_axes<n>(take self, pushes: [Recipe<n>; n]) -> Recipe<n> {
 // is resized as a whole in the same way, unless its repeat is longer than this one. That repeat is
 // then ignored, so that its features keep their size.
 pub fn Recipe.repeating<n>(take self, period: Period) -> Recipe<n> {
-  claim every axis in 0..n { result.has_period(axis, period) }
+  claim every axis in 0..n { result.has_exact_period(axis, period) }
 
   @repeating_axes([period; n])
 }
@@ -234,7 +236,7 @@ pub fn Recipe.repeating<n>(take self, period: Period) -> Recipe<n> {
 // repeat just the axis that's time.
 pub fn Recipe.repeating_axes<n>(take self, periods: [Period?; n]) -> Recipe<n> {
   claim every axis in 0..n {
-    if periods[axis] is some(period) { result.has_period(axis, period) }
+    if periods[axis] is some(period) { result.has_exact_period(axis, period) }
   }
 
   Recipe { step: :repeat(periods, @step) }
@@ -247,21 +249,34 @@ pub spec fn Recipe.has_period<n>(self, axis: Int, period: Period) -> Bool {
   @step.has_period(axis, period)
 }
 
-// Says that wherever `other` has a period, this has the same one.
+// Says also that the period doesn't rest on a length that was only near to a fraction, as one is
+// after a stretch by 1.0001.
+pub spec fn Recipe.has_exact_period<n>(self, axis: Int, period: Period) -> Bool {
+  require 0 <= axis < n
+
+  @has_period(axis, period) and @step.is_exact(axis)
+}
+
+// Says that wherever `other` has a period, this has the same one, which is exact if that is.
 pub spec fn Recipe.has_periods_of<n>(self, other: Recipe<n>) -> Bool {
   every axis in 0..n, period: Period {
-    if other.has_period(axis, period) { @has_period(axis, period) }
+    (if other.has_period(axis, period) { @has_period(axis, period) })
+      and (if other.has_exact_period(axis, period) { @has_exact_period(axis, period) })
   }
 }
 
 // Says that where `a` and `b` both have a period, this has their least common multiple, unless
-// that's over 2^53.
+// that's over 100,000,000. If both are exact, so is this, and it may be up to 2^53.
 pub spec fn Recipe.has_common_periods_of<n>(self, a: Recipe<n>, b: Recipe<n>) -> Bool {
   every axis in 0..n, p: Period, q: Period {
     if a.has_period(axis, p)
         and b.has_period(axis, q)
         and Period.of(p / p.gcd(q) * q) is some(both) {
-      @has_period(axis, both)
+      if a.has_exact_period(axis, p) and b.has_exact_period(axis, q) {
+        @has_exact_period(axis, both)
+      } else {
+        both > 100_000_000 or @has_period(axis, both)
+      }
     }
   }
 }

@@ -6,12 +6,17 @@ pub type Rhythm = flat | repeats(Length) | irregular
 pub type Period = Int where 1 <= it <= 1 << 53
 
 // Noises are fitted to the `rounded` length. The period comes from the `exact` one, since a long
-// length's float no longer shows which fraction it was.
-pub data Length { rounded: F64, exact: Exactly }
+// length's float no longer shows which fraction it was. A length `is_approximate` if that fraction,
+// or one that it came from, was only found to be near a float.
+pub data Length { rounded: F64, exact: Exactly, is_approximate: Bool = false }
 
 // A length is `:unknown` after a stretch such as the square root of 2, which another may undo. It's
-// `:too_large` once a term of its fraction has passed 2^53.
-pub type Exactly = fraction(Fraction) | unknown | too_large
+// `:too_large` once a term of its fraction has passed 2^53. But a factor such as 2^-60 that doesn't
+// fit in the fraction is kept beside it, as the power in `:scaled`, until another undoes it.
+pub type Exactly = fraction(Fraction) | scaled(Fraction, Power) | unknown | too_large
+
+// A power of two. One that's past this range would take any length out of a float's range.
+pub type Power = Int where -2048 <= it <= 2048
 
 pub data Fraction { numerator: Period, denominator: Period }
 
@@ -20,6 +25,9 @@ const max_multiple = 1000
 
 // The part of a length that's put down to rounding, by which 50 * 1.1 isn't quite 55.
 const tolerance = 1e-14
+
+// An approximate period may be off by the tolerance, which in a longer one would leave a cliff.
+pub const max_approximate_period = 100_000_000
 
 pub fn Rhythm.with_period(period: Period) -> Rhythm { :repeats(Length.whole(period)) }
 
@@ -35,7 +43,14 @@ pub fn Rhythm.stretched(self, factor: F64) -> Rhythm {
 pub fn Rhythm.joined(self, other: Rhythm) -> Rhythm {
   // Two periods give their least common multiple, unless that's too long to be a period.
   claim if @period() is some(a) and other.period() is some(b) {
-    result.period() == Period.of(a / a.gcd(b) * b)
+    if @is_exact() and other.is_exact() {
+      result.period() == Period.of(a / a.gcd(b) * b)
+        and (result.period() is none or result.is_exact())
+    } else if a / a.gcd(b) * b <= max_approximate_period {
+      result.period() == Period.of(a / a.gcd(b) * b) and not result.is_exact()
+    } else {
+      result.period() is none
+    }
   }
 
   // A field is wrapped at its period, which would tear a part that hadn't come round by then.
@@ -59,6 +74,8 @@ pub fn Rhythm.period(self) -> Period? {
   if length.denominator <= max_multiple { length.numerator } else { none }
 }
 
+pub spec fn Rhythm.is_exact(self) -> Bool { self is :repeats(length) and length.is_exact() }
+
 pub fn Length.whole(period: Period) -> Length {
   Length { rounded: F64(period), exact: :fraction(Fraction { numerator: period, denominator: 1 }) }
 }
@@ -75,13 +92,9 @@ pub fn Length.is_longer(self, than: Length, stretch: F64) -> Bool {
 
 fn Length.stretched(self, factor: F64) -> Length {
   rounded = @rounded * factor
-  exact: Exactly = match (@exact, guess(factor)) {
-    (:too_large, _) => :too_large
-    (:fraction(length), :fraction(ratio)) if ratio.rounded() == factor => length.times(ratio)
-    else => guess(rounded)
-  }
-
-  Length { rounded, exact }
+  exact = @exact.stretched(factor)
+  if exact is not :unknown { return Length { ..self, rounded, exact } }
+  approximate(rounded, guess(rounded))
 }
 
 fn Length.common_multiple(self, other: Length) -> Length? {
@@ -92,15 +105,62 @@ fn Length.common_multiple(self, other: Length) -> Length? {
     else => guess(try estimate)
   }
 
-  :fraction(length) = exact else return Length { rounded: try estimate, exact }
-
   // Octaves are fitted to the estimate, so its last bits are part of a seed's values. It's only
   // replaced if it's missing or wrong.
-  if estimate is some(rounded) and (rounded - length.rounded()).abs() <= 1e-12 * rounded {
-    return Length { rounded, exact }
+  rounded = match (exact, estimate) {
+    (:fraction(length), some(x)) if (x - length.rounded()).abs() <= 1e-12 * x => x
+    (:fraction(length), _) => length.rounded()
+    else => try estimate
   }
 
-  Length { rounded: length.rounded(), exact }
+  if @is_exact() and other.is_exact() {
+    Length { rounded, exact }
+  } else {
+    approximate(rounded, exact)
+  }
+}
+
+fn Length.is_exact(self) -> Bool { @exact is :fraction(_) and not @is_approximate }
+
+// A length that counts as a `nearby` fraction, unless that would give it too long a period.
+fn approximate(rounded: F64, nearby: Exactly) -> Length {
+  is_too_long = nearby is :fraction(length) and length.numerator > max_approximate_period
+  Length { rounded, exact: if is_too_long { :unknown } else { nearby }, is_approximate: true }
+}
+
+// The exact factors are the simple fractions and the powers of two.
+fn Exactly.stretched(self, factor: F64) -> Exactly {
+  (length, power) = match self {
+    :fraction(length) => (length, 0)
+    :scaled(length, power) => (length, power)
+    :unknown | :too_large => return self
+  }
+
+  if guess(factor) is :fraction(ratio) and ratio.rounded() == factor {
+    :fraction(stretched) = length.times(ratio) else return :too_large
+    return stretched.doubled(power)
+  }
+
+  (mantissa, exponent) = factor.frexp()
+  if mantissa != 0.5 { return :unknown }
+  length.doubled(Power.of(power + exponent - 1) else return :too_large)
+}
+
+// Multiplies by 2 to this power.
+fn Fraction.doubled(self, power: Power) -> Exactly {
+  step = if power < 0 {
+    Fraction { numerator: 1, denominator: 2 }
+  } else {
+    Fraction { numerator: 2, denominator: 1 }
+  }
+
+  var length = self
+  for _ in 0..power.abs() {
+    :fraction(next) = length.times(step) else return :scaled(self, power)
+    length = next
+  }
+
+  :fraction(length)
 }
 
 fn Fraction.rounded(self) -> F64 { F64(@numerator) / F64(@denominator) }

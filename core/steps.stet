@@ -68,6 +68,12 @@ pub spec fn Step.has_period<n>(self, axis: Int, period: Period) -> Bool {
   if @rhythm(axis) returns rhythm { rhythm.period() == period }
 }
 
+pub spec fn Step.is_exact<n>(self, axis: Int) -> Bool {
+  require 0 <= axis < n
+
+  if @rhythm(axis) returns rhythm { rhythm.is_exact() }
+}
+
 pub fn Step.rhythm<n>(self, axis: Int) -> Rhythm {
   require 0 <= axis < n
   claim if self is :constant(_) { result is :flat }

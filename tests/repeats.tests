@@ -154,7 +154,8 @@ test "a recipe that's made of repeating ones repeats exactly too" {
     (tile(((1 << 53) + 1) / 3).stretched(3.0), none),
     (noise.constant<1>(1.0).minus(tile(6)), 6),
     (tile(6).stretched(1.0 + 1e-13), none),
-    (tile(1009).stretched(1e12 / 1009.0), 1_000_000_000_000),
+    (tile(1009).stretched(1e8 / 1009.0), 100_000_000),
+    (tile(1009).stretched(1e12 / 1009.0), none),
     (tile(1 << 50).plus(tile(1).stretched(1.5)).stretched(1.0 / 1024.0), 3 << 40),
     (tile(1 << 40).plus(tile((1 << 40) - 1)), none),
   ]

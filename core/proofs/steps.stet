@@ -6,17 +6,23 @@ proof fn periods_carry_over<n>(step: Step<n>, axis: Int, period: Period) {
 
   about step.has_period(axis, period)
   claim if step is :fold(_, inner) | :shift(_, inner) | :reseed(_, _, inner) | :octaves(_, inner) {
-    if inner.has_period(axis, period) { step.has_period(axis, period) }
+    if inner.has_period(axis, period) {
+      step.has_period(axis, period) and (step.is_exact(axis) or not inner.is_exact(axis))
+    }
   }
 
   claim if step is :join(_, inner, :constant(_)) and inner.has_period(axis, period) {
-    step.has_period(axis, period)
+    step.has_period(axis, period) and (step.is_exact(axis) or not inner.is_exact(axis))
   }
 
   claim if step is :join(_, a, b) {
     every p: Period, q: Period {
       if a.has_period(axis, p) and b.has_period(axis, q) and p / p.gcd(q) * q == period {
-        step.has_period(axis, period)
+        if a.is_exact(axis) and b.is_exact(axis) {
+          step.has_period(axis, period) and step.is_exact(axis)
+        } else {
+          period > periods.max_approximate_period or step.has_period(axis, period)
+        }
       }
     }
   }
