@@ -1,21 +1,7 @@
 # Notes
 
 ## Open questions
-- Should nested octaves and warps be unrelated without a `reseeded`? They aren't: two of the four
-  layers of `octaves(2).octaves(2)` are the same, and `warped(push, 0.01).warped(push, -0.01)` all
-  but cancels. Mending it would change the values of every recipe that nests them.
-- Should octaves of a repeat keep their `lacunarity`? Each layer is a whole copy that's resized to
-  fit, so at 1.4 the second is no finer than the first. Fitting each noise instead would keep it,
-  and would change those recipes' values.
-- Correct answers were put ahead of a seed's old values in two kinds of recipe. Do users need to be
-  told? Some that combine repeats of fractional lengths, such as 504.5 and 1013, or have periods
-  over 1e11, moved by rounding, or by more under `octaves`. Some with a count of cells that's a tie,
-  such as 2.5, or is over 1e15, got another pattern, if the repeat is then stretched, repeated again
-  or given octaves.
-- The spec doesn't say what happens when a period isn't a whole number of a noise's cells. Refusing
-  would rule out most sizes, so `repeating` resizes each noise to fit.
-- The spec doesn't say how close bounds have to be. They may be wider than the true range, so a box
-  that lies on one side of a threshold may be reported as unsure.
+None.
 
 ## Rules that must always hold
 1. The same recipe, seed and position give me the identical value, whatever I asked before.
@@ -32,12 +18,21 @@
 ## Other rules
 - A box includes its faces. One that touches a threshold is neither above nor below it, and every
   box is unsure against a NaN.
+- Bounds may be wider than the true range, so a box that lies on one side of a threshold may be
+  reported as unsure.
 - On a crease, the slope is that of the side with greater coordinates, taking the axes in order,
   however many creases meet there. Creases that rounding has set apart have a sliver between them,
   with a slope of its own. At a cellular noise's own point, that point's distance has a slope of 0.
 - A slope can be infinite or NaN, unlike a value, but only if a recipe multiplies it past 1e308.
 - Each noise's lattice is moved by a seeded part of a cell, so whole-number positions aren't all 0.
 - More octaves keep the first layer's shapes. Octaves of a repeating recipe keep its period.
+- Nested octaves, and two warps by one push, need a `reseeded` between them to be unrelated. Without
+  one, two of the four layers of `octaves(2).octaves(2)` are the same, and
+  `warped(push, 0.01).warped(push, -0.01)` all but cancels.
+- The finer octaves of a repeat are whole copies, resized to fit, so at a `lacunarity` of 1.4 the
+  second is no finer than the first.
+- `repeating` never refuses a period for not being a whole number of a noise's cells. It resizes the
+  noise to fit.
 - Two nested repeats count as equal if their lengths are within one part in 1e14, as 50 times 1.1
   and 55 are, unless they're known to be different fractions, as 2^50 + 1 and 2^50 are.
 - Octaves keep the period that their recipe has as written, even if an outer repeat then ignores it.
@@ -54,10 +49,12 @@
   applies again whenever it's combined or warped with another repeat, until `repeating` gives it a
   new period.
 - Such a period isn't refitted, so the pattern slips at its seam by up to 1e-14 of the period, which
-  is a millionth of a unit at the limit. Each further round of combining and stretching by an inexact
-  factor may add as much. That only shows if the cells are about as small.
+  is a millionth of a unit at the limit. Each further round of combining and stretching by an
+  inexact factor may add as much. That only shows if the cells are about as small.
 - A count of cells or of inner repeats that's a tie, such as 2.5, is rounded up. No later step
   changes that count.
 - Detail fades with distance from the origin, as a float's does. Past 2^52 cells, a noise no longer
   varies smoothly.
-- A seed's values are part of the interface: changing them changes users' worlds.
+- A seed's values are part of the interface: changing them changes users' worlds. A fix leaves the
+  recipes that it doesn't touch with their identical values. Nothing has been released, so users
+  need no notice of the values that have moved.

@@ -60,6 +60,9 @@ wood, paving and a tile. Build either with, for example, `stet build demo/main.s
   them.
 - The period that `octaves` keeps counts as a repeat too, so a `lacunarity` under 1 gives coarser
   layers within that period.
+- The finer octaves of a repeat are whole copies of it, resized to fit, which can change their
+  `lacunarity`. Their detail therefore repeats within the tile. To avoid that, put `octaves` before
+  `repeating`.
 - A stretch keeps a period exactly if its factor is a power of two, or a fraction such as 1.1 or 1/3
   whose denominator is at most 1,000. After any other factor, such as 1.0001 or pi, the length
   counts as a nearby fraction only if that gives a period of at most 100,000,000 at that step.

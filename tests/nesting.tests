@@ -64,6 +64,17 @@ test "a repeat that's shorter, or equal but for rounding, is resized as a whole"
   expect gives(tie.stretched(1.1).repeating(55), [10.0], -0.191092241)
 }
 
+test "the detail of octaves repeats within a tile, unless they come before the repeat" {
+  tile = hills<1>().repeating(256)
+  for (layered, repeats) in [
+    (tile.octaves(2), true),
+    (hills<1>().octaves(2).repeating(256), false),
+  ] {
+    detail = layered.scaled(1.5).minus(tile)
+    expect gives(detail, [138.0], detail.field(1).value([10.0])) == repeats
+  }
+}
+
 // How far a field goes, on average, before it turns from rising to falling or back.
 fn feature_size(recipe: Recipe<1>) -> F64 {
   field = recipe.field(1)
