@@ -52,6 +52,7 @@ proof fn wrap_interval_holds(xs: Interval, x: F64, period: Period) {
   require xs.has(x), xs.is_within(max_coordinate)
   claim either_encloses(wrap_interval(xs, period).0, wrap_interval(xs, period).1, wrap(x, period))
 
+  // Both ends and the position between them land in the same tile.
   wrap_is_in_tile(xs.low, period)
   wrap_is_in_tile(x, period)
   wrap_is_in_tile(xs.high, period)
