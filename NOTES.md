@@ -8,12 +8,16 @@ None.
 2. If I'm told that a box is above or below a threshold, every point in it is. No value in a box is
    outside the bounds that I'm given for it, even by a rounding error.
 3. A repeating recipe matches exactly at whole-number positions one period apart.
-4. I never see a jump: not between cells, and not where a repeat starts again.
+4. I never see a jump: not between cells, not where a repeat starts again, and not at a curve's
+   point or a band's edge.
 5. A slope tells me how the value really changes there, and comes with that same value.
 6. I never get a value that's infinite or not a number.
 7. If my arguments are accepted, the call doesn't panic inside the package, short of running out of
    stack or memory.
 8. A repeat that's longer than the one around it never changes the size of my features.
+9. Neither a curve nor a blend overshoots, even by rounding. A curve stays between the outputs of
+   the points on either side, and a blend between the two values that it fades. So a level shelf is
+   exactly level.
 
 ## Other rules
 - A box includes its faces. One that touches a threshold is neither above nor below it, and every
@@ -53,6 +57,14 @@ None.
   inexact factor may add as much. That only shows if the cells are about as small.
 - A count of cells or of inner repeats that's a tie, such as 2.5, is rounded up. No later step
   changes that count.
+- A straight curve's corners are creases, and so are its two ends. So the slope there comes from the
+  line that the curve's recipe is heading onto, which is the lower one if that recipe is falling.
+- A mask that's exactly on a band's edge isn't in the gap. So neither a value there, nor bounds whose
+  mask only touches that edge, take in the band across the gap.
+- The limit of 1e50 holds for the first band's low level and the last one's high level too, though
+  they change no value. The least distance of 1e-50 is between bands, and not within one.
+- A band that the mask's range never reaches is still refused for a number of its own, such as a
+  constant of 1e60. It isn't refused for what its values could grow to, as they're never worked out.
 - Detail fades with distance from the origin, as a float's does. Past 2^52 cells, a noise no longer
   varies smoothly.
 - A seed's values are part of the interface: changing them changes users' worlds. A fix leaves the
