@@ -4,6 +4,7 @@
 pub module
 
 import ./core/cellular as cellular_noise
+import ./core/curve
 import ./core/frame { Frame }
 import ./core/interval { Interval }
 import ./core/limits
@@ -25,7 +26,8 @@ pub type Period = periodic.Period
 
 // Why a recipe can't be made into a field:
 // - `:out_of_range`: some number in it could pass 1e50, as the frequency of a 200th octave would,
-//   or a noise would have more than 2^53 cells in the innermost repeat that it's in.
+//   or a noise would have more than 2^53 cells in the innermost repeat that it's in. So is a curve
+//   with a number past 1e50, or with two inputs that are less than 1e-50 apart.
 // - `:cannot_repeat(axis)`: it's made to repeat along an axis whose `coordinate` it uses.
 pub type Problem = limits.Problem
 
@@ -34,6 +36,9 @@ pub type Problem = limits.Problem
 // - `:second` is the distance to the next nearest, which makes facets.
 // - `:border` is the second less the nearest, which is 0 along the cracks between cells.
 pub type Measure = cellular_noise.Measure
+
+// One of a curve's points, as `(input, output)`.
+pub type Point = curve.Point
 
 // A `value`, and its `slope` along each axis.
 pub type Sample<n> = sample.Sample<n>
@@ -159,6 +164,24 @@ pub fn Recipe.zigzag<n>(take self) -> Recipe<n> {
   claim result.has_periods_of(self)
 
   Recipe { step: :fold(:zigzag, @step) }
+}
+
+// Says whether a curve can go through these points. There must be at least two, with finite numbers
+// and inputs that strictly rise.
+pub fn is_curve(points: [Point]) -> Bool {
+  for i in 1..points.size {
+    if points[i].0 <= points[i - 1].0 { return false }
+  }
+
+  points.size >= 2 and points.all(((input, output)) => input.is_finite() and output.is_finite())
+}
+
+// Reshapes the values, so that each point's input gives exactly its output. Straight lines join the
+// points, and beyond either end the curve stays at that end's output.
+pub fn Recipe.curved<n>(take self, points: [Point]) -> Recipe<n> {
+  require is_curve(points)
+
+  Recipe { step: :curve(points, @step) }
 }
 
 // Makes every feature `factor` times as wide, without changing how high it is. A period is

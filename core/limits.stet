@@ -6,6 +6,9 @@ pub const max_magnitude = 1e50
 
 pub type Bounded = F64 where -max_magnitude <= it <= max_magnitude
 
+// The least distance between two of a curve's inputs or a blend's bands, which is divided by.
+pub const min_gap = 1e-50
+
 pub type Problem = out_of_range | cannot_repeat(Int)
 
 pub Problem is Shown {

@@ -3,6 +3,7 @@
 part proofs/plan
 
 import ./basic { Basic }
+import ./curve { Curve }
 import ./interval { Interval, encloses }
 import ./lattice { Axis }
 import ./limits { Bounded }
@@ -15,6 +16,7 @@ pub type Plan<n> =
   | basic(Basic<n>)
   | join(Join, Plan<n>, Plan<n>)
   | fold(Fold, Plan<n>)
+  | curve(Curve, Plan<n>)
   | warp(Pushes<n>, Plan<n>)
 
 pub type AxisIndex<n> = Int where 0 <= it < n
@@ -29,6 +31,7 @@ pub fn Plan.value<n>(self, at: [F64; n]) -> F64 {
     :basic(basic) => basic.value(at)
     :join(join, a, b) => join.value(a.value(at), b.value(at))
     :fold(fold, inner) => fold.value(inner.value(at))
+    :curve(shape, inner) => shape.value(inner.value(at))
     :warp(pushes, inner) => inner.value(pushed(pushes, at))
   }
 }
@@ -50,6 +53,7 @@ pub fn Plan.sample<n>(self, at: [F64; n], rates: Rates<n>) -> Sample<n> {
     :basic(basic) => basic.sample(at, rates)
     :join(join, a, b) => join.sample(a.sample(at, rates), b.sample(at, rates))
     :fold(fold, inner) => fold.sample(inner.sample(at, rates))
+    :curve(shape, inner) => shape.sample(inner.sample(at, rates))
     :warp(pushes, inner) => {
       (moved, moved_rates) = pushed_with_rates(pushes, at, rates)
       inner.sample(moved, moved_rates)
@@ -76,6 +80,7 @@ pub fn Plan.bounds<n>(self, box: [Interval; n]) -> Interval {
     :basic(basic) => basic.bounds(box)
     :join(join, a, b) => join.bounds(a.bounds(box), b.bounds(box))
     :fold(fold, inner) => fold.bounds(inner.bounds(box))
+    :curve(shape, inner) => shape.bounds(inner.bounds(box))
     :warp(pushes, inner) => inner.bounds(pushed_box(pushes, box))
   }
 }

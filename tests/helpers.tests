@@ -73,3 +73,5 @@ pub fn inside<n>(edit rng: random.Rng, low: [F64; n], high: [F64; n]) -> [F64; n
 
   at
 }
+
+pub fn is_near(a: F64, b: F64) -> Bool { (a - b).abs() <= 1e-6 }
