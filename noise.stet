@@ -40,6 +40,13 @@ pub type Measure = cellular_noise.Measure
 // One of a curve's points, as `(input, output)`.
 pub type Point = curve.Point
 
+// How a curve joins its points:
+// - `:straight` is by straight lines, which leave a crease at each corner.
+// - `:smooth` is by cubics, with no creases. If the straight lines on a point's two sides both rise
+//   or both fall, with steepness a and b, its steepness is 2ab / (a + b). Otherwise, and at both
+//   ends, it's 0.
+pub type Shape = curve.Shape
+
 // A `value`, and its `slope` along each axis.
 pub type Sample<n> = sample.Sample<n>
 
@@ -176,12 +183,12 @@ pub fn is_curve(points: [Point]) -> Bool {
   points.size >= 2 and points.all(((input, output)) => input.is_finite() and output.is_finite())
 }
 
-// Reshapes the values, so that each point's input gives exactly its output. Straight lines join the
-// points, and beyond either end the curve stays at that end's output.
-pub fn Recipe.curved<n>(take self, points: [Point]) -> Recipe<n> {
+// Reshapes the values, so that each point's input gives exactly its output. Between two points
+// the curve stays between their outputs, and beyond either end it stays at that end's output.
+pub fn Recipe.curved<n>(take self, points: [Point], shape: Shape = :straight) -> Recipe<n> {
   require is_curve(points)
 
-  Recipe { step: :curve(points, @step) }
+  Recipe { step: :curve(points, shape, @step) }
 }
 
 // Makes every feature `factor` times as wide, without changing how high it is. A period is

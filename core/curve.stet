@@ -1,8 +1,9 @@
 // Reshapes values through a list of points.
+import ./ease { Ease, Steepness }
 import ./gap { Gap }
 import ./interval { Interval }
 import ./ladder { Ladder }
-import ./limits { Bounded, bounded }
+import ./limits { Bounded, Problem, bounded }
 import ./sample { Sample }
 
 // An input and its output.
@@ -10,12 +11,44 @@ pub type Point = (F64, F64)
 
 pub type Points = List<Point> where it.size >= 2
 
+pub type Shape = straight | smooth
+
 pub type Curve { ladder: Ladder, outputs: List<Bounded> } where outputs.size == ladder.gaps.size + 1
 
 // Fails if a number is too large, or two inputs are too close.
-pub fn Curve.new(points: Points) -> Curve {
-  gaps = List.filled_by(points.size - 1, i => Gap.new(points[i].0, points[i + 1].0))
+pub fn Curve.new(points: Points, shape: Shape) -> Curve {
+  gaps = List.filled_by(points.size - 1, i => {
+    Gap.new(points[i].0, points[i + 1].0, ease_after(points, i, shape))
+  })
+
   Curve { ladder: Ladder.new(gaps), outputs: points.map(point => bounded(point.1)) }
+}
+
+// How a curve goes from point `i` to the next.
+fn ease_after(points: [Point], i: Int, shape: Shape) -> Ease {
+  require 0 <= i < points.size - 1
+
+  if shape is :straight { return :straight }
+  (a, b) = (points[i], points[i + 1])
+  start = if points.get(i - 1) is some(before) {
+    steepness(a, toward: b, other: before)
+  } else {
+    0.0
+  }
+
+  end = if points.get(i + 2) is some(after) { steepness(b, toward: a, other: after) } else { 0.0 }
+  :cubic(start, end)
+}
+
+// A smooth curve's steepness at a point is 2ab / (a + b), where a is that of the line `toward` one
+// neighbor and b that of the line to the `other`. As a multiple of a, that's 2 / (1 + a / b).
+// Either of a and b may be too small for a float, so they're never worked out.
+fn steepness(at: Point, toward: Point, other: Point) -> Steepness {
+  if not (other.1 < at.1 < toward.1 or other.1 > at.1 > toward.1) { return 0.0 }
+  ratio = (toward.1 - at.1) / (at.1 - other.1) * ((at.0 - other.0) / (toward.0 - at.0))
+
+  // Only points that are out of range can make this NaN.
+  Steepness.of(2.0 / (1.0 + ratio)) else fail Problem.out_of_range
 }
 
 pub fn Curve.value(self, x: F64) -> F64 {
@@ -44,7 +77,7 @@ fn Curve.sample_in<n>(self, gap: Int, x: Sample<n>) -> Sample<n> {
   @ladder.gaps[gap].sample(a, b, x)
 }
 
-// The least and greatest values for the inputs in an interval.
+// The least and greatest values for the inputs in an interval, apart from a margin for rounding.
 pub fn Curve.bounds(self, xs: Interval) -> Interval {
   (first, last) = @ladder.reach(xs)
   @ladder.bounds(xs, first, @outputs[first..last + 1].map(y => Interval { low: y, high: y }))

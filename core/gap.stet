@@ -1,17 +1,18 @@
 // How one value gives way to another, as an input crosses the gap between two levels. Each half of
 // a gap is measured from its own end, so that a far larger number at the other end can't round away
 // the detail there and leave a jump.
+import ./ease { Ease }
 import ./interval { Interval }
 import ./limits { Bounded, Problem, bounded, min_gap }
 import ./sample { Sample, weighted_sum }
 
-pub data Gap { from: Bounded, to: Bounded } where to - from >= min_gap
+pub data Gap { from: Bounded, to: Bounded, ease: Ease } where to - from >= min_gap
 
 // Fails if an end is too large, or the two are too close.
-pub fn Gap.new(low: F64, high: F64) -> Gap {
+pub fn Gap.new(low: F64, high: F64, ease: Ease) -> Gap {
   (from, to) = (bounded(low), bounded(high))
   if not (to - from >= min_gap) { fail Problem.out_of_range }
-  Gap { from, to }
+  Gap { from, to, ease }
 }
 
 inline fn Gap.is_in_lower_half(self, x: F64) -> Bool { x - @from <= @to - x }
@@ -22,9 +23,9 @@ inline fn Gap.fraction(self, distance: F64) -> F64 { (distance / (@to - @from)).
 // Goes from `a` to `b` as `x` crosses the gap.
 pub fn Gap.value(self, a: F64, b: F64, x: F64) -> F64 {
   if @is_in_lower_half(x) {
-    toward(a, b, @fraction(x - @from))
+    toward(a, b, @ease.weight(@fraction(x - @from)))
   } else {
-    toward(b, a, @fraction(@to - x))
+    toward(b, a, @ease.reversed().weight(@fraction(@to - x)))
   }
 }
 
@@ -32,14 +33,15 @@ inline fn toward(near: F64, far: F64, weight: F64) -> F64 { near + (far - near) 
 
 // The same value as `value` gives, with its slope. At either end, that's the slope inside the gap.
 pub fn Gap.sample<n>(self, a: Sample<n>, b: Sample<n>, x: Sample<n>) -> Sample<n> {
-  (near, far, weight) = if @is_in_lower_half(x.value) {
-    (a, b, @fraction(x.value - @from))
+  (near, far, outward, t) = if @is_in_lower_half(x.value) {
+    (a, b, @ease, @fraction(x.value - @from))
   } else {
-    (b, a, @fraction(@to - x.value))
+    (b, a, @ease.reversed(), @fraction(@to - x.value))
   }
 
+  weight = outward.weight(t)
   mixed = weighted_sum(1.0 - weight, near.slope, weight, far.slope)
-  steepness = (b.value - a.value) / (@to - @from)
+  steepness = (b.value - a.value) / (@to - @from) * outward.steepness(t)
   Sample {
     value: @value(a.value, b.value, x.value),
     slope: weighted_sum(1.0, mixed, steepness, x.slope),
@@ -48,9 +50,9 @@ pub fn Gap.sample<n>(self, a: Sample<n>, b: Sample<n>, x: Sample<n>) -> Sample<n
 
 // Holds the value for any `a`, `b` and `x` in these intervals.
 pub fn Gap.bounds(self, a: Interval, b: Interval, xs: Interval) -> Interval {
-  lower = toward_bounds(a, b, @fractions(xs.low - @from, xs.high - @from))
+  lower = toward_bounds(a, b, @ease.bounds(@fractions(xs.low - @from, xs.high - @from)))
   if @is_in_lower_half(xs.high) { return lower }
-  upper = toward_bounds(b, a, @fractions(@to - xs.high, @to - xs.low))
+  upper = toward_bounds(b, a, @ease.reversed().bounds(@fractions(@to - xs.high, @to - xs.low)))
   if @is_in_lower_half(xs.low) { lower.hull(upper) } else { upper }
 }
 

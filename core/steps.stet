@@ -2,7 +2,7 @@
 part proofs/steps
 
 import ./basic { Basic, Kind }
-import ./curve { Curve, Points }
+import ./curve { Curve, Points, Shape }
 import ./frame { Frame }
 import ./hash { Purpose }
 import ./limits { bounded }
@@ -16,7 +16,7 @@ pub type Step<n> =
   | basic(Kind)
   | join(Join, Step<n>, Step<n>)
   | fold(Fold, Step<n>)
-  | curve(Points, Step<n>)
+  | curve(Points, Shape, Step<n>)
   | stretch([F64; n], Step<n>)
   | shift([F64; n], Step<n>)
   | reseed(Purpose, Int, Step<n>)
@@ -40,7 +40,7 @@ pub fn Step.plan<n>(self, frame: Frame<n>) -> Plan<n> {
     }
     :join(join, a, b) => :join(join, a.plan(frame), b.plan(frame))
     :fold(fold, inner) => :fold(fold, inner.plan(frame))
-    :curve(points, inner) => :curve(Curve.new(points), inner.plan(frame))
+    :curve(points, shape, inner) => :curve(Curve.new(points, shape), inner.plan(frame))
     :stretch(factors, inner) => inner.plan(frame.stretched(factors))
     :shift(distances, inner) => inner.plan(frame.shifted(distances))
     :reseed(purpose, number, inner) => inner.plan(frame.reseeded(purpose, number))
@@ -91,7 +91,7 @@ pub fn Step.rhythm<n>(self, axis: Int) -> Rhythm {
     :join(_, a, b) => a.rhythm(axis).joined(b.rhythm(axis))
     :fold(_, inner) | :shift(_, inner) | :reseed(_, _, inner) | :octaves(_, inner) =>
       inner.rhythm(axis)
-    :curve(_, inner) => inner.rhythm(axis)
+    :curve(_, _, inner) => inner.rhythm(axis)
     :stretch(factors, inner) => inner.rhythm(axis).stretched(factors[axis])
     :warp(pushes, inner) => pushed_rhythm(pushes, inner.rhythm(axis), axis)
     :repeat(periods, inner) => if periods[axis] is some(period) {
