@@ -12,7 +12,7 @@ import ./core/operations { Join }
 import ./core/periods as periodic
 import ./core/plan { Plan }
 import ./core/sample
-import ./core/steps { Octaves, Step }
+import ./core/steps { Bands, Octaves, Step }
 import ./core/tiling { Tiling }
 
 // The largest size of a coordinate. Past it, a float can't hold every whole number.
@@ -27,7 +27,7 @@ pub type Period = periodic.Period
 // Why a recipe can't be made into a field:
 // - `:out_of_range`: some number in it could pass 1e50, as the frequency of a 200th octave would,
 //   or a noise would have more than 2^53 cells in the innermost repeat that it's in. So is a curve
-//   with a number past 1e50, or with two inputs that are less than 1e-50 apart.
+//   or a blend with a number past 1e50, or with inputs or bands that are less than 1e-50 apart.
 // - `:cannot_repeat(axis)`: it's made to repeat along an axis whose `coordinate` it uses.
 pub type Problem = limits.Problem
 
@@ -64,6 +64,9 @@ pub type Side = above | below | unsure
 pub type Recipe<n> { step: Step<n> } where 1 <= n <= 4
 
 Recipe is Equal
+
+// One of a blend's recipes, which it takes where its mask is from `low` to `high`, including both.
+pub data Band<n> { low: F64, high: F64, recipe: Recipe<n> }
 
 // Smooth hills and hollows from -1 to 1, on cells that are 1 wide.
 pub fn gradient<n>() -> Recipe<n> {
@@ -189,6 +192,30 @@ pub fn Recipe.curved<n>(take self, points: [Point], shape: Shape = :straight) ->
   require is_curve(points)
 
   Recipe { step: :curve(points, shape, @step) }
+}
+
+// Says whether a blend can have these bands. There must be at least two, with finite levels. None
+// may end below its own start, and each must start strictly above where the one before ends.
+pub fn is_blend<n>(bands: [Band<n>]) -> Bool {
+  for i in 1..bands.size {
+    if bands[i].low <= bands[i - 1].high { return false }
+  }
+
+  bands.size >= 2
+    and bands.all(band => band.low.is_finite() and band.high.is_finite() and band.low <= band.high)
+}
+
+// Uses this recipe as a mask, whose value chooses among the bands. The first band also covers all
+// that's below it, and the last all that's above. At the fraction t of the way across a gap, the
+// upper band weighs 3t² - 2t³, and the lower one the rest. Nothing is reseeded.
+//
+// A value, a sample or a box's bounds only works out the bands that count there. But the period is
+// that of the sum of the mask and all the bands, reached or not.
+pub fn Recipe.blended<n>(take self, bands: [Band<n>]) -> Recipe<n> {
+  require is_blend(bands)
+
+  levels = bands.map(band => Interval { low: band.low, high: band.high })
+  Recipe { step: :blend(Bands { levels, steps: bands.map(band => band.recipe.step) }, @step) }
 }
 
 // Makes every feature `factor` times as wide, without changing how high it is. A period is

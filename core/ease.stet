@@ -8,6 +8,9 @@ pub type Ease = straight | cubic(Steepness, Steepness)
 // A multiple of the straight line's steepness. Within this range, a cubic never turns back.
 pub type Steepness = F64 where 0.0 <= it <= 2.0
 
+// This is 3t² - 2t³.
+pub const smoothstep = Ease.cubic(0.0, 0.0)
+
 // A cubic can round out of order, so its bounds are widened by this much, times `t`. It's far less
 // than a noise's margin, since it's then multiplied by the whole rise across the gap.
 const margin = 2e-13

@@ -5,6 +5,7 @@ part proofs/plan
 import ./basic { Basic }
 import ./curve { Curve }
 import ./interval { Interval, encloses }
+import ./ladder { Ladder }
 import ./lattice { Axis }
 import ./limits { Bounded }
 import ./operations { Fold, Join }
@@ -17,12 +18,16 @@ pub type Plan<n> =
   | join(Join, Plan<n>, Plan<n>)
   | fold(Fold, Plan<n>)
   | curve(Curve, Plan<n>)
+  | blend(Bands<n>, Plan<n>)
   | warp(Pushes<n>, Plan<n>)
 
 pub type AxisIndex<n> = Int where 0 <= it < n
 
 // How far a warp moves the position along each axis.
 pub type Pushes<n> = List<Plan<n>> where it.size == n
+
+// A blend has a plan for each rung.
+pub data Bands<n> { ladder: Ladder, plans: List<Plan<n>> } where plans.size == ladder.gaps.size + 1
 
 pub fn Plan.value<n>(self, at: [F64; n]) -> F64 {
   match self {
@@ -32,8 +37,16 @@ pub fn Plan.value<n>(self, at: [F64; n]) -> F64 {
     :join(join, a, b) => join.value(a.value(at), b.value(at))
     :fold(fold, inner) => fold.value(inner.value(at))
     :curve(shape, inner) => shape.value(inner.value(at))
+    :blend(bands, mask) => bands.value(mask.value(at), at)
     :warp(pushes, inner) => inner.value(pushed(pushes, at))
   }
+}
+
+fn Bands.value<n>(self, mask: F64, at: [F64; n]) -> F64 {
+  (below, above) = @ladder.rungs(mask)
+  lower = @plans[below].value(at)
+  if below == above { return lower }
+  @ladder.gaps[below].value(lower, @plans[above].value(at), mask)
 }
 
 fn pushed<n>(pushes: Pushes<n>, at: [F64; n]) -> [F64; n] {
@@ -54,11 +67,20 @@ pub fn Plan.sample<n>(self, at: [F64; n], rates: Rates<n>) -> Sample<n> {
     :join(join, a, b) => join.sample(a.sample(at, rates), b.sample(at, rates))
     :fold(fold, inner) => fold.sample(inner.sample(at, rates))
     :curve(shape, inner) => shape.sample(inner.sample(at, rates))
+    :blend(bands, mask) => bands.sample(mask.sample(at, rates), at, rates)
     :warp(pushes, inner) => {
       (moved, moved_rates) = pushed_with_rates(pushes, at, rates)
       inner.sample(moved, moved_rates)
     }
   }
+}
+
+// A fade is level at both of its ends, so a band's edge is no crease.
+fn Bands.sample<n>(self, mask: Sample<n>, at: [F64; n], rates: Rates<n>) -> Sample<n> {
+  (below, above) = @ladder.rungs(mask.value)
+  lower = @plans[below].sample(at, rates)
+  if below == above { return lower }
+  @ladder.gaps[below].sample(lower, @plans[above].sample(at, rates), mask)
 }
 
 fn pushed_with_rates<n>(pushes: Pushes<n>, at: [F64; n], rates: Rates<n>) -> ([F64; n], Rates<n>) {
@@ -81,8 +103,14 @@ pub fn Plan.bounds<n>(self, box: [Interval; n]) -> Interval {
     :join(join, a, b) => join.bounds(a.bounds(box), b.bounds(box))
     :fold(fold, inner) => fold.bounds(inner.bounds(box))
     :curve(shape, inner) => shape.bounds(inner.bounds(box))
+    :blend(bands, mask) => bands.bounds(mask.bounds(box), box)
     :warp(pushes, inner) => inner.bounds(pushed_box(pushes, box))
   }
+}
+
+fn Bands.bounds<n>(self, masks: Interval, box: [Interval; n]) -> Interval {
+  (first, last) = @ladder.reach(masks)
+  @ladder.bounds(masks, first, @plans[first..last + 1].map(band => band.bounds(box)))
 }
 
 fn pushed_box<n>(pushes: Pushes<n>, box: [Interval; n]) -> [Interval; n] {

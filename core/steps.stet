@@ -3,8 +3,12 @@ part proofs/steps
 
 import ./basic { Basic, Kind }
 import ./curve { Curve, Points, Shape }
+import ./ease
 import ./frame { Frame }
+import ./gap { Gap }
 import ./hash { Purpose }
+import ./interval { Interval }
+import ./ladder { Ladder }
 import ./limits { bounded }
 import ./operations { Fold, Join }
 import ./periods { Length, Period, Rhythm }
@@ -17,6 +21,7 @@ pub type Step<n> =
   | join(Join, Step<n>, Step<n>)
   | fold(Fold, Step<n>)
   | curve(Points, Shape, Step<n>)
+  | blend(Bands<n>, Step<n>)
   | stretch([F64; n], Step<n>)
   | shift([F64; n], Step<n>)
   | reseed(Purpose, Int, Step<n>)
@@ -26,6 +31,10 @@ pub type Step<n> =
 
 // A warp has one push for each axis.
 pub type Pushes<n> = List<Step<n>> where it.size == n
+
+// A blend has a low level, a high level and a step for each band.
+pub data Bands<n> { levels: List<Interval>, steps: List<Step<n>> }
+  where levels.size >= 2 and steps.size == levels.size
 
 pub data Octaves { count: Int, gain: F64, lacunarity: F64 }
 
@@ -41,6 +50,7 @@ pub fn Step.plan<n>(self, frame: Frame<n>) -> Plan<n> {
     :join(join, a, b) => :join(join, a.plan(frame), b.plan(frame))
     :fold(fold, inner) => :fold(fold, inner.plan(frame))
     :curve(points, shape, inner) => :curve(Curve.new(points, shape), inner.plan(frame))
+    :blend(bands, mask) => plan_blend(bands, mask, frame)
     :stretch(factors, inner) => inner.plan(frame.stretched(factors))
     :shift(distances, inner) => inner.plan(frame.shifted(distances))
     :reseed(purpose, number, inner) => inner.plan(frame.reseeded(purpose, number))
@@ -92,8 +102,9 @@ pub fn Step.rhythm<n>(self, axis: Int) -> Rhythm {
     :fold(_, inner) | :shift(_, inner) | :reseed(_, _, inner) | :octaves(_, inner) =>
       inner.rhythm(axis)
     :curve(_, _, inner) => inner.rhythm(axis)
+    :blend(bands, mask) => joined_rhythm(mask.rhythm(axis), bands.steps, axis)
     :stretch(factors, inner) => inner.rhythm(axis).stretched(factors[axis])
-    :warp(pushes, inner) => pushed_rhythm(pushes, inner.rhythm(axis), axis)
+    :warp(pushes, inner) => joined_rhythm(inner.rhythm(axis), pushes, axis)
     :repeat(periods, inner) => if periods[axis] is some(period) {
       Rhythm.with_period(period)
     } else {
@@ -102,12 +113,22 @@ pub fn Step.rhythm<n>(self, axis: Int) -> Rhythm {
   }
 }
 
-fn pushed_rhythm<n>(pushes: [Step<n>], unpushed: Rhythm, axis: Int) -> Rhythm {
+fn joined_rhythm<n>(first: Rhythm, others: [Step<n>], axis: Int) -> Rhythm {
   require 0 <= axis < n
 
-  var rhythm = unpushed
-  for push in pushes { rhythm = rhythm.joined(push.rhythm(axis)) }
+  var rhythm = first
+  for other in others { rhythm = rhythm.joined(other.rhythm(axis)) }
   rhythm
+}
+
+fn plan_blend<n>(bands: Bands<n>, mask: Step<n>, frame: Frame<n>) -> Plan<n> {
+  levels = bands.levels.map(band => interval.between(band.low, band.high))
+  gaps = List.filled_by(levels.size - 1, i => {
+    Gap.new(levels[i].high, levels[i + 1].low, ease.smoothstep)
+  })
+
+  plans = bands.steps.map(step => step.plan(frame))
+  :blend(plan.Bands { ladder: Ladder.new(gaps), plans }, mask.plan(frame))
 }
 
 // The first layer keeps its seed, so that more octaves add detail to the same large shapes.
