@@ -1,6 +1,6 @@
 // A drawn position never lands on a crease. So these tests choose the position first, and then
 // build a recipe that has all of its creases there. Their arithmetic is exact.
-import noise { Field, Recipe }
+import noise { Band, Field, Recipe }
 import random
 import ./helpers { moved }
 
@@ -20,13 +20,24 @@ fn creased<n>(edit rng: random.Rng, at: [F64; n], starts: [Recipe<n>], depth: In
 
   inner = creased(edit rng, at, starts, depth - 1)
   other = creased(edit rng, at, starts, rng.below(depth))
-  match rng.below(7) {
+  match rng.below(9) {
     0 => inner.plus(other)
     1 => inner.min(other)
     2 => inner.max(other)
     3 => inner.abs()
     4 => inner.scaled(-1.0)
     5 => zero_at(at, inner.raised(F64(rng.below(9) - 4)).zigzag())
+    6 => {
+      // The crease is at the first point, the last, or one between.
+      (before, after) = (F64(rng.below(5) - 2), F64(rng.below(5) - 2))
+      points = [(-1.0, before), (0.0, 0.0), (1.0, after)]
+      (from, to) = [(0, 2), (0, 3), (1, 3)][rng.below(3)]
+      inner.curved(points[from..to])
+    }
+    7 => other.blended([
+      Band { low: -1.0, high: -1.0, recipe: other },
+      Band { low: -0.5, high: 0.0, recipe: inner },
+    ])
     else => {
       var pushes = [other; n]
       for axis in 1..n { pushes[axis] = creased(edit rng, at, starts, 0) }

@@ -1,4 +1,4 @@
-import noise { Period, Recipe }
+import noise { Band, Period, Point, Recipe, Shape }
 import random
 
 // A position within `reach` of the origin along each axis.
@@ -21,8 +21,8 @@ pub fn between(edit rng: random.Rng, low: F64, high: F64) -> F64 {
 // A recipe of up to `depth` nested steps, of every kind. One that `can_repeat` has no coordinates.
 pub fn any_recipe<n>(edit rng: random.Rng, depth: Int, can_repeat: Bool = false) -> Recipe<n> {
   if depth == 0 { return any_start<n>(edit rng, can_repeat) }
-  step = rng.below(16)
-  inner = any_recipe<n>(edit rng, depth - 1, can_repeat or step >= 14)
+  step = rng.below(18)
+  inner = any_recipe<n>(edit rng, depth - 1, can_repeat or step >= 16)
   other = any_recipe<n>(edit rng, rng.below(depth), can_repeat)
   match step {
     0 => inner.plus(other)
@@ -43,13 +43,39 @@ pub fn any_recipe<n>(edit rng: random.Rng, depth: Int, can_repeat: Bool = false)
     11 => inner.octaves(1 + rng.below(3), between(edit rng, 0.3, 1.2), between(edit rng, 1.5, 2.5))
     12 => inner.clamped(-0.3, 0.4)
     13 => inner.warped(other, between(edit rng, -1.0, 1.0))
-    14 => inner.repeating(1 + rng.below(6))
+    14 => inner.curved(any_points(edit rng), Shape.all[rng.below(2)])
+    15 => inner.blended(any_bands<n>(edit rng, rng.below(depth), can_repeat))
+    16 => inner.repeating(1 + rng.below(6))
     else => {
       var periods: [Period?; n] = [none; n]
       periods[rng.below(n)] = 1 + rng.below(6)
       inner.repeating_axes(periods)
     }
   }
+}
+
+// Points whose outputs rise, fall and stay level, over the values that most recipes have.
+pub fn any_points(edit rng: random.Rng) -> List<Point> {
+  var points = List<Point>(), input = between(edit rng, -1.5, 0.0), output = 0.3
+  for _ in 0..2 + rng.below(5) {
+    if rng.below(4) > 0 { output = between(edit rng, -1.0, 1.0) }
+    points.push((input, output))
+    input += between(edit rng, 0.3, 1.0)
+  }
+
+  points
+}
+
+// Bands of any recipes. Some of them have no width.
+pub fn any_bands<n>(edit rng: random.Rng, depth: Int, can_repeat: Bool = false) -> List<Band<n>> {
+  var bands = List<Band<n>>(), low = between(edit rng, -1.5, 0.0)
+  for _ in 0..2 + rng.below(4) {
+    high = low + max(0.0, between(edit rng, -0.2, 0.4))
+    bands.push(Band { low, high, recipe: any_recipe<n>(edit rng, depth, can_repeat) })
+    low = high + between(edit rng, 0.3, 0.8)
+  }
+
+  bands
 }
 
 fn any_start<n>(edit rng: random.Rng, can_repeat: Bool) -> Recipe<n> {

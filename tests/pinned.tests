@@ -1,6 +1,6 @@
 // Users keep only a seed, so a change to any value here would change the worlds that they've made.
 // If one of these tests fails, mend the code and not the numbers.
-import noise { Period, Recipe }
+import noise { Band, Period, Recipe }
 
 const seeds = [0, 1, -1, 2027, 1 << 32, Int.min_value(), Int.max_value()]
 
@@ -51,6 +51,13 @@ fn recipes<n>() -> Map<Text, Recipe<n>> {
   last_axis[n - 1] = 12
   pushes[0] = pits
   uneven = hills.repeating(3).stretched(1.1).plus(pits.repeating(7).stretched(0.3))
+  points = [(-0.6, -40.0), (-0.1, 0.3), (0.1, 5.0), (0.2, 5.0), (0.4, 105.0), (0.7, 90.0)]
+  bands = [
+    Band { low: -1.0, high: -0.3, recipe: pits },
+    Band { low: 0.0, high: 0.1, recipe: hills.reseeded(1) },
+    Band { low: 0.5, high: 0.5, recipe: hills.scaled(7.0) },
+  ]
+
   Map.of_pairs([
     ("gradient", hills),
     ("nearest", pits),
@@ -76,6 +83,9 @@ fn recipes<n>() -> Map<Text, Recipe<n>> {
     ("octaves of a repeat", hills.repeating(50).stretched(1.1).octaves(3, lacunarity: 2.137)),
     ("uneven repeats", uneven),
     ("octaves of uneven repeats", uneven.octaves(2, lacunarity: 1.9)),
+    ("straight curve", hills.curved(points)),
+    ("smooth curve", hills.curved(points, :smooth)),
+    ("blended", hills.blended(bands)),
   ])
 }
 
@@ -113,4 +123,7 @@ test digests {
   "octaves of a repeat"       => [0xc1bda994, 0x99ef9799, 0x42672bce, 0x3cf87f7c]
   "uneven repeats"            => [0x97d3bac4, 0x5a1c5da3, 0x91499493, 0xd58376a0]
   "octaves of uneven repeats" => [0x56760a39, 0x5bd8b6e7, 0xa69255ce, 0xe04414ff]
+  "straight curve"            => [0xcfd45f42, 0x5ec423c5, 0xc02df64d, 0xb9dd8fb5]
+  "smooth curve"              => [0x2c2bc3dd, 0xa40bc881, 0xaaa56e09, 0x9067a18f]
+  "blended"                   => [0x60d2a16e, 0x637cf5b1, 0x87a005a0, 0x51aac272]
 }
