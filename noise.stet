@@ -188,6 +188,7 @@ pub fn is_curve(points: [Point]) -> Bool {
 
 // Reshapes the values, so that each point's input gives exactly its output. Between two points
 // the curve stays between their outputs, and beyond either end it stays at that end's output.
+// allow(slow-guard): it copies every point anyway.
 pub fn Recipe.curved<n>(take self, points: [Point], shape: Shape = :straight) -> Recipe<n> {
   require is_curve(points)
 
@@ -211,6 +212,7 @@ pub fn is_blend<n>(bands: [Band<n>]) -> Bool {
 //
 // A value, a sample or a box's bounds only works out the bands that count there. But the period is
 // that of the sum of the mask and all the bands, reached or not.
+// allow(slow-guard): it copies every band anyway.
 pub fn Recipe.blended<n>(take self, bands: [Band<n>]) -> Recipe<n> {
   require is_blend(bands)
 

@@ -21,3 +21,28 @@ expect_refused 'repeating_axes([none, 8])' 'repeating_axes([none, -8])'
 expect_refused 'repeating_axes([8, 9007199254740992])' 'repeating_axes([8, 9007199254740993])'
 expect_refused 'stretched(0.5)' 'stretched(0.0)'
 expect_refused 'octaves(1)' 'octaves(0)'
+
+# A list is tested as the program runs. A good one draws no warning, and a bad one panics at the
+# caller's line.
+expect_accepted() {
+  report=$(check "$1") || { echo "$1 was refused: $report"; exit 1; }
+  if echo "$report" | grep ': warning'; then exit 1; fi
+  stet run tmp/misuse.stet
+}
+
+expect_panic() {
+  check "$1" >/dev/null
+  stet run tmp/misuse.stet 2>&1 | grep -q '^stopped: Requires at tmp/misuse.stet:3 ' ||
+    { echo "$1 didn't panic at its caller"; exit 1; }
+}
+
+band() { echo "noise.Band { low: $1, high: $2, recipe: noise.gradient<2>() }"; }
+
+expect_accepted 'curved([(0.0, 1.0), (1.0, 2.0)])'
+expect_panic 'curved([(0.0, 1.0)])'
+expect_panic 'curved([(0.0, 1.0), (0.0, 2.0)])'
+expect_panic 'curved([(0.0, 1.0), (1.0, F64.nan())])'
+expect_accepted "blended([$(band 0.0 1.0), $(band 2.0 3.0)])"
+expect_panic "blended([$(band 0.0 1.0)])"
+expect_panic "blended([$(band 0.0 1.0), $(band 1.0 2.0)])"
+expect_panic "blended([$(band 1.0 0.0), $(band 2.0 3.0)])"
