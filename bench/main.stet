@@ -1,5 +1,5 @@
 // Times a value, a sample and the bounds of a small box, for some recipes in each dimension.
-import noise { Recipe }
+import noise { Band, Recipe }
 
 const calls = 200_000
 
@@ -38,6 +38,17 @@ fn time_all<n>() {
   time("6 octaves", hills.octaves(6))
   time("6 octaves, repeating", hills.octaves(6).repeating(64))
   time("6 octaves, warped", hills.octaves(6).warped(hills, 0.5))
+  for count in [4, 1000] {
+    width = 2.0 / F64(count)
+    points = List.filled_by(count, i => (F64(i) * width - 1.0, F64(i * i)))
+    time("smooth curve of {count} points", noise.gradient<n>().curved(points, :smooth))
+    bands = List.filled_by(count, i => {
+      low = F64(i) * width - 1.0
+      Band { low, high: low + 0.8 * width, recipe: hills.reseeded(i).octaves(6) }
+    })
+
+    time("blend of {count} bands of 6 octaves", noise.gradient<n>().stretched(50.0).blended(bands))
+  }
 }
 
 fn main() {
