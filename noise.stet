@@ -179,11 +179,9 @@ pub fn Recipe.zigzag<n>(take self) -> Recipe<n> {
 // Says whether a curve can go through these points. There must be at least two, with finite numbers
 // and inputs that strictly rise.
 pub fn is_curve(points: [Point]) -> Bool {
-  for i in 1..points.size {
-    if points[i].0 <= points[i - 1].0 { return false }
-  }
-
-  points.size >= 2 and points.all(((input, output)) => input.is_finite() and output.is_finite())
+  points.size >= 2
+    and points.all(((input, output)) => input.is_finite() and output.is_finite())
+    and every i in 1..points.size { points[i - 1].0 < points[i].0 }
 }
 
 // Reshapes the values, so that each point's input gives exactly its output. Between two points
@@ -191,6 +189,7 @@ pub fn is_curve(points: [Point]) -> Bool {
 // allow(slow-guard): it copies every point anyway.
 pub fn Recipe.curved<n>(take self, points: [Point], shape: Shape = :straight) -> Recipe<n> {
   require is_curve(points)
+  claim result.has_periods_of(self)
 
   Recipe { step: :curve(points, shape, @step) }
 }
@@ -198,12 +197,9 @@ pub fn Recipe.curved<n>(take self, points: [Point], shape: Shape = :straight) ->
 // Says whether a blend can have these bands. There must be at least two, with finite levels. None
 // may end below its own start, and each must start strictly above where the one before ends.
 pub fn is_blend<n>(bands: [Band<n>]) -> Bool {
-  for i in 1..bands.size {
-    if bands[i].low <= bands[i - 1].high { return false }
-  }
-
   bands.size >= 2
     and bands.all(band => band.low.is_finite() and band.high.is_finite() and band.low <= band.high)
+    and every i in 1..bands.size { bands[i - 1].high < bands[i].low }
 }
 
 // Uses this recipe as a mask, whose value chooses among the bands. The first band also covers all

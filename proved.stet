@@ -5,7 +5,7 @@
 // Don't move this line to noise.stet, where it makes `stet add` run out of memory.
 must only panic explicitly
 
-import ./noise { Recipe, Side }
+import ./noise { Band, Recipe, Side }
 
 // Calling each step has its claims proved at this size.
 fn every_step<n>(recipe: Recipe<n>) -> Recipe<n> {
@@ -16,7 +16,10 @@ fn every_step<n>(recipe: Recipe<n>) -> Recipe<n> {
   folded = limited.abs().ridged().zigzag().reseeded(1).octaves(2)
   moved = folded.stretched(2.0).stretched_axes([2.0; n]).shifted([1.0; n])
   warped = moved.warped(recipe, 1.0).warped_axes([recipe; n])
-  warped.repeating(8).repeating_axes([none; n]).plus(noise.coordinate<n>(0))
+  curved = warped.curved([(0.0, 0.0), (1.0, 1.0)])
+  blended =
+    curved.blended([Band { low: 0.0, high: 0.0, recipe }, Band { low: 1.0, high: 1.0, recipe }])
+  blended.repeating(8).repeating_axes([none; n]).plus(noise.coordinate<n>(0))
 }
 
 fn ask<n>(recipe: Recipe<n>, seed: Int, low: [F64; n], high: [F64; n]) -> Side {

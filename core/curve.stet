@@ -1,4 +1,6 @@
 // Reshapes values through a list of points.
+part proofs/curve
+
 import ./ease { Ease, Steepness }
 import ./gap { Gap }
 import ./interval { Interval }
@@ -59,6 +61,8 @@ pub fn Curve.value(self, x: F64) -> F64 {
 
 // The same value as `value` gives, with its slope.
 pub fn Curve.sample<n>(self, x: Sample<n>) -> Sample<n> {
+  claim identical(result.value, @value(x.value))
+
   (below, above) = @ladder.rungs(x.value)
   if below != above { return @sample_in(below, x) }
 

@@ -1,5 +1,7 @@
 // How much the far end of a gap weighs, at a fraction `t` of the way across. It's only asked as far
 // as the middle, since the other half is measured from the other end.
+part proofs/ease
+
 import ./interval { Interval }
 
 // A cubic has a steepness at its start and at its end.
@@ -13,7 +15,7 @@ pub const smoothstep = Ease.cubic(0.0, 0.0)
 
 // A cubic can round out of order, so its bounds are widened by this much, times `t`. It's far less
 // than a noise's margin, since it's then multiplied by the whole rise across the gap.
-const margin = 2e-13
+const margin = 4e-13
 
 // The same ease, as it's seen from the other end.
 pub inline fn Ease.reversed(self) -> Ease {

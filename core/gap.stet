@@ -1,8 +1,10 @@
 // How one value gives way to another, as an input crosses the gap between two levels. Each half of
 // a gap is measured from its own end, so that a far larger number at the other end can't round away
 // the detail there and leave a jump.
+part proofs/gap
+
 import ./ease { Ease }
-import ./interval { Interval }
+import ./interval { Interval, greater, lesser }
 import ./limits { Bounded, Problem, bounded, min_gap }
 import ./sample { Sample, weighted_sum }
 
@@ -29,10 +31,17 @@ pub fn Gap.value(self, a: F64, b: F64, x: F64) -> F64 {
   }
 }
 
-inline fn toward(near: F64, far: F64, weight: F64) -> F64 { near + (far - near) * weight }
+// This is never past either end, however the weight or the sum rounds.
+inline fn toward(near: F64, far: F64, weight: F64) -> F64 {
+  kept_between(near + (far - near) * weight, near, far)
+}
+
+inline fn kept_between(x: F64, a: F64, b: F64) -> F64 { x.clamp(lesser(a, b), greater(a, b)) }
 
 // The same value as `value` gives, with its slope. At either end, that's the slope inside the gap.
 pub fn Gap.sample<n>(self, a: Sample<n>, b: Sample<n>, x: Sample<n>) -> Sample<n> {
+  claim identical(result.value, @value(a.value, b.value, x.value))
+
   (near, far, outward, t) = if @is_in_lower_half(x.value) {
     (a, b, @ease, @fraction(x.value - @from))
   } else {
@@ -65,5 +74,8 @@ fn toward_bounds(near: Interval, far: Interval, weights: Interval) -> Interval {
   (least, most) = (far.low - near.high, far.high - near.low)
   low = near.low + min(least * weights.low, least * weights.high)
   high = near.high + max(most * weights.low, most * weights.high)
-  Interval { low: max(low, min(near.low, far.low)), high: min(high, max(near.high, far.high)) }
+  Interval {
+    low: kept_between(low, near.low, far.low),
+    high: kept_between(high, near.high, far.high),
+  }
 }

@@ -1,12 +1,20 @@
 // A ladder's rungs are a curve's points or a blend's bands, in rising order. It finds the rungs
 // that count for an input, by a binary search.
+part proofs/ladder
+
 import ./gap { Gap }
 import ./interval { Interval }
+import ./limits { max_magnitude }
 
 // Gap `i` is between rungs `i` and `i + 1`. The first and last rungs have no outer end.
 pub type Ladder { pub readonly gaps: List<Gap> }
+  claim every i in 1..@gaps.size { @gaps[i - 1].to <= @gaps[i].from }
 
-pub fn Ladder.new(take gaps: List<Gap>) -> Ladder { Ladder { gaps } }
+pub fn Ladder.new(take gaps: List<Gap>) -> Ladder {
+  proved require every i in 1..gaps.size { gaps[i - 1].to <= gaps[i].from }
+
+  Ladder { gaps }
+}
 
 // The rung that `x` is on, twice, or else the rungs below and above the gap that it's in. A rung
 // includes its edges.
@@ -25,12 +33,31 @@ pub fn Ladder.bounds(self, xs: Interval, first: Int, reached: [Interval]) -> Int
 
   last = reached.size - 1
   if last == 0 { return reached[0] }
-  bottom = @gaps[first].bounds(reached[0], reached[1], xs)
-  if last == 1 { return bottom }
+  (lowest, highest) = (@gaps[first], @gaps[first + last - 1])
+  bottom = lowest.bounds(reached[0], reached[1], xs)
+  top = if last == 1 { bottom } else { highest.bounds(reached[last - 1], reached[last], xs) }
 
-  // The other gaps are between rungs that count in full, and no gap overshoots its rungs.
-  var all = bottom.hull(@gaps[first + last - 1].bounds(reached[last - 1], reached[last], xs))
-  for rung in 1..last { all = all.hull(reached[rung]) }
+  // Each rung that an input is on counts in full. That covers the other gaps, as none overshoots.
+  from = if xs.low <= lowest.from { 0 } else { 1 }
+  to = if xs.high >= highest.to { last + 1 } else { last }
+  hull_of_all(bottom.hull(top), reached[from..to])
+}
+
+fn hull_of_all(start: Interval, others: [Interval]) -> Interval {
+  proved require start.is_within(max_magnitude)
+  claim if succeeds { result.is_within(max_magnitude) and covers(result, start) }
+  claim if succeeds {
+    every other in others { covers(result, other) }
+  }
+
+  var all = start
+  for done, other in others {
+    invariant all.is_within(max_magnitude) and covers(all, start)
+    invariant every i in 0..done { covers(all, others[i]) }
+
+    all = all.hull(other)
+  }
+
   all
 }
 

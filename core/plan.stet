@@ -4,6 +4,7 @@ part proofs/plan
 
 import ./basic { Basic }
 import ./curve { Curve }
+import ./gap
 import ./interval { Interval, encloses }
 import ./ladder { Ladder }
 import ./lattice { Axis }
@@ -110,7 +111,17 @@ pub fn Plan.bounds<n>(self, box: [Interval; n]) -> Interval {
 
 fn Bands.bounds<n>(self, masks: Interval, box: [Interval; n]) -> Interval {
   (first, last) = @ladder.reach(masks)
-  @ladder.bounds(masks, first, @plans[first..last + 1].map(band => band.bounds(box)))
+  @ladder.bounds(masks, first, bounds_of_each(@plans[first..last + 1], box))
+}
+
+fn bounds_of_each<n>(plans: [Plan<n>], box: [Interval; n]) -> List<Interval> {
+  claim if succeeds {
+    result.size == plans.size and every i in 0..plans.size {
+      plans[i].bounds(box) returns each and identical(each, result[i])
+    }
+  }
+
+  plans.map(plan => plan.bounds(box))
 }
 
 fn pushed_box<n>(pushes: Pushes<n>, box: [Interval; n]) -> [Interval; n] {

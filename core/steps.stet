@@ -34,7 +34,7 @@ pub type Pushes<n> = List<Step<n>> where it.size == n
 
 // A blend has a low level, a high level and a step for each band.
 pub data Bands<n> { levels: List<Interval>, steps: List<Step<n>> }
-  where levels.size >= 2 and steps.size == levels.size
+  where levels.size >= 2 and steps.size == levels.size and levels.all(band => band.low <= band.high)
 
 pub data Octaves { count: Int, gain: F64, lacunarity: F64 }
 
@@ -50,7 +50,10 @@ pub fn Step.plan<n>(self, frame: Frame<n>) -> Plan<n> {
     :join(join, a, b) => :join(join, a.plan(frame), b.plan(frame))
     :fold(fold, inner) => :fold(fold, inner.plan(frame))
     :curve(points, shape, inner) => :curve(Curve.new(points, shape), inner.plan(frame))
-    :blend(bands, mask) => plan_blend(bands, mask, frame)
+    :blend(bands, mask) => {
+      plans = List.filled_by(bands.steps.size, i => bands.steps[i].plan(frame))
+      :blend(plan.Bands { ladder: bands.ladder(), plans }, mask.plan(frame))
+    }
     :stretch(factors, inner) => inner.plan(frame.stretched(factors))
     :shift(distances, inner) => inner.plan(frame.shifted(distances))
     :reseed(purpose, number, inner) => inner.plan(frame.reseeded(purpose, number))
@@ -121,14 +124,14 @@ fn joined_rhythm<n>(first: Rhythm, others: [Step<n>], axis: Int) -> Rhythm {
   rhythm
 }
 
-fn plan_blend<n>(bands: Bands<n>, mask: Step<n>, frame: Frame<n>) -> Plan<n> {
-  levels = bands.levels.map(band => interval.between(band.low, band.high))
+// Fails if a level is too large, or two bands are too close.
+fn Bands.ladder<n>(self) -> Ladder {
+  levels = @levels.map(band => interval.between(band.low, band.high))
   gaps = List.filled_by(levels.size - 1, i => {
     Gap.new(levels[i].high, levels[i + 1].low, ease.smoothstep)
   })
 
-  plans = bands.steps.map(step => step.plan(frame))
-  :blend(plan.Bands { ladder: Ladder.new(gaps), plans }, mask.plan(frame))
+  Ladder.new(gaps)
 }
 
 // The first layer keeps its seed, so that more octaves add detail to the same large shapes.

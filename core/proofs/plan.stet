@@ -27,6 +27,19 @@ pub proof fn bounds_hold<n>(plan: Plan<n>, box: [Interval; n], at: [F64; n]) {
     operations.fold_bounds_hold(fold, xs, x)
   }
 
+  if plan is :curve(shape, inner) and inner.bounds(box) returns xs and inner.value(at) returns x {
+    bounds_hold(inner, box, at)
+    curve.bounds_hold(shape, xs, x)
+  }
+
+  if plan is :blend(bands, mask) and mask.bounds(box) returns xs and mask.value(at) returns x {
+    bounds_hold(mask, box, at)
+    (below, above) = bands.ladder.rungs(x)
+    bounds_hold(bands.plans[below], box, at)
+    bounds_hold(bands.plans[above], box, at)
+    bands_bounds_hold(bands, xs, x, box, at)
+  }
+
   if plan is :warp(pushes, inner)
       and pushed_box(pushes, box) returns moved_box
       and pushed(pushes, at) returns moved {
@@ -38,6 +51,34 @@ pub proof fn bounds_hold<n>(plan: Plan<n>, box: [Interval; n], at: [F64; n]) {
     }
 
     bounds_hold(inner, moved_box, moved)
+  }
+}
+
+spec fn is_bounded<n>(plan: Plan<n>, box: [Interval; n], at: [F64; n]) -> Bool {
+  if plan.bounds(box) returns bounds and plan.value(at) returns value { bounds.encloses(value) }
+}
+
+proof fn bands_bounds_hold<n>(
+  bands: Bands<n>,
+  xs: Interval,
+  x: F64,
+  box: [Interval; n],
+  at: [F64; n],
+) {
+  require xs.encloses(x)
+  require is_bounded(bands.plans[bands.ladder.rungs(x).0], box, at)
+  require is_bounded(bands.plans[bands.ladder.rungs(x).1], box, at)
+  claim if bands.bounds(xs, box) returns bounds and bands.value(x, at) returns value {
+    bounds.encloses(value)
+  }
+
+  (below, above) = bands.ladder.rungs(x)
+  (first, last) = bands.ladder.reach(xs)
+  ladder.reach_holds(bands.ladder, xs, x)
+  if bounds_of_each(bands.plans[first..last + 1], box) returns reached
+      and bands.plans[below].value(at) returns a
+      and bands.plans[above].value(at) returns b {
+    ladder.bounds_hold(bands.ladder, xs, x, reached, a, b)
   }
 }
 
@@ -65,6 +106,20 @@ pub proof fn sample_has_value<n>(plan: Plan<n>, at: [F64; n], rates: Rates<n>) {
       and inner.value(at) returns u {
     sample_has_value(inner, at, rates)
     prove identical(fold.sample(x).value, fold.value(u))
+  }
+
+  if plan is :curve(shape, inner)
+      and inner.sample(at, rates) returns x
+      and inner.value(at) returns u {
+    sample_has_value(inner, at, rates)
+    prove identical(shape.sample(x).value, shape.value(u))
+  }
+
+  if plan is :blend(bands, mask) and mask.value(at) returns x {
+    sample_has_value(mask, at, rates)
+    (below, above) = bands.ladder.rungs(x)
+    sample_has_value(bands.plans[below], at, rates)
+    sample_has_value(bands.plans[above], at, rates)
   }
 
   if plan is :warp(pushes, inner)

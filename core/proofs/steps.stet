@@ -5,7 +5,11 @@ proof fn periods_carry_over<n>(step: Step<n>, axis: Int, period: Period) {
   require 0 <= axis < n
 
   about step.has_period(axis, period)
-  claim if step is :fold(_, inner) | :shift(_, inner) | :reseed(_, _, inner) | :octaves(_, inner) {
+  claim if step is :fold(_, inner)
+      | :shift(_, inner)
+      | :reseed(_, _, inner)
+      | :octaves(_, inner)
+      | :curve(_, _, inner) {
     if inner.has_period(axis, period) {
       step.has_period(axis, period) and (step.is_exact(axis) or not inner.is_exact(axis))
     }

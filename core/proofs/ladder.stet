@@ -1,0 +1,91 @@
+// Why a ladder's bounds hold, given that those of its rungs do.
+part of ladder
+
+spec fn covers(outer: Interval, inner: Interval) -> Bool {
+  outer.low <= inner.low and inner.high <= outer.high
+}
+
+pub proof fn gaps_rise(ladder: Ladder, i: Int, j: Int) {
+  decreases max(0, j - i)
+  claim if 0 <= i < j < ladder.gaps.size { ladder.gaps[i].to <= ladder.gaps[j].from }
+
+  if 0 <= i < j - 1 and j < ladder.gaps.size {
+    gaps_rise(ladder, i, j - 1)
+    prove ladder.gaps[j - 1].from < ladder.gaps[j - 1].to
+  }
+}
+
+// The search puts `x` on the right side of every gap.
+pub proof fn rungs_are_right(ladder: Ladder, x: F64, i: Int) {
+  require x == x
+
+  spec found = ladder.rungs(x)
+  claim if 0 <= i < ladder.gaps.size {
+    (i < found.0) == (ladder.gaps[i].to <= x) and (i < found.1) == (ladder.gaps[i].from < x)
+  }
+
+  prove every each in ladder.gaps { each.from < each.to }
+  gaps_rise(ladder, i, found.0 - 1)
+  gaps_rise(ladder, found.0, i)
+}
+
+proof fn rungs_rise(ladder: Ladder, x: F64, y: F64) {
+  require x <= y
+  claim ladder.rungs(x).0 <= ladder.rungs(y).0 and ladder.rungs(x).1 <= ladder.rungs(y).1
+
+  (below, above) = ladder.rungs(y)
+  rungs_are_right(ladder, x, below)
+  rungs_are_right(ladder, y, below)
+  rungs_are_right(ladder, x, above)
+  rungs_are_right(ladder, y, above)
+}
+
+pub proof fn reach_holds(ladder: Ladder, xs: Interval, x: F64) {
+  require xs.has(x)
+  claim ladder.reach(xs).0 <= ladder.rungs(x).0 and ladder.rungs(x).1 <= ladder.reach(xs).1
+
+  rungs_rise(ladder, xs.low, x)
+  rungs_rise(ladder, x, xs.high)
+}
+
+// `a` and `b` are the values of the rungs that count at `x`.
+pub proof fn bounds_hold(
+  ladder: Ladder,
+  xs: Interval,
+  x: F64,
+  reached: [Interval],
+  a: F64,
+  b: F64,
+) {
+  spec first = ladder.reach(xs).0
+  spec last = ladder.reach(xs).1
+  spec below = ladder.rungs(x).0
+  spec above = ladder.rungs(x).1
+
+  require xs.encloses(x), first <= below, above <= last, reached.size == last - first + 1
+  require reached[below - first].encloses(a), reached[above - first].encloses(b)
+
+  claim if ladder.bounds(xs, first, reached) returns bounds {
+    bounds.encloses(if below == above { a } else { ladder.gaps[below].value(a, b, x) })
+  }
+
+  if first < last {
+    rungs_are_right(ladder, x, first)
+    rungs_are_right(ladder, x, last - 1)
+    from = if xs.low <= ladder.gaps[first].from { 0 } else { 1 }
+    to = if xs.high >= ladder.gaps[last - 1].to { reached.size } else { reached.size - 1 }
+    prove every i in from..to { identical(reached[i], reached[from..to][i - from]) }
+    if below < above {
+      gap.never_overshoots(ladder.gaps[below], a, b, x)
+      gap.bounds_hold(
+        ladder.gaps[below],
+        reached[below - first],
+        a,
+        reached[above - first],
+        b,
+        xs,
+        x,
+      )
+    }
+  }
+}
