@@ -5,6 +5,7 @@
 // Don't move this line to noise.stet, where it makes `stet add` run out of memory.
 must only panic explicitly
 
+import ./core/plan { Plan }
 import ./noise { Band, Recipe, Side }
 
 // Calling each step has its claims proved at this size.
@@ -35,6 +36,9 @@ fn ask<n>(recipe: Recipe<n>, seed: Int, low: [F64; n], high: [F64; n]) -> Side {
 
   // The same for the law about `repeating_axes`.
   proof noise.repeating_axes_is_exact(recipe, [none; n], seed, low, low)
+
+  // The same for the law about blends.
+  proof plan.blend_never_overshoots(Plan<n>.constant(0.0), low, 0)
   field.side(low, high, field.sample(low).value + field.value(low))
 }
 

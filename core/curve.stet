@@ -19,6 +19,15 @@ pub type Curve { ladder: Ladder, outputs: List<Bounded> } where outputs.size == 
 
 // Fails if a number is too large, or two inputs are too close.
 pub fn Curve.new(points: Points, shape: Shape) -> Curve {
+  claim if succeeds { result.outputs.size == points.size }
+  claim if succeeds {
+    every i in 0..points.size { result.outputs[i] == points[i].1 }
+  }
+
+  claim if succeeds {
+    every i, gap in result.ladder.gaps { gap.from == points[i].0 and gap.to == points[i + 1].0 }
+  }
+
   gaps = List.filled_by(points.size - 1, i => {
     Gap.new(points[i].0, points[i + 1].0, ease_after(points, i, shape))
   })

@@ -12,6 +12,7 @@ pub type Ladder { pub readonly gaps: List<Gap> }
 
 pub fn Ladder.new(take gaps: List<Gap>) -> Ladder {
   proved require every i in 1..gaps.size { gaps[i - 1].to <= gaps[i].from }
+  claim identical(result.gaps, gaps)
 
   Ladder { gaps }
 }

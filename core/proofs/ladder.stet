@@ -5,7 +5,7 @@ spec fn covers(outer: Interval, inner: Interval) -> Bool {
   outer.low <= inner.low and inner.high <= outer.high
 }
 
-pub proof fn gaps_rise(ladder: Ladder, i: Int, j: Int) {
+proof fn gaps_rise(ladder: Ladder, i: Int, j: Int) {
   decreases max(0, j - i)
   claim if 0 <= i < j < ladder.gaps.size { ladder.gaps[i].to <= ladder.gaps[j].from }
 
@@ -16,7 +16,7 @@ pub proof fn gaps_rise(ladder: Ladder, i: Int, j: Int) {
 }
 
 // The search puts `x` on the right side of every gap.
-pub proof fn rungs_are_right(ladder: Ladder, x: F64, i: Int) {
+proof fn rungs_are_right(ladder: Ladder, x: F64, i: Int) {
   require x == x
 
   spec found = ladder.rungs(x)
@@ -27,6 +27,24 @@ pub proof fn rungs_are_right(ladder: Ladder, x: F64, i: Int) {
   prove every each in ladder.gaps { each.from < each.to }
   gaps_rise(ladder, i, found.0 - 1)
   gaps_rise(ladder, found.0, i)
+}
+
+// Which rungs count in gap `i`, at its ends, and beyond them if there's no other gap on that side.
+pub proof fn rungs_near_gap(ladder: Ladder, x: F64, i: Int) {
+  require x == x, 0 <= i < ladder.gaps.size
+
+  spec from = ladder.gaps[i].from
+  spec to = ladder.gaps[i].to
+  claim if from < x < to { ladder.rungs(x) == (i, i + 1) }
+  claim if x == from or (x < from and i == 0) { ladder.rungs(x) == (i, i) }
+  claim if x == to or (x > to and i == ladder.gaps.size - 1) { ladder.rungs(x) == (i + 1, i + 1) }
+
+  prove from < to
+  gaps_rise(ladder, i - 1, i)
+  gaps_rise(ladder, i, i + 1)
+  rungs_are_right(ladder, x, i - 1)
+  rungs_are_right(ladder, x, i)
+  rungs_are_right(ladder, x, i + 1)
 }
 
 proof fn rungs_rise(ladder: Ladder, x: F64, y: F64) {

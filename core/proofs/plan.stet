@@ -1,4 +1,4 @@
-// Why a plan's bounds hold, given that those of its parts do.
+// Why a plan's bounds hold, given that those of its parts do, and why a blend never overshoots.
 part of plan
 
 pub proof fn bounds_hold<n>(plan: Plan<n>, box: [Interval; n], at: [F64; n]) {
@@ -79,6 +79,34 @@ proof fn bands_bounds_hold<n>(
       and bands.plans[below].value(at) returns a
       and bands.plans[above].value(at) returns b {
     ladder.bounds_hold(bands.ladder, xs, x, reached, a, b)
+  }
+}
+
+// Where its mask is in gap `i`, a blend is between the values of the bands on either side.
+pub proof fn blend_never_overshoots<n>(plan: Plan<n>, at: [F64; n], i: Int) {
+  claim if plan is :blend(bands, mask)
+      and 0 <= i < bands.ladder.gaps.size
+      and mask.value(at) returns x
+      and bands.ladder.gaps[i].from <= x <= bands.ladder.gaps[i].to
+      and bands.plans[i].value(at) returns a
+      and bands.plans[i + 1].value(at) returns b
+      and a.abs() <= 1e50
+      and b.abs() <= 1e50
+      and plan.value(at) returns value {
+    gap.is_between(value, a, b)
+  }
+
+  unfold Plan.value
+  if plan is :blend(bands, mask)
+      and 0 <= i < bands.ladder.gaps.size
+      and mask.value(at) returns x
+      and bands.ladder.gaps[i].from <= x <= bands.ladder.gaps[i].to
+      and bands.plans[i].value(at) returns a
+      and bands.plans[i + 1].value(at) returns b
+      and a.abs() <= 1e50
+      and b.abs() <= 1e50 {
+    ladder.rungs_near_gap(bands.ladder, x, i)
+    gap.never_overshoots(bands.ladder.gaps[i], a, b, x)
   }
 }
 
