@@ -15,7 +15,8 @@ pub Problem is Shown {
   fn text(self) -> Text {
     match self {
       :out_of_range =>
-        "the recipe is too extreme: a number could pass 1e50, or a repeat has over 2^53 cells"
+        "the recipe is too extreme: a number could pass 1e50, a repeat has over 2^53 cells, "
+          + "or two points or bands are less than 1e-50 apart"
       :cannot_repeat(axis) =>
         "the recipe can't repeat along axis {axis}, as it uses that coordinate"
     }

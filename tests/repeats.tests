@@ -65,6 +65,7 @@ test "a refusal's message gives its reason" {
   too_fine = noise.gradient<1>().octaves(50).repeating(256)
   expect too_fine.field(0) fails :out_of_range
   expect "{noise.Problem.out_of_range}".contains("over 2^53 cells")
+  expect "{noise.Problem.out_of_range}".contains("less than 1e-50 apart")
   expect "{noise.Problem.cannot_repeat(1)}".contains("axis 1")
 }
 
