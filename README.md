@@ -31,7 +31,8 @@ fn main() {
 ```
 
 demo/main.stet draws a map and skips the open sea. demo/gallery.stet draws clouds, mountains, smoke,
-wood, paving and a tile. Build either with, for example, `stet build demo/main.stet -o tmp/demo`.
+wood, paving, a tile and a world. Build either with, for example,
+`stet build demo/main.stet -o tmp/demo`.
 
 ## Recipes
 `n` is the number of dimensions, and a position is an `[F64; n]`. noise.stet describes each call.
@@ -44,6 +45,8 @@ wood, paving and a tile. Build either with, for example, `stet build demo/main.s
 | Combine two recipes | `plus`, `minus`, `times`, `min`, `max` |
 | Change the values | `scaled(factor)`, `raised(amount)`, `clamped(low, high)` |
 | Fold the values | `abs()`, `ridged()`, `zigzag()` |
+| Reshape the values through points | `curved(points)`, `curved(points, :smooth)` |
+| Choose among recipes by a mask | `mask.blended(bands)` |
 | Resize or move the pattern, whose cells start 1 wide | `stretched(factor)`, `stretched_axes(factors)`, `shifted(to)` |
 | Add finer layers | `octaves(count, gain: 0.5, lacunarity: 2.0)` |
 | Bend the pattern | `warped(push, distance)`, `warped_axes(pushes)` |
@@ -70,7 +73,55 @@ wood, paving and a tile. Build either with, for example, `stet build demo/main.s
   A period that's found in this way is right to one part in 1e14.
 - `field(seed)` fails with `:cannot_repeat` if a recipe repeats along an axis whose `coordinate` it
   uses. It fails with `:out_of_range` if its numbers are so extreme that one could pass 1e50, or if
-  a repeat has over 2^53 cells in it, as 50 octaves in a period of 256 do.
+  a repeat has over 2^53 cells in it, as 50 octaves in a period of 256 do. It also does if a curve or
+  a blend has a number past 1e50, or neighboring inputs or bands that are less than 1e-50 apart.
+
+## Curves and blends
+This world has sea, plains and mountains, and its `range` is -50 to 300.
+
+```stet
+import me/noise { Band }
+
+fn main() {
+  hills = noise.gradient<2>()
+  continents = hills.octaves(4).stretched(2000.0)
+
+  // The sea floor rises to a level shelf, and then a cliff. Each point is (input, output).
+  sea = continents.curved([(-0.5, -50.0), (-0.2, -10.0), (-0.12, -10.0), (-0.1, 4.0)], :smooth)
+  plains = hills.reseeded(2).stretched(300.0).scaled(4.0).raised(8.0)
+  mountains = hills.reseeded(3).ridged().octaves(6).stretched(400.0).scaled(300.0)
+  lands = [
+    Band { low: -1.0, high: -0.1, recipe: sea },
+    Band { low: 0.0, high: 0.1, recipe: plains },
+    Band { low: 0.3, high: 1.0, recipe: mountains },
+  ]
+
+  world = continents.blended(lands).field(42)
+  Console.print("The ground is at {world.value([1000.0, 500.0])}.")
+}
+```
+
+A **curve** has two or more points, whose inputs strictly rise.
+- A point's input gives exactly its output. Beyond either end, the curve stays at that end's output.
+- Straight lines join the points. With `:smooth`, cubics do, which have no creases and never
+  overshoot. If the lines on a point's two sides both rise or both fall, with steepness a and b, its
+  steepness is 2ab / (a + b). Otherwise, and at both ends, it's 0.
+- It keeps its recipe's period. Its bounds are its least and greatest over that recipe's bounds,
+  apart from a margin for rounding.
+
+A **blend** has two or more bands. A band's `low` and `high` may be equal, but it must start strictly
+above where the one before ends.
+- Where the mask is in a band, edges included, the blend is that band's recipe. The first band also
+  covers everything below it, and the last everything above. Nothing is reseeded.
+- At the fraction t of the way across a gap, the upper band weighs 3t² − 2t³, and the lower the rest.
+- A value or a sample works out the mask once, and only the one or two bands that count there.
+- Bounds take in only the bands that the mask's bounds reach, directly or through a gap.
+- The period is that of the sum of the mask and all the bands. Every band counts for this, and for
+  whether the blend can repeat, even one that's never reached.
+
+A list that breaks these rules, or has a number that isn't finite, panics. So test one from outside
+with `is_curve(points)` or `is_blend(bands)`. Points and bands are found by a binary search, so long
+lists are cheap, though a box's bounds take time for each one that it reaches.
 
 ## Fields
 | Call | What it gives |
@@ -99,14 +150,17 @@ included. They're about recipes that `field` accepts, and calls that return.
   in it is, and `:unsure` only if its bounds don't settle it.
 - Every value is finite, and within the field's `range`.
 - `repeating` and `repeating_axes` give the field exactly the periods that you asked for.
-- `scaled`, `raised`, `clamped`, the folds, `shifted`, `reseeded` and `octaves` keep a period.
-  `plus`, `minus`, `times`, `min` and `max` give the least common multiple of two periods, if that's
-  at most 100,000,000. They do so up to 2^53 if both periods are exact, as those from `repeating`
-  are and stay through all of these steps. The period after a stretch or a warp, and whether it's
-  exact, is only tested.
+- `scaled`, `raised`, `clamped`, the folds, `shifted`, `reseeded`, `octaves` and `curved` keep a
+  period. `plus`, `minus`, `times`, `min` and `max` give the least common multiple of two periods,
+  if that's at most 100,000,000. They do so up to 2^53 if both periods are exact, as those from
+  `repeating` are and stay through all of these steps. The period after a stretch, a warp or a
+  blend, and whether it's exact, is only tested.
 - If a field has a period, whole-number positions that are a whole number of periods apart have the
   identical value and slope.
 - `sample` gives the identical value to `value`.
+- A curve gives exactly a point's output at its input, stays between the outputs on either side, and
+  is level beyond its ends. In a gap, a blend is between the values of the two bands that it fades.
+  That `field` hands each step the recipes, points and levels that you gave it is only tested.
 - Once their arguments are accepted, `field`, `value`, `sample`, `bounds` and `side` never panic,
   unless a recipe is so large that they run out of stack or memory. Each step or octave adds depth,
   and a thousand steps are tested.
@@ -115,18 +169,20 @@ The order of asking can't matter, since a field never changes and the package us
 source or other state.
 
 ## What's checked on every call
-Arguments, such as a position, a box, a period or a factor. A bad one panics at your call, unless
-`stet check` has already refused it, as it does a period of 0.
+Arguments, such as a position, a box, a period, a factor or a list of points or bands. A bad one
+panics at your call, unless `stet check` has already refused it, as it does a period of 0.
 
 ## What's only tested
 - That each step of a recipe does what it says, that resizing a repeat keeps its pattern, and that
-  both noises agree with plain versions.
+  both noises, curves and blends agree with plain versions.
+- That a curve's bounds are its least and greatest, that a blend's are no wider than those of the
+  bands it reaches and close in inside a gap, and that neither works out a part twice or needlessly.
 - That a repeat that's longer than the one around it is ignored, and features keep about their size.
 - That `field` accepts ordinary recipes.
 - The periods of stretched and warped repeats, against exact arithmetic in all four dimensions.
 - Which factors are exact, and that a field has no period past the limit for the others.
 - That slopes match how the values change, even where creases meet, and that nothing jumps between
-  cells or at a seam.
+  cells, at a seam, at a curve's point or at a band's edge.
 - That bounds are close enough to be useful, for each noise in each dimension, on boxes from a
   fiftieth to a half of a cell wide. tests/closeness.tests has the figures.
 - That a seed's values stay the same from one version to the next. tests/pinned.tests holds them for
