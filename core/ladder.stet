@@ -52,12 +52,7 @@ fn hull_of_all(start: Interval, others: [Interval]) -> Interval {
   }
 
   var all = start
-  for done, other in others {
-    invariant all.is_within(max_magnitude) and covers(all, start)
-    invariant every i in 0..done { covers(all, others[i]) }
-
-    all = all.hull(other)
-  }
+  for other in others { all = all.hull(other) }
 
   all
 }

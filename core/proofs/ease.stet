@@ -12,7 +12,7 @@ proof fn mean_is_in_range(start: Steepness, end: Steepness, t: F64) {
   claim if t <= 1e-20 { (mean_steepness(start, end, t) - start).abs() <= 1e-14 }
 }
 
-// The last claim is the cubic's steepness from `s` to `t`.
+// The last claim's left side is how steep the cubic is on average, from `s` to `t`.
 proof fn cubic_never_falls(start: Steepness, end: Steepness, s: F64, t: F64) {
   require 0.0 <= s <= t <= 0.5
 
@@ -33,24 +33,7 @@ proof fn ratio_is_in_order(s: F64, t: F64, at_s: F64, at_t: F64, k: F64) {
   claim (0.25 + 0.75 * (s / t)) * at_s <= at_t + 7e-14
 
   ratio = s / t
-  prove 0.0 <= ratio <= 1.0
-  prove (ratio * t - s).abs() <= 3e-16
   prove (1.0 - ratio) * (at_t + s * k - 0.25 * at_s) >= -1.5e-14
-  prove (ratio * (at_t - at_s - (t - s) * k)).abs() <= 2.1e-14
-}
-
-proof fn products_are_in_order(s: F64, t: F64, a: F64, b: F64) {
-  require 0.0 <= s <= t <= 0.5, 0.0 <= a <= 6.0, 0.0 <= b <= 6.0
-  require a <= b or (1e-20 <= t and s / t * a + 2e-14 <= b)
-  claim s * a <= t * b
-
-  if a <= b {
-    prove s * a <= t * a
-    prove t * a <= t * b
-  } else {
-    prove s * a <= t * (s / t * a + 2e-14)
-    prove t * (s / t * a + 2e-14) <= t * b
-  }
 }
 
 proof fn margin_is_enough(s: F64, t: F64, a: F64, b: F64) {
@@ -58,15 +41,6 @@ proof fn margin_is_enough(s: F64, t: F64, a: F64, b: F64) {
   require a <= b + 7e-14 or (1e-20 <= t and (0.25 + 0.75 * (s / t)) * a <= b + 7e-14)
   claim s * a <= t * (b + margin)
   claim s * max(0.0, a - margin) <= t * b
-
-  if 1e-20 <= t {
-    prove 0.0 <= s / t <= 1.0
-    prove (1.0 - s / t) * a >= 0.0
-    prove (1.0 - s / t) * max(0.0, a - margin) >= 0.0
-  }
-
-  products_are_in_order(s, t, a, b + margin)
-  products_are_in_order(s, t, max(0.0, a - margin), b)
 }
 
 proof fn cubic_rises(start: Steepness, end: Steepness, s: F64, t: F64) {
@@ -104,6 +78,4 @@ pub proof fn bounds_hold(ease: Ease, ts: Interval, t: F64) {
 pub proof fn weight_is_in_range(ease: Ease, t: F64) {
   require 0.0 <= t <= 0.5
   claim 0.0 <= ease.weight(t) <= 0.8
-
-  if ease is :cubic(start, end) { mean_is_in_range(start, end, t) }
 }

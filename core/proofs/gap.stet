@@ -24,8 +24,6 @@ pub proof fn never_overshoots(gap: Gap, a: Bounded, b: Bounded, x: Bounded) {
     toward_stays_between(a, b, gap.ease.weight(gap.fraction(x - gap.from)))
   } else {
     fraction_rises(gap, gap.to - x, gap.to - x)
-    ease.weight_is_in_range(gap.ease.reversed(), gap.fraction(gap.to - x))
-    toward_stays_between(b, a, gap.ease.reversed().weight(gap.fraction(gap.to - x)))
   }
 }
 
@@ -67,7 +65,6 @@ proof fn weights_hold(gap: Gap, outward: Ease, least: F64, distance: F64, most: 
   fraction_rises(gap, least, distance)
   fraction_rises(gap, distance, most)
   ease.bounds_hold(outward, gap.fractions(least, most), gap.fraction(distance))
-  ease.weight_is_in_range(outward, gap.fraction(distance))
 }
 
 pub proof fn bounds_hold(

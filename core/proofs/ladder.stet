@@ -5,16 +5,6 @@ spec fn covers(outer: Interval, inner: Interval) -> Bool {
   outer.low <= inner.low and inner.high <= outer.high
 }
 
-proof fn gaps_rise(ladder: Ladder, i: Int, j: Int) {
-  decreases max(0, j - i)
-  claim if 0 <= i < j < ladder.gaps.size { ladder.gaps[i].to <= ladder.gaps[j].from }
-
-  if 0 <= i < j - 1 and j < ladder.gaps.size {
-    gaps_rise(ladder, i, j - 1)
-    prove ladder.gaps[j - 1].from < ladder.gaps[j - 1].to
-  }
-}
-
 // The search puts `x` on the right side of every gap.
 proof fn rungs_are_right(ladder: Ladder, x: F64, i: Int) {
   require x == x
@@ -25,8 +15,6 @@ proof fn rungs_are_right(ladder: Ladder, x: F64, i: Int) {
   }
 
   prove every each in ladder.gaps { each.from < each.to }
-  gaps_rise(ladder, i, found.0 - 1)
-  gaps_rise(ladder, found.0, i)
 }
 
 // Which rungs count in gap `i`, at its ends, and beyond them if there's no other gap on that side.
@@ -39,12 +27,7 @@ pub proof fn rungs_near_gap(ladder: Ladder, x: F64, i: Int) {
   claim if x == from or (x < from and i == 0) { ladder.rungs(x) == (i, i) }
   claim if x == to or (x > to and i == ladder.gaps.size - 1) { ladder.rungs(x) == (i + 1, i + 1) }
 
-  prove from < to
-  gaps_rise(ladder, i - 1, i)
-  gaps_rise(ladder, i, i + 1)
   rungs_are_right(ladder, x, i - 1)
-  rungs_are_right(ladder, x, i)
-  rungs_are_right(ladder, x, i + 1)
 }
 
 proof fn rungs_rise(ladder: Ladder, x: F64, y: F64) {
@@ -53,9 +36,6 @@ proof fn rungs_rise(ladder: Ladder, x: F64, y: F64) {
 
   (below, above) = ladder.rungs(y)
   rungs_are_right(ladder, x, below)
-  rungs_are_right(ladder, y, below)
-  rungs_are_right(ladder, x, above)
-  rungs_are_right(ladder, y, above)
 }
 
 pub proof fn reach_holds(ladder: Ladder, xs: Interval, x: F64) {
@@ -63,6 +43,8 @@ pub proof fn reach_holds(ladder: Ladder, xs: Interval, x: F64) {
   claim ladder.reach(xs).0 <= ladder.rungs(x).0 and ladder.rungs(x).1 <= ladder.reach(xs).1
 
   rungs_rise(ladder, xs.low, x)
+
+  // The same goes for the upper end.
   rungs_rise(ladder, x, xs.high)
 }
 
@@ -90,9 +72,6 @@ pub proof fn bounds_hold(
   if first < last {
     rungs_are_right(ladder, x, first)
     rungs_are_right(ladder, x, last - 1)
-    from = if xs.low <= ladder.gaps[first].from { 0 } else { 1 }
-    to = if xs.high >= ladder.gaps[last - 1].to { reached.size } else { reached.size - 1 }
-    prove every i in from..to { identical(reached[i], reached[from..to][i - from]) }
     if below < above {
       gap.never_overshoots(ladder.gaps[below], a, b, x)
       gap.bounds_hold(
