@@ -1,7 +1,10 @@
 # Notes
 
 ## Open questions
-None.
+- Should a slanted pattern be able to tile? The ticket for turns doesn't say. In
+  `turned(30.0).repeating(256)`, the pattern doesn't meet itself at the seam. That would be a jump
+  (rule 4), and hiding it would take another angle, or skewed or faded features (rule 10). So for
+  now, `field` refuses it with `:cannot_repeat`.
 
 ## Rules that must always hold
 1. The same recipe, seed and position give me the identical value, whatever I asked before.
@@ -18,6 +21,7 @@ None.
 9. Neither a curve nor a blend overshoots, even by rounding. A curve stays between the outputs of
    the points on either side, and a blend between the two values that it fades. So a level shelf is
    exactly level.
+10. A turn makes no feature wider, narrower, higher or lower.
 
 ## Other rules
 - A box includes its faces. One that touches a threshold is neither above nor below it, and every
@@ -65,6 +69,12 @@ None.
   they change no value. The least distance of 1e-50 is between bands, and not within one.
 - A band that the mask's range never reaches is still refused for a number of its own, such as a
   constant of 1e60. It isn't refused for what its values could grow to, as they're never worked out.
+- A turn by a multiple of 90 carries each period along with its pattern, so an odd multiple swaps
+  those of its two axes. A repeat around it fits the pattern just as one inside it would.
+- A turn by any other angle is a slant. It leaves no period along its two axes, even if a later step
+  turns it back. A repeat around it along either one is refused, unless what it turns has no noise,
+  coordinate or repeat along them, as a constant hasn't. Its other axes repeat as they did.
+- `:cannot_repeat` numbers its axis as the repeat at fault does, whatever turns come before or after.
 - Detail fades with distance from the origin, as a float's does. Past 2^52 cells, a noise no longer
   varies smoothly.
 - A seed's values are part of the interface: changing them changes users' worlds. A fix leaves the
