@@ -355,7 +355,7 @@ pub fn Recipe.field<n>(self, seed: Int) -> Field<n> fails Problem {
 
   plan = @step.plan(Frame.new<n>(seed))
   var periods: [Period?; n] = [none; n]
-  for axis in 0..n { periods[axis] = @step.rhythm(axis).period() }
+  for axis, rhythm in @step.rhythms() { periods[axis] = rhythm.period() }
 
   // Bounding all of space also shows that no position can make anything overflow.
   everywhere = [Interval { low: -max_coordinate, high: max_coordinate }; n]

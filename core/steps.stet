@@ -60,7 +60,7 @@ pub fn Step.plan<n>(self, frame: Frame<n>) -> Plan<n> {
     :octaves(octaves, inner) => {
       // The finer layers are fitted to the first one's period, so that the sum keeps it.
       var lengths: [Length?; n] = [none; n]
-      for axis in 0..n { lengths[axis] = inner.rhythm(axis).length() }
+      for axis, rhythm in inner.rhythms() { lengths[axis] = rhythm.length() }
       plan_octaves(octaves, inner, frame.repeating(lengths))
     }
     :warp(pushes, inner) => {
@@ -81,47 +81,71 @@ pub fn Step.plan<n>(self, frame: Frame<n>) -> Plan<n> {
 pub spec fn Step.has_period<n>(self, axis: Int, period: Period) -> Bool {
   require 0 <= axis < n
 
-  if @rhythm(axis) returns rhythm { rhythm.period() == period }
+  if @rhythms() returns rhythms { rhythms[axis].period() == period }
 }
 
 pub spec fn Step.is_exact<n>(self, axis: Int) -> Bool {
   require 0 <= axis < n
 
-  if @rhythm(axis) returns rhythm { rhythm.is_exact() }
+  if @rhythms() returns rhythms { rhythms[axis].is_exact() }
 }
 
-pub fn Step.rhythm<n>(self, axis: Int) -> Rhythm {
-  require 0 <= axis < n
-  claim if self is :constant(_) { result is :flat }
-  claim if self is :repeat(periods, _) and periods[axis] is some(period) {
-    result.period() == period
+// How the step varies along each axis.
+pub fn Step.rhythms<n>(self) -> [Rhythm; n] {
+  claim if self is :constant(_) {
+    every axis in 0..n { result[axis] is :flat }
+  }
+
+  claim if self is :repeat(periods, _) {
+    every axis in 0..n {
+      if periods[axis] is some(period) { result[axis].period() == period }
+    }
   }
 
   match self {
-    :constant(_) => :flat
-    :coordinate(used) => if used == axis { :irregular } else { :flat }
-    :basic(_) => :irregular
-    :join(_, a, b) => a.rhythm(axis).joined(b.rhythm(axis))
-    :fold(_, inner) | :shift(_, inner) | :reseed(_, _, inner) | :octaves(_, inner) =>
-      inner.rhythm(axis)
-    :curve(_, _, inner) => inner.rhythm(axis)
-    :blend(bands, mask) => joined_rhythm(mask.rhythm(axis), bands.steps, axis)
-    :stretch(factors, inner) => inner.rhythm(axis).stretched(factors[axis])
-    :warp(pushes, inner) => joined_rhythm(inner.rhythm(axis), pushes, axis)
-    :repeat(periods, inner) => if periods[axis] is some(period) {
-      Rhythm.with_period(period)
-    } else {
-      inner.rhythm(axis)
+    :constant(_) => [Rhythm.flat; n]
+    :coordinate(used) => {
+      var rhythms = [Rhythm.flat; n]
+      rhythms[used] = :irregular
+      rhythms
     }
+    :basic(_) => [Rhythm.irregular; n]
+    :join(_, a, b) => joined(a.rhythms(), b.rhythms())
+    :fold(_, inner) | :shift(_, inner) | :reseed(_, _, inner) | :octaves(_, inner) =>
+      inner.rhythms()
+    :curve(_, _, inner) => inner.rhythms()
+    :blend(bands, mask) => joined_with_all(mask.rhythms(), bands.steps)
+    :stretch(factors, inner) => stretched(inner.rhythms(), factors)
+    :warp(pushes, inner) => joined_with_all(inner.rhythms(), pushes)
+    :repeat(periods, inner) => repeating(inner.rhythms(), periods)
   }
 }
 
-fn joined_rhythm<n>(first: Rhythm, others: [Step<n>], axis: Int) -> Rhythm {
-  require 0 <= axis < n
+fn joined<n>(a: [Rhythm; n], b: [Rhythm; n]) -> [Rhythm; n] {
+  var rhythms = a
+  for axis in 0..n { rhythms[axis] = a[axis].joined(b[axis]) }
+  rhythms
+}
 
-  var rhythm = first
-  for other in others { rhythm = rhythm.joined(other.rhythm(axis)) }
-  rhythm
+fn joined_with_all<n>(first: [Rhythm; n], others: [Step<n>]) -> [Rhythm; n] {
+  var rhythms = first
+  for other in others { rhythms = joined(rhythms, other.rhythms()) }
+  rhythms
+}
+
+fn stretched<n>(inner: [Rhythm; n], factors: [F64; n]) -> [Rhythm; n] {
+  var rhythms = inner
+  for axis in 0..n { rhythms[axis] = inner[axis].stretched(factors[axis]) }
+  rhythms
+}
+
+fn repeating<n>(inner: [Rhythm; n], periods: [Period?; n]) -> [Rhythm; n] {
+  var rhythms = inner
+  for axis in 0..n {
+    if periods[axis] is some(period) { rhythms[axis] = Rhythm.with_period(period) }
+  }
+
+  rhythms
 }
 
 // Fails if a level is too large, or two bands are too close.
