@@ -14,6 +14,7 @@ import ./core/plan { Plan }
 import ./core/sample
 import ./core/steps { Bands, Octaves, Step }
 import ./core/tiling { Tiling }
+import ./core/turn { Turn }
 
 // The largest size of a coordinate. Past it, a float can't hold every whole number.
 pub const max_coordinate = tiling.max_coordinate
@@ -28,7 +29,8 @@ pub type Period = periodic.Period
 // - `:out_of_range`: some number in it could pass 1e50, as the frequency of a 200th octave would,
 //   or a noise would have more than 2^53 cells in the innermost repeat that it's in. So is a curve
 //   or a blend with a number past 1e50, or with inputs or bands that are less than 1e-50 apart.
-// - `:cannot_repeat(axis)`: it's made to repeat along an axis whose `coordinate` it uses.
+// - `:cannot_repeat(axis)`: it's made to repeat along an axis whose `coordinate` it uses, or along
+//   which it has been `turned` by an angle that isn't a multiple of 90.
 pub type Problem = limits.Problem
 
 // What cellular noise measures:
@@ -236,6 +238,17 @@ pub fn Recipe.shifted<n>(take self, to: [F64; n]) -> Recipe<n> {
   claim result.has_periods_of(self)
 
   Recipe { step: :shift(to, @step) }
+}
+
+// Turns the pattern about the origin. A positive angle carries what lay along the `first` axis
+// toward the `second`, and any other axes are left alone. Nothing is reseeded.
+//
+// A multiple of 90 carries each period along with the pattern. After any other angle there's no
+// period along the two axes, and `field` refuses a repeat along either of them.
+pub fn Recipe.turned<n>(take self, degrees: Finite, first: Int = 0, second: Int = 1) -> Recipe<n> {
+  require 0 <= first < n, 0 <= second < n, first != second
+
+  Recipe { step: :turn(Turn { degrees, first, second }, @step) }
 }
 
 // The same kind of pattern, but unrelated to this one and to that of any other number. Without

@@ -1,17 +1,20 @@
 // What the steps around a part of a recipe have done to its space and its seed. Stretches and
-// shifts are gathered here and built into each lattice, so they cost nothing at a position.
+// shifts are gathered here and built into each lattice, so they cost nothing at a position. A turn
+// moves the position itself, so inside one, "the field" means the positions that it hands on.
 import ./hash { Purpose }
 import ./lattice { Axis, Count, Frequency, Lattice }
 import ./limits { Problem, bounded }
 import ./periods { Length }
+import ./turn { Pivot, Turn }
 
 // Along one axis, where the part's 0 is among the field's positions, how long its unit is, and
 // the innermost repeat that it's in.
 data Ruler { origin: F64 = 0.0, unit: F64 = 1.0, repeat: Repeat? = none }
 
 // A repeat is `length` long in the field. Its `period` and the part's `unit` are in the repeat's
-// own units, so that no step outside it can round a count such as 2.5 the other way.
-data Repeat { length: F64, period: Length, unit: F64 = 1.0 }
+// own units, so that no step outside it can round a count such as 2.5 the other way. `axis` is its
+// own number for the axis, which a turn inside it doesn't change.
+data Repeat { axis: Int, length: F64, period: Length, unit: F64 = 1.0 }
 
 pub type Frame<n> { key: u64, rulers: [Ruler; n] }
 
@@ -41,10 +44,39 @@ pub fn Frame.shifted<n>(self, distances: [F64; n]) -> Frame<n> {
 pub fn Frame.repeating<n>(self, periods: [Length?; n]) -> Frame<n> {
   var frame = self
   for axis in 0..n {
-    if periods[axis] is some(period) { frame.rulers[axis] = @rulers[axis].repeating(period) }
+    if periods[axis] is some(period) { frame.rulers[axis] = @rulers[axis].repeating(axis, period) }
   }
 
   frame
+}
+
+// Returns what a turn does to a position, and the frame inside it.
+pub fn Frame.turned<n>(self, turn: Turn<n>) -> (Pivot<n>, Frame<n>) {
+  (first, second) = (@rulers[turn.first], @rulers[turn.second])
+
+  // No ruler lies along a slant. So the pivot applies these two, and they start afresh inside it.
+  if turn.is_slant() {
+    return (turn.pivot(first.axis(0.0), second.axis(0.0)), @with_rulers(turn, Ruler {}, Ruler {}))
+  }
+
+  // Any other turn only swaps or reverses the axes, so the rulers go through with their repeats.
+  // One of its cosine and sine is 0, and the other says which way each axis now points.
+  unchanged = Axis { frequency: 1.0, offset: 0.0 }
+  pivot = turn.pivot(unchanged, unchanged)
+  (u, v) = if turn.swaps_axes() { (second, first) } else { (first, second) }
+  (pivot, @with_rulers(turn, u.facing(pivot.cos + pivot.sin), v.facing(pivot.cos - pivot.sin)))
+}
+
+fn Frame.with_rulers<n>(self, turn: Turn<n>, first: Ruler, second: Ruler) -> Frame<n> {
+  var frame = self
+  frame.rulers[turn.first] = first
+  frame.rulers[turn.second] = second
+  frame
+}
+
+// The axis of a repeat that's along either of a turn's two.
+pub fn Frame.repeated_axis<n>(self, turn: Turn<n>) -> Int? {
+  @rulers[turn.first].repeat?.axis else @rulers[turn.second].repeat?.axis
 }
 
 // How long one of the part's units is in the field.
@@ -58,7 +90,7 @@ pub fn Frame.unit<n>(self, axis: Int) -> F64 {
 pub fn Frame.coordinate<n>(self, axis: Int) -> Axis {
   require 0 <= axis < n
 
-  if @rulers[axis].repeat is not none { fail Problem.cannot_repeat(axis) }
+  if @rulers[axis].repeat is some(repeat) { fail Problem.cannot_repeat(repeat.axis) }
   @rulers[axis].axis(0.0)
 }
 
@@ -91,15 +123,18 @@ fn Ruler.stretched(self, factor: F64) -> Ruler {
   Ruler { ..self, unit: @unit * factor, repeat }
 }
 
+// The same ruler, for positions that have been multiplied by a `sign` of 1 or -1.
+fn Ruler.facing(self, sign: F64) -> Ruler { Ruler { ..self, origin: @origin * sign } }
+
 // Inside another repeat, the part is resized so that a whole number of its periods fit in that one.
 // If it's longer than that one, it would have to be squeezed, so its own repeat is ignored.
-fn Ruler.repeating(self, period: Length) -> Ruler {
+fn Ruler.repeating(self, axis: Int, period: Length) -> Ruler {
   outer = @repeat
-    else return Ruler { ..self, repeat: Repeat { length: period.rounded * @unit, period } }
+    else return Ruler { ..self, repeat: Repeat { axis, length: period.rounded * @unit, period } }
 
   if period.is_longer(than: outer.period, stretch: outer.unit) { return self }
   length = outer.length / outer.count(period.rounded)
-  Ruler { ..self, unit: length / period.rounded, repeat: Repeat { length, period } }
+  Ruler { ..self, unit: length / period.rounded, repeat: Repeat { axis, length, period } }
 }
 
 // The whole number, at least 1, that's nearest to how often this many of the part's units go into

@@ -11,6 +11,7 @@ import ./lattice { Axis }
 import ./limits { Bounded }
 import ./operations { Fold, Join }
 import ./sample { Rates, Sample, multiple, weighted_sum }
+import ./turn { Pivot }
 
 pub type Plan<n> =
   | constant(Bounded)
@@ -21,6 +22,7 @@ pub type Plan<n> =
   | curve(Curve, Plan<n>)
   | blend(Bands<n>, Plan<n>)
   | warp(Pushes<n>, Plan<n>)
+  | turn(Pivot<n>, Plan<n>)
 
 pub type AxisIndex<n> = Int where 0 <= it < n
 
@@ -40,6 +42,7 @@ pub fn Plan.value<n>(self, at: [F64; n]) -> F64 {
     :curve(shape, inner) => shape.value(inner.value(at))
     :blend(bands, mask) => bands.value(mask.value(at), at)
     :warp(pushes, inner) => inner.value(pushed(pushes, at))
+    :turn(pivot, inner) => inner.value(pivot.position(at))
   }
 }
 
@@ -73,6 +76,7 @@ pub fn Plan.sample<n>(self, at: [F64; n], rates: Rates<n>) -> Sample<n> {
       (moved, moved_rates) = pushed_with_rates(pushes, at, rates)
       inner.sample(moved, moved_rates)
     }
+    :turn(pivot, inner) => inner.sample(pivot.position(at), pivot.rates(rates))
   }
 }
 
@@ -106,6 +110,7 @@ pub fn Plan.bounds<n>(self, box: [Interval; n]) -> Interval {
     :curve(shape, inner) => shape.bounds(inner.bounds(box))
     :blend(bands, mask) => bands.bounds(mask.bounds(box), box)
     :warp(pushes, inner) => inner.bounds(pushed_box(pushes, box))
+    :turn(pivot, inner) => inner.bounds(pivot.box(box))
   }
 }
 

@@ -9,10 +9,11 @@ import ./gap { Gap }
 import ./hash { Purpose }
 import ./interval { Interval }
 import ./ladder { Ladder }
-import ./limits { bounded }
+import ./limits { Problem, bounded }
 import ./operations { Fold, Join }
 import ./periods { Length, Period, Rhythm }
 import ./plan { AxisIndex, Plan }
+import ./turn { Turn }
 
 pub type Step<n> =
   | constant(F64)
@@ -24,6 +25,7 @@ pub type Step<n> =
   | blend(Bands<n>, Step<n>)
   | stretch([F64; n], Step<n>)
   | shift([F64; n], Step<n>)
+  | turn(Turn<n>, Step<n>)
   | reseed(Purpose, Int, Step<n>)
   | octaves(Octaves, Step<n>)
   | warp(Pushes<n>, Step<n>)
@@ -56,6 +58,17 @@ pub fn Step.plan<n>(self, frame: Frame<n>) -> Plan<n> {
     }
     :stretch(factors, inner) => inner.plan(frame.stretched(factors))
     :shift(distances, inner) => inner.plan(frame.shifted(distances))
+    :turn(turn, inner) => {
+      // A slanted pattern wouldn't meet itself at the seam.
+      if turn.is_slant()
+          and frame.repeated_axis(turn) is some(axis)
+          and not are_flat(inner.rhythms(), turn) {
+        fail Problem.cannot_repeat(axis)
+      }
+
+      (pivot, inner_frame) = frame.turned(turn)
+      :turn(pivot, inner.plan(inner_frame))
+    }
     :reseed(purpose, number, inner) => inner.plan(frame.reseeded(purpose, number))
     :octaves(octaves, inner) => {
       // The finer layers are fitted to the first one's period, so that the sum keeps it.
@@ -116,6 +129,7 @@ pub fn Step.rhythms<n>(self) -> [Rhythm; n] {
     :curve(_, _, inner) => inner.rhythms()
     :blend(bands, mask) => joined_with_all(mask.rhythms(), bands.steps)
     :stretch(factors, inner) => stretched(inner.rhythms(), factors)
+    :turn(turn, inner) => turned(inner.rhythms(), turn)
     :warp(pushes, inner) => joined_with_all(inner.rhythms(), pushes)
     :repeat(periods, inner) => repeating(inner.rhythms(), periods)
   }
@@ -137,6 +151,23 @@ fn stretched<n>(inner: [Rhythm; n], factors: [F64; n]) -> [Rhythm; n] {
   var rhythms = inner
   for axis in 0..n { rhythms[axis] = inner[axis].stretched(factors[axis]) }
   rhythms
+}
+
+fn turned<n>(inner: [Rhythm; n], turn: Turn<n>) -> [Rhythm; n] {
+  var rhythms = inner
+  if turn.swaps_axes() {
+    rhythms[turn.first] = inner[turn.second]
+    rhythms[turn.second] = inner[turn.first]
+  } else if turn.is_slant() and not are_flat(inner, turn) {
+    rhythms[turn.first] = :irregular
+    rhythms[turn.second] = :irregular
+  }
+
+  rhythms
+}
+
+fn are_flat<n>(rhythms: [Rhythm; n], turn: Turn<n>) -> Bool {
+  rhythms[turn.first] is :flat and rhythms[turn.second] is :flat
 }
 
 fn repeating<n>(inner: [Rhythm; n], periods: [Period?; n]) -> [Rhythm; n] {

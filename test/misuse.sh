@@ -4,8 +4,11 @@ set -eu
 mkdir -p tmp
 trap 'rm -f tmp/misuse.stet' EXIT
 
+dimensions=2
+
 check() {
-  printf 'import noise\n\nfn main() { _ = noise.gradient<2>().%s }\n' "$1" >tmp/misuse.stet
+  printf 'import noise\n\nfn main() { _ = noise.gradient<%s>().%s }\n' "$dimensions" "$1" \
+    >tmp/misuse.stet
   stet check tmp/misuse.stet 2>&1
 }
 
@@ -30,9 +33,10 @@ expect_accepted() {
   stet run tmp/misuse.stet
 }
 
+# Takes a call, and the kind of guard that it fails if that isn't a `require`.
 expect_panic() {
   check "$1" >/dev/null
-  stet run tmp/misuse.stet 2>&1 | grep -q '^stopped: Requires at tmp/misuse.stet:3 ' ||
+  stet run tmp/misuse.stet 2>&1 | grep -q "^stopped: ${2:-Requires} at tmp/misuse.stet:3 " ||
     { echo "$1 didn't panic at its caller"; exit 1; }
 }
 
@@ -46,3 +50,14 @@ expect_accepted "blended([$(band 0.0 1.0), $(band 2.0 3.0)])"
 expect_panic "blended([$(band 0.0 1.0)])"
 expect_panic "blended([$(band 0.0 1.0), $(band 1.0 2.0)])"
 expect_panic "blended([$(band 1.0 0.0), $(band 2.0 3.0)])"
+
+expect_accepted 'turned(-1e300, 1, 0)'
+expect_panic 'turned(F64.nan())' Where
+expect_panic 'turned(F64.infinity())' Where
+expect_refused 'turned(30.0, 0, 1)' 'turned(30.0, 1, 1)'
+expect_refused 'turned(30.0, 1, 0)' 'turned(30.0, -1, 0)'
+expect_refused 'turned(30.0)' 'turned(30.0, 0, 2)'
+
+dimensions=1
+expect_refused 'abs()' 'turned(30.0)'
+expect_refused 'abs()' 'turned(0.0, 0, 0)'

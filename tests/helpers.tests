@@ -18,6 +18,12 @@ pub fn between(edit rng: random.Rng, low: F64, high: F64) -> F64 {
   low + (high - low) * rng.float()
 }
 
+// Two different axes, in either order.
+pub fn any_axes<n>(edit rng: random.Rng) -> (Int, Int) {
+  first = rng.below(n)
+  (first, (first + 1 + rng.below(n - 1)) % n)
+}
+
 // A recipe of up to `depth` nested steps, of every kind. One that `can_repeat` has no coordinates.
 pub fn any_recipe<n>(edit rng: random.Rng, depth: Int, can_repeat: Bool = false) -> Recipe<n> {
   if depth == 0 { return any_start<n>(edit rng, can_repeat) }

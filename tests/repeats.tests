@@ -67,6 +67,7 @@ test "a refusal's message gives its reason" {
   expect "{noise.Problem.out_of_range}".contains("over 2^53 cells")
   expect "{noise.Problem.out_of_range}".contains("less than 1e-50 apart")
   expect "{noise.Problem.cannot_repeat(1)}".contains("axis 1")
+  expect "{noise.Problem.cannot_repeat(1)}".contains("isn't a multiple of 90")
 }
 
 test "tiles whose common period is too long to report can still have octaves" {
