@@ -1,8 +1,9 @@
 // A drawn position never lands on a crease. So these tests choose the position first, and then
 // build a recipe that has all of its creases there. Their arithmetic is exact.
+import arrays
 import noise { Band, Field, Recipe }
 import random
-import ./helpers { moved }
+import ./helpers { any_axes, moved }
 
 const seed_of_fields = 1
 
@@ -20,7 +21,7 @@ fn creased<n>(edit rng: random.Rng, at: [F64; n], starts: [Recipe<n>], depth: In
 
   inner = creased(edit rng, at, starts, depth - 1)
   other = creased(edit rng, at, starts, rng.below(depth))
-  match rng.below(9) {
+  match rng.below(10) {
     0 => inner.plus(other)
     1 => inner.min(other)
     2 => inner.max(other)
@@ -38,6 +39,12 @@ fn creased<n>(edit rng: random.Rng, at: [F64; n], starts: [Recipe<n>], depth: In
       Band { low: -1.0, high: -1.0, recipe: other },
       Band { low: -0.5, high: 0.0, recipe: inner },
     ])
+    8 if n > 1 => {
+      // The turn is about the position, so that the creases stay there.
+      (first, second) = any_axes<n>(edit rng)
+      centered = inner.shifted(arrays.map(at, x => -x))
+      centered.turned(90.0 * F64(rng.below(4)), first, second).shifted(at)
+    }
     else => {
       var pushes = [other; n]
       for axis in 1..n { pushes[axis] = creased(edit rng, at, starts, 0) }

@@ -1,7 +1,7 @@
 // Recipes and positions at the ends of what the signatures accept.
 import noise { Recipe }
 import random
-import ./helpers { any_recipe }
+import ./helpers { any_axes, any_recipe }
 
 const sizes = [5e-324, 1e-300, 1e-30, 1e-9, 0.1, 1.0, 3.0, 1e9, 1e16, 1e30, 1e50, F64.max_value()]
 const periods = [1, 3, 1 << 31, (1 << 53) - 1, 1 << 53]
@@ -29,10 +29,18 @@ fn extreme_recipe<n>(edit rng: random.Rng, depth: Int) -> Recipe<n> {
 }
 
 // Returns false if the recipe was refused.
-fn try_extreme<n>(edit rng: random.Rng) -> Bool {
-  field = extreme_recipe<n>(edit rng, 1 + rng.below(4)).field(1) catch :out_of_range {
-    return false
+fn try_extreme<n>(edit rng: random.Rng, is_turned: Bool = false) -> Bool {
+  var recipe = extreme_recipe<n>(edit rng, 1 + rng.below(4))
+
+  // The turn comes after any repeat, which would refuse it.
+  if is_turned {
+    (first, second) = any_axes<n>(edit rng)
+    var factors = [1.0; n]
+    factors[first] = sizes[rng.below(sizes.size)]
+    recipe = recipe.turned(signed(edit rng, sizes), first, second).stretched_axes(factors)
   }
+
+  field = recipe.field(1) catch :out_of_range { return false }
 
   var low = [0.0; n], high = [0.0; n]
   for axis in 0..n {
@@ -63,6 +71,17 @@ test "an extreme recipe is refused, or else has finite bounds and slopes" (seed:
   expect accepted > 25
 }
 
+test "so it is if it's turned by an extreme angle" (seed: Int) {
+  var rng = random.new(seed), accepted = 0
+  for _ in 0..25 {
+    accepted += Int(try_extreme<2>(edit rng, is_turned: true))
+    accepted += Int(try_extreme<3>(edit rng, is_turned: true))
+    accepted += Int(try_extreme<4>(edit rng, is_turned: true))
+  }
+
+  expect accepted > 10
+}
+
 test "a recipe that's a thousand steps deep fits on the stack" {
   var recipe = noise.coordinate<4>(0)
   for _ in 0..1000 { recipe = recipe.raised(1.0) }
@@ -70,4 +89,17 @@ test "a recipe that's a thousand steps deep fits on the stack" {
   expect field.value([0.5; 4]) == 1000.5
   expect field.sample([0.5; 4]).slope == [1.0, 0.0, 0.0, 0.0]
   expect field.side([0.0; 4], [1.0; 4], 999.0) == :above
+}
+
+test "so does one that's a thousand turns deep, and its periods are found in good time" {
+  var slanted = noise.coordinate<4>(0), level = noise.constant<4>(1.0)
+  for _ in 0..1000 {
+    (slanted, level) = (slanted.turned(0.09), level.turned(0.09))
+  }
+
+  field = slanted.field(0)
+  expect (field.value([1.0, 2.0, 3.0, 4.0]) - 2.0).abs() < 1e-9
+  expect (field.sample([0.5; 4]).slope[1] - 1.0).abs() < 1e-9
+  expect field.side([1.0; 4], [1.01; 4], 0.9) == :above
+  expect level.plus(noise.gradient<4>().repeating(8)).field(0).period(0) == 8
 }

@@ -24,11 +24,12 @@ pub fn any_axes<n>(edit rng: random.Rng) -> (Int, Int) {
   (first, (first + 1 + rng.below(n - 1)) % n)
 }
 
-// A recipe of up to `depth` nested steps, of every kind. One that `can_repeat` has no coordinates.
+// A recipe of up to `depth` nested steps, of every kind. One that `can_repeat` has no coordinates,
+// and only turns by multiples of 90.
 pub fn any_recipe<n>(edit rng: random.Rng, depth: Int, can_repeat: Bool = false) -> Recipe<n> {
   if depth == 0 { return any_start<n>(edit rng, can_repeat) }
-  step = rng.below(18)
-  inner = any_recipe<n>(edit rng, depth - 1, can_repeat or step >= 16)
+  step = rng.below(if n == 1 { 18 } else { 19 })
+  inner = any_recipe<n>(edit rng, depth - 1, can_repeat or step is 16 | 17)
   other = any_recipe<n>(edit rng, rng.below(depth), can_repeat)
   match step {
     0 => inner.plus(other)
@@ -52,10 +53,15 @@ pub fn any_recipe<n>(edit rng: random.Rng, depth: Int, can_repeat: Bool = false)
     14 => inner.curved(any_points(edit rng), Shape.all[rng.below(2)])
     15 => inner.blended(any_bands<n>(edit rng, rng.below(depth), can_repeat))
     16 => inner.repeating(1 + rng.below(6))
-    else => {
+    17 => {
       var periods: [Period?; n] = [none; n]
       periods[rng.below(n)] = 1 + rng.below(6)
       inner.repeating_axes(periods)
+    }
+    else => {
+      (first, second) = any_axes<n>(edit rng)
+      slant = if can_repeat or rng.below(3) == 0 { 0.0 } else { between(edit rng, 0.0, 90.0) }
+      inner.turned(90.0 * F64(rng.below(9) - 4) + slant, first, second)
     }
   }
 }

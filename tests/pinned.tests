@@ -127,3 +127,23 @@ test digests {
   "smooth curve"              => [0x2c2bc3dd, 0xa40bc881, 0xaaa56e09, 0x9067a18f]
   "blended"                   => [0x60d2a16e, 0x637cf5b1, 0x87a005a0, 0x51aac272]
 }
+
+fn turned_digest<n>(degrees: F64) -> u32 {
+  fibers = noise.gradient<n>().stretched_axes(first_of<n>([0.3, 7.0, 1.9, 200.0])).repeating(25)
+  turned = fibers.turned(degrees, n - 1, 0)
+  digest(turned.shifted(first_of<n>([0.1, -7.0, 2.6, 1e3])).octaves(2, lacunarity: 1.9))
+}
+
+// These start at two dimensions, since there's no turn in one.
+fn turned_digests(degrees: F64) -> [u32; 3] {
+  [turned_digest<2>(degrees), turned_digest<3>(degrees), turned_digest<4>(degrees)]
+}
+
+test turned_digests {
+  30.0   => [0xb3bce257, 0xed23e54a, 0x794f48de]
+  45.0   => [0xb6bf00ff, 0x7c940358, 0x911a59ab]
+  90.0   => [0x3063b27d, 0x3a83c820, 0xf2a05476]
+  180.0  => [0xc6272a62, 0x010d4af7, 0x452465b2]
+  -137.5 => [0x91ca443d, 0x12a46b41, 0x31533ed3]
+  1e20   => [0xe3ae3293, 0x1dd4ea15, 0xdfd82bd9]
+}

@@ -1,5 +1,6 @@
 import noise { Recipe }
-import ./helpers { is_near }
+import random
+import ./helpers { any_axes, any_recipe, between, is_near, somewhere }
 
 fn x() -> Recipe<2> { noise.coordinate<2>(0) }
 fn y() -> Recipe<2> { noise.coordinate<2>(1) }
@@ -76,4 +77,68 @@ test "a turn leaves the other axes alone" {
 
 test "a turned crease takes its side by the field's own axes" {
   check_sample(x().abs().turned(120.0), [0.0, 0.0], 0.0, [0.5, -0.866025])
+}
+
+// Where a turned recipe looks up the original, worked out plainly.
+fn looked_up<n>(at: [F64; n], degrees: F64, first: Int, second: Int) -> [F64; n] {
+  (cos, sin) = (degrees.to_radians().cos(), degrees.to_radians().sin())
+  var there = at
+  there[first] = at[first] * cos + at[second] * sin
+  there[second] = at[second] * cos - at[first] * sin
+  there
+}
+
+fn check_against_plain<n>(edit rng: random.Rng) {
+  recipe = any_recipe<n>(edit rng, rng.below(4))
+  (first, second) = any_axes<n>(edit rng)
+  degrees = [between(edit rng, -720.0, 720.0), 45.0 * F64(rng.below(33) - 16)][rng.below(2)]
+  at = somewhere<n>(edit rng, 20.0)
+  expected = recipe.field(1).sample(looked_up(at, degrees, first, second))
+
+  turned = recipe.turned(degrees, first, second)
+  found = turned.field(1).sample(at)
+  expect (found.value - expected.value).abs() < 1e-9
+
+  // The slope is as steep as it was, and has been turned with the pattern.
+  slope = looked_up(found.slope, degrees, first, second)
+  for axis in 0..n { expect is_near(slope[axis], expected.slope[axis]) }
+
+  // Later steps stretch and move the turned pattern as a whole.
+  to = somewhere<n>(edit rng, 10.0)
+  var factors = [1.0; n], there = [0.0; n]
+  for axis in 0..n {
+    factors[axis] = between(edit rng, 0.5, 4.0)
+    there[axis] = at[axis] * factors[axis] + to[axis]
+  }
+
+  placed = turned.stretched_axes(factors).shifted(to).field(1)
+  expect (placed.value(there) - expected.value).abs() < 1e-9
+  bounds = placed.bounds(there, there)
+  expect bounds.has(placed.value(there)) and bounds.high - bounds.low < 1e-5
+}
+
+test "any turned recipe gives the original's value at the turned position" (seed: Int) {
+  var rng = random.new(seed)
+  for _ in 0..3 {
+    check_against_plain<2>(edit rng)
+    check_against_plain<3>(edit rng)
+    check_against_plain<4>(edit rng)
+  }
+}
+
+test "no angle changes a distance or a noise's range" {
+  distance_squared = x().times(x()).plus(y().times(y()))
+  hills = noise.gradient<2>().octaves(3)
+  for degrees in List.filled_by(1000, i => (-2.03).powi(i)) {
+    expect (distance_squared.turned(degrees).field(42).value([3.0, 4.0]) - 25.0).abs() < 1e-13
+    expect hills.turned(degrees).field(42).range == hills.field(42).range
+  }
+}
+
+test "a whole turn changes nothing" (seed: Int) {
+  var rng = random.new(seed)
+  recipe = any_recipe<3>(edit rng, 3)
+  (at, to) = (somewhere<3>(edit rng, 20.0), somewhere<3>(edit rng, 20.0))
+  expect recipe.turned(360.0).stretched(1.7).shifted(to).field(seed).sample(at)
+    == recipe.stretched(1.7).shifted(to).field(seed).sample(at)
 }
