@@ -247,6 +247,11 @@ pub fn Recipe.shifted<n>(take self, to: [F64; n]) -> Recipe<n> {
 // period along the two axes, and `field` refuses a repeat along either of them.
 pub fn Recipe.turned<n>(take self, degrees: Finite, first: Int = 0, second: Int = 1) -> Recipe<n> {
   require 0 <= first < n, 0 <= second < n, first != second
+  claim every axis in 0..n, period: Period {
+    if axis != first and axis != second and @has_period(axis, period) {
+      result.has_period(axis, period)
+    }
+  }
 
   Recipe { step: :turn(Turn { degrees, first, second }, @step) }
 }

@@ -16,7 +16,8 @@ fn every_step<n>(recipe: Recipe<n>) -> Recipe<n> {
   limited = sum.min(recipe).max(noise.constant<n>(0.0)).scaled(2.0).raised(1.0).clamped(0.0, 9.0)
   folded = limited.abs().ridged().zigzag().reseeded(1).octaves(2)
   moved = folded.stretched(2.0).stretched_axes([2.0; n]).shifted([1.0; n])
-  warped = moved.warped(recipe, 1.0).warped_axes([recipe; n])
+  turned = if n > 1 { moved.turned(30.0) } else { moved }
+  warped = turned.warped(recipe, 1.0).warped_axes([recipe; n])
   curved = warped.curved([(0.0, 0.0), (1.0, 1.0)])
   blended =
     curved.blended([Band { low: 0.0, high: 0.0, recipe }, Band { low: 1.0, high: 1.0, recipe }])

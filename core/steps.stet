@@ -136,6 +136,8 @@ pub fn Step.rhythms<n>(self) -> [Rhythm; n] {
 }
 
 fn joined<n>(a: [Rhythm; n], b: [Rhythm; n]) -> [Rhythm; n] {
+  claim every axis in 0..n { identical(result[axis], a[axis].joined(b[axis])) }
+
   var rhythms = a
   for axis in 0..n { rhythms[axis] = a[axis].joined(b[axis]) }
   rhythms

@@ -1,7 +1,10 @@
 // A turn about the origin, in the plane of two axes.
+part proofs/turn
+
 import ./interval { Interval }
 import ./lattice { Axis }
 import ./limits { Bounded, bounded }
+import ./operations
 import ./plan { AxisIndex }
 import ./sample { Rates, multiple, weighted_sum }
 

@@ -11,7 +11,13 @@ lines=$(awk '/^(pub )?type / { on_type = 1 } /^[a-z ]*fn / { on_type = 0 }
   /^  claim / && !on_type { print NR }' noise.stet)
 test -n "$lines"
 
+# There's no turn in one dimension.
+turn_lines=$(awk '/^[a-z ]*fn / { in_turn = /Recipe\.turned</ }
+  /^  claim / && in_turn { print NR }' noise.stet)
+
 for line in $lines; do
-  echo "$report" | grep -q "^noise.stet:$line: proved (for these instances: .*<1>.*<2>.*<3>.*<4>" ||
-    { echo "noise.stet:$line isn't proved in all four dimensions"; exit 1; }
+  sizes='<1>.*<2>.*<3>.*<4>'
+  if echo "$turn_lines" | grep -qx "$line"; then sizes='<2>.*<3>.*<4>'; fi
+  echo "$report" | grep -q "^noise.stet:$line: proved (for these instances: .*$sizes" ||
+    { echo "noise.stet:$line isn't proved in all of its dimensions"; exit 1; }
 done

@@ -52,6 +52,11 @@ pub proof fn bounds_hold<n>(plan: Plan<n>, box: [Interval; n], at: [F64; n]) {
 
     bounds_hold(inner, moved_box, moved)
   }
+
+  if plan is :turn(pivot, inner) and pivot.box(box) returns turned_box {
+    turn.box_holds(pivot, box, at)
+    bounds_hold(inner, turned_box, pivot.position(at))
+  }
 }
 
 spec fn is_bounded<n>(plan: Plan<n>, box: [Interval; n], at: [F64; n]) -> Bool {
@@ -158,5 +163,9 @@ pub proof fn sample_has_value<n>(plan: Plan<n>, at: [F64; n], rates: Rates<n>) {
     }
 
     sample_has_value(inner, moved, moved_rates)
+  }
+
+  if plan is :turn(pivot, inner) {
+    sample_has_value(inner, pivot.position(at), pivot.rates(rates))
   }
 }

@@ -15,6 +15,10 @@ proof fn periods_carry_over<n>(step: Step<n>, axis: Int, period: Period) {
     }
   }
 
+  claim if step is :turn(turn, inner) and axis != turn.first and axis != turn.second {
+    if inner.has_period(axis, period) { step.has_period(axis, period) }
+  }
+
   claim if step is :join(_, inner, :constant(_)) and inner.has_period(axis, period) {
     step.has_period(axis, period) and (step.is_exact(axis) or not inner.is_exact(axis))
   }
@@ -29,5 +33,12 @@ proof fn periods_carry_over<n>(step: Step<n>, axis: Int, period: Period) {
         }
       }
     }
+  }
+
+  if step is :join(_, a, b)
+      and step.rhythms() returns both
+      and a.rhythms() returns xs
+      and b.rhythms() returns ys {
+    prove identical(both[axis], xs[axis].joined(ys[axis]))
   }
 }
