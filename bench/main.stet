@@ -38,6 +38,7 @@ fn time_all<n>() {
   time("6 octaves", hills.octaves(6))
   time("6 octaves, repeating", hills.octaves(6).repeating(64))
   time("6 octaves, warped", hills.octaves(6).warped(hills, 0.5))
+  if n > 1 { time("6 octaves, turned", hills.octaves(6).turned(30.0)) }
   for count in [4, 1000] {
     width = 2.0 / F64(count)
     points = List.filled_by(count, i => (F64(i) * width - 1.0, F64(i * i)))
