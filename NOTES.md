@@ -75,6 +75,8 @@
   turns it back. A repeat around it along either one is refused, unless what it turns has no noise,
   coordinate or repeat along them, as a constant hasn't. Its other axes repeat as they did.
 - `:cannot_repeat` numbers its axis as the repeat at fault does, whatever turns come before or after.
+- Each slant widens the box that's bounded inside it, by up to 1.42 times. So a recipe with over 200
+  slants, one inside another, may be refused as `:out_of_range`.
 - Detail fades with distance from the origin, as a float's does. Past 2^52 cells, a noise no longer
   varies smoothly.
 - A seed's values are part of the interface: changing them changes users' worlds. A fix leaves the

@@ -31,7 +31,7 @@ fn main() {
 ```
 
 demo/main.stet draws a map and skips the open sea. demo/gallery.stet draws clouds, mountains, smoke,
-wood, paving, a tile and a world. Build either with, for example,
+slanted wood, paving, a tile and a world. Build either with, for example,
 `stet build demo/main.stet -o tmp/demo`.
 
 ## Recipes
@@ -48,6 +48,7 @@ wood, paving, a tile and a world. Build either with, for example,
 | Reshape the values through points | `curved(points)`, `curved(points, :smooth)` |
 | Choose among recipes by a mask | `mask.blended(bands)` |
 | Resize or move the pattern, whose cells start 1 wide | `stretched(factor)`, `stretched_axes(factors)`, `shifted(to)` |
+| Turn the pattern about the origin | `turned(degrees)`, `turned(degrees, first, second)` |
 | Add finer layers | `octaves(count, gain: 0.5, lacunarity: 2.0)` |
 | Bend the pattern | `warped(push, distance)`, `warped_axes(pushes)` |
 | Repeat with no seam | `repeating(period)`, `repeating_axes([256, none])` |
@@ -72,9 +73,45 @@ wood, paving, a tile and a world. Build either with, for example,
   Otherwise there's no period. The same limit holds where such a length is combined with any other.
   A period that's found in this way is right to one part in 1e14.
 - `field(seed)` fails with `:cannot_repeat` if a recipe repeats along an axis whose `coordinate` it
-  uses. It fails with `:out_of_range` if its numbers are so extreme that one could pass 1e50, or if
-  a repeat has over 2^53 cells in it, as 50 octaves in a period of 256 do. It also does if a curve or
-  a blend has a number past 1e50, or neighboring inputs or bands that are less than 1e-50 apart.
+  uses, or along which it has been slanted. It fails with `:out_of_range` if its numbers are so
+  extreme that one could pass 1e50, or if a repeat has over 2^53 cells in it, as 50 octaves in a
+  period of 256 do. It also does if a curve or a blend has a number past 1e50, or neighboring inputs
+  or bands that are less than 1e-50 apart.
+
+## Turns
+`turned` turns a pattern about the origin, and makes no feature wider, narrower, higher or lower.
+
+```stet
+import me/noise
+
+fn main() {
+  // Fibers that are 40 long and 4 wide, and run 30 degrees from axis 0 toward axis 1.
+  wood = noise.gradient<2>().stretched_axes([40.0, 4.0]).turned(30.0).field(42)
+
+  // Level strata, tipped by 15 degrees from axis 0 toward axis 2.
+  rock = noise.gradient<3>().stretched_axes([90.0, 90.0, 3.0]).turned(15.0, 0, 2).field(42)
+  Console.print("{wood.value([10.0, 25.5])} {rock.value([10.0, 25.5, -4.0])}")
+}
+```
+
+- A positive angle A carries what lay along the `first` axis toward the `second`. They're 0 and 1
+  unless you name others. At u along the first and v along the second, the value is the original's
+  at u cos A + v sin A and v cos A − u sin A. Other axes are left alone, and nothing is reseeded.
+- Steps apply in the order that you write them. With the turn before the stretch, the fibers above
+  would still run along axis 0.
+- Any finite angle will do. Angles that are a multiple of 360 apart give identical values, and at a
+  multiple of 90 the sine and cosine are exact.
+- An angle that isn't finite, an axis that the recipe doesn't have, or the same axis twice panics.
+  So there's no turn in one dimension.
+- Slopes are along the field's own axes, and bounds close in as a box shrinks.
+
+A multiple of 90 carries each period along with the pattern, and can come before or after
+`repeating`. Any other angle is a **slant**.
+- A slanted pattern wouldn't meet itself at a seam. So `turned(30.0).repeating(256)` fails with
+  `:cannot_repeat`, and `repeating(256).turned(30.0)` gives slanted tiles with no `period` along the
+  two axes. The other axes can still repeat, as time does in a looping animation.
+- Its bounds are those of the upright box around the turned one, which for a square is up to 1.42
+  times as wide. That compounds, so use one turn by the whole angle in place of several.
 
 ## Curves and blends
 This world has sea, plains and mountains, and its `range` is -50 to 300.
@@ -155,6 +192,7 @@ included. They're about recipes that `field` accepts, and calls that return.
   if that's at most 100,000,000. They do so up to 2^53 if both periods are exact, as those from
   `repeating` are and stay through all of these steps. The period after a stretch, a warp or a
   blend, and whether it's exact, is only tested.
+- `turned` keeps the periods of the axes that it doesn't name. Those of its own two are only tested.
 - If a field has a period, whole-number positions that are a whole number of periods apart have the
   identical value and slope.
 - `sample` gives the identical value to `value`.
@@ -169,12 +207,15 @@ The order of asking can't matter, since a field never changes and the package us
 source or other state.
 
 ## What's checked on every call
-Arguments, such as a position, a box, a period, a factor or a list of points or bands. A bad one
-panics at your call, unless `stet check` has already refused it, as it does a period of 0.
+Arguments, such as a position, a box, a period, a factor, an angle, an axis or a list of points or
+bands. A bad one panics at your call, unless `stet check` has already refused it, as it does a
+period of 0.
 
 ## What's only tested
 - That each step of a recipe does what it says, that resizing a repeat keeps its pattern, and that
-  both noises, curves and blends agree with plain versions.
+  both noises, curves, blends and turns agree with plain versions.
+- That a turn keeps the size of features, is exact at multiples of 90 and the same at angles 360
+  apart, and that a repeat around a slant is refused.
 - That a curve's bounds are its least and greatest, that a blend's are no wider than those of the
   bands it reaches and close in inside a gap, and that neither works out a part twice or needlessly.
 - That a repeat that's longer than the one around it is ignored, and features keep about their size.

@@ -11,7 +11,8 @@ fn textures() -> List<Recipe<2>> {
   smoke = clouds.warped(hills.octaves(3).stretched(70.0), 90.0)
   knots = hills.octaves(3, gain: 0.35).stretched_axes([50.0, 220.0]).scaled(12.0)
   fibers = hills.stretched_axes([1.5, 30.0]).scaled(0.5)
-  wood = noise.coordinate<2>(0).scaled(0.25).plus(knots).zigzag().scaled(0.5).plus(fibers)
+  grain = noise.coordinate<2>(0).scaled(0.25).plus(knots).zigzag().scaled(0.5).plus(fibers)
+  wood = grain.turned(30.0)
   cracks = noise.cellular<2>(:border).warped(hills.octaves(3), 0.2).stretched(36.0)
   paving = cracks.scaled(9.0).raised(-1.0).clamped(-1.0, 0.6)
 
