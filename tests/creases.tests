@@ -1,6 +1,5 @@
 // A drawn position never lands on a crease. So these tests choose the position first, and then
 // build a recipe that has all of its creases there. Their arithmetic is exact.
-import arrays
 import noise { Band, Field, Recipe }
 import random
 import ./helpers { any_axes, moved }
@@ -42,8 +41,9 @@ fn creased<n>(edit rng: random.Rng, at: [F64; n], starts: [Recipe<n>], depth: In
     8 if n > 1 => {
       // The turn is about the position, so that the creases stay there.
       (first, second) = any_axes<n>(edit rng)
-      centered = inner.shifted(arrays.map(at, x => -x))
-      centered.turned(90.0 * F64(rng.below(4)), first, second).shifted(at)
+      var back = at
+      for axis in 0..n { back[axis] = -at[axis] }
+      inner.shifted(back).turned(90.0 * F64(rng.below(4)), first, second).shifted(at)
     }
     else => {
       var pushes = [other; n]
