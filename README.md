@@ -192,7 +192,8 @@ included. They're about recipes that `field` accepts, and calls that return.
   if that's at most 100,000,000. They do so up to 2^53 if both periods are exact, as those from
   `repeating` are and stay through all of these steps. The period after a stretch, a warp or a
   blend, and whether it's exact, is only tested.
-- `turned` keeps the periods of the axes that it doesn't name. Those of its own two are only tested.
+- `turned` keeps the periods of the axes that it doesn't name, and an odd multiple of 90 swaps those
+  of its own two. That a multiple of 180 keeps them, and a slant leaves none, is only tested.
 - If a field has a period, whole-number positions that are a whole number of periods apart have the
   identical value and slope.
 - `sample` gives the identical value to `value`.

@@ -248,8 +248,12 @@ pub fn Recipe.shifted<n>(take self, to: [F64; n]) -> Recipe<n> {
 pub fn Recipe.turned<n>(take self, degrees: Finite, first: Int = 0, second: Int = 1) -> Recipe<n> {
   require 0 <= first < n, 0 <= second < n, first != second
   claim every axis in 0..n, period: Period {
-    if axis != first and axis != second and @has_period(axis, period) {
-      result.has_period(axis, period)
+    if @has_period(axis, period) {
+      if axis != first and axis != second {
+        result.has_period(axis, period)
+      } else if (degrees % 180.0).abs() == 90.0 {
+        result.has_period(if axis == first { second } else { first }, period)
+      }
     }
   }
 

@@ -19,6 +19,13 @@ proof fn periods_carry_over<n>(step: Step<n>, axis: Int, period: Period) {
     if inner.has_period(axis, period) { step.has_period(axis, period) }
   }
 
+  claim if step is :turn(turn, inner) and turn.swaps_axes() {
+    if (axis == turn.first and inner.has_period(turn.second, period))
+        or (axis == turn.second and inner.has_period(turn.first, period)) {
+      step.has_period(axis, period)
+    }
+  }
+
   claim if step is :join(_, inner, :constant(_)) and inner.has_period(axis, period) {
     step.has_period(axis, period) and (step.is_exact(axis) or not inner.is_exact(axis))
   }
