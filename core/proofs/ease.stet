@@ -69,9 +69,6 @@ pub proof fn bounds_hold(ease: Ease, ts: Interval, t: F64) {
   if ease is :cubic(start, end) {
     cubic_rises(start, end, ts.low, t)
     cubic_rises(start, end, t, ts.high)
-    mean_is_in_range(start, end, ts.low)
-    mean_is_in_range(start, end, ts.high)
-    weight_is_in_range(ease, ts.high)
   }
 }
 

@@ -42,6 +42,7 @@ proof fn periods_carry_over<n>(step: Step<n>, axis: Int, period: Period) {
     }
   }
 
+  // Along each axis, a join's rhythm comes from just that axis of its two parts.
   if step is :join(_, a, b)
       and step.rhythms() returns both
       and a.rhythms() returns xs
