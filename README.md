@@ -181,28 +181,34 @@ One layer of gradient noise takes roughly 25 ns in 2D and 50 ns in 3D, and cellu
 five times that. A small box's bounds cost about five values. bench/main.stet measures these.
 
 ## What's proved
-These hold for every recipe and seed, in each of the four dimensions, with floating-point rounding
-included. They're about recipes that `field` accepts, and calls that return.
+These hold for every recipe that `field` accepts and every seed, in one to four dimensions, with
+floating-point rounding included.
 - Every value in a box is within the box's bounds. A box is `:above` or `:below` only if every value
   in it is, and `:unsure` only if its bounds don't settle it.
 - Every value is finite, and within the field's `range`.
-- `repeating` and `repeating_axes` give the field exactly the periods that you asked for.
-- `scaled`, `raised`, `clamped`, the folds, `shifted`, `reseeded`, `octaves` and `curved` keep a
-  period. `plus`, `minus`, `times`, `min` and `max` give the least common multiple of two periods,
-  if that's at most 100,000,000. They do so up to 2^53 if both periods are exact, as those from
-  `repeating` are and stay through all of these steps. The period after a stretch, a warp or a
-  blend, and whether it's exact, is only tested.
-- `turned` keeps the periods of the axes that it doesn't name, and an odd multiple of 90 swaps those
-  of its own two. That a multiple of 180 keeps them, and a slant leaves none, is only tested.
-- If a field has a period, whole-number positions that are a whole number of periods apart have the
-  identical value and slope.
 - `sample` gives the identical value to `value`.
 - A curve gives exactly a point's output at its input, stays between the outputs on either side, and
   is level beyond its ends. In a gap, a blend is between the values of the two bands that it fades.
-  That `field` hands each step the recipes, points and levels that you gave it is only tested.
+  That a field uses the recipes, points and levels that you gave to these steps is only tested.
 - Once their arguments are accepted, `field`, `value`, `sample`, `bounds` and `side` never panic,
-  unless a recipe is so large that they run out of stack or memory. Each step or octave adds depth,
-  and a thousand steps are tested.
+  unless a recipe is so large that they run out of stack or memory. Each step or octave takes more
+  stack, and a thousand steps are tested.
+
+These are proved about the period that a field reports.
+- Whole-number positions that are a whole number of periods apart have the identical value and
+  slope.
+- `repeating` and `repeating_axes` give exactly the periods that you ask for.
+- `scaled`, `raised`, `clamped`, the folds, `shifted`, `reseeded`, `octaves` and `curved` keep a
+  period.
+- `plus`, `minus`, `times`, `min` and `max` give the least common multiple of two periods, if that's
+  at most 100,000,000. That goes up to 2^53 for periods that come from a repeat, with no stretch,
+  turn, warp or blend since.
+- `turned` keeps the periods of the axes that it doesn't name, and an odd multiple of 90 swaps those
+  of its own two.
+
+The rest about periods is only tested: what they are after a stretch, a warp, a blend or any other
+turn, and that the pattern meets itself with no jump where it starts again. A field moves each
+position into one tile, so positions a period apart would match even if there were a jump.
 
 The order of asking can't matter, since a field never changes and the package uses no clock, random
 source or other state.
@@ -231,7 +237,7 @@ period of 0.
   every step in each dimension, with seven seeds and twelve positions.
 
 ## Two messages that you may see
-- `stet add` counts about a dozen unproved guards, as it only searches briefly. `stet prove` proves
+- `stet add` counts about twenty unproved guards, as it only searches briefly. `stet prove` proves
   every guard but those on the stack's depth.
 - `stet prove` lists a few proof steps as "not proved, since this program doesn't build their code".
   That's about a demo or the benchmark, each of which uses only part of the package. The same run
