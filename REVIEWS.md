@@ -52,3 +52,59 @@ These are gaps that the documents name, or that no rule covers. I don't count th
 - **A far shift makes steps near the origin.** `gradient<2>().repeating(256).shifted([1e15, 0.0])`
   moves in steps of an eighth of a cell, and jumps by 0.08 between 0.03 and 0.07 along axis 0, at
   0.3 along axis 1. NOTES.md only warns of positions that are far from the origin.
+
+## 2027-01-07, second review, at 4460a1e
+I looked where the first review didn't, mostly at the package inside a user's program. The code
+hasn't changed since then, so that review's bug is still open.
+- Releasing programs that import it, which found the bug below.
+- 20,000 drawn recipes in optimized, development, JavaScript and Wasm builds. All gave identical
+  values, slopes, bounds and periods. A field that's made in a `const`, or shared by 200 tasks, gave
+  its usual answers too. A thousand steps fit on the stack in a task, and in Node.
+- 100,000 recipes with nested boxes from 60 to 2e-9 wide. Bounds held the value, closed in, and
+  never grew or passed the field's `range` by more than 1e-7.
+- 150,000 recipes at whole-number positions, where creases meet, and 37,000 seams of tiles that were
+  stretched by factors such as pi and 1.0001. The only oddities came from rounding.
+- Each noise's mean, spread and evenness along its axes, and whether seeds, reseedings and layers
+  are related. The highest correlation was 0.08, for cellular noise in 1D.
+- Both demos, and the benchmark.
+
+I found no new wrong value, slope, bound or period.
+
+### Bug: a program that uses the package can't be released
+Make a program with `stet new app tool`, and remove its sample rules and tests. Add the package with
+`stet add FOLDER me/noise`, put this in src/main.stet, and run `stet release`.
+
+```stet
+import me/noise
+
+fn main() {
+  Console.print("{noise.gradient<2>().field(42).value([0.5, 0.5])}")
+}
+```
+
+- Right: the release is built. SPEC.md asks for "a package that other programs import", and this is
+  how README.md says to use it.
+- Seen: no release is built. After about a minute, it ends with this line.
+  `release: FAILED: the claim at deps/me.noise/core/proofs/ladder.stet:68 isn't proved.`
+  The report says that it couldn't prove `reached.size <= 1 << 48`. The program's `stet prove` fails
+  in the same way, with or without `--thorough`.
+- It happened in all three programs that I tried: this one, the README's first example, and one that
+  uses every step in each dimension. It also happens with an empty STET_CACHE. My Stet is
+  20270105-b000e3838.
+- This program is released with the package as it was at aebea45, and not at the next commit,
+  2599659.
+- It's easy to miss. `stet release` passes in the package's own folder, and for demo/main.stet. In
+  the user's program, `stet add`, `stet run`, `stet build` and even `stet prove deps` pass. So I
+  don't take the claim to be false, and the prover may share the blame. No test here releases a
+  program that has added the package.
+
+### For the owner to decide
+No rule covers these, so I don't count them as bugs.
+- **A tile that's one cell wide is much flatter.** Over 200 seeds, in a square 256 wide,
+  `gradient<2>().stretched(200.0)` reaches 0.95. With `.repeating(256)`, it never passes 0.30 either
+  way, and its usual height is halved. Two cells to a tile keep the full height. So tiling the
+  README's terrain at 256 would flatten its largest hills, though the documents only mention width.
+- **For some seeds, whole-number positions are all nearly 0.** NOTES.md only says that they aren't
+  all 0. For `gradient<1>()` with no stretch, as for a camera shake that's read by frame number,
+  their standard deviation is 0.29 for a typical seed. For one seed in twenty it's under 0.03, and
+  for seed 651 it's 0.0003, so that camera stays still.
