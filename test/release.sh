@@ -1,18 +1,32 @@
 #!/bin/sh
 # A user's program proves the package's claims afresh, and doesn't get the proofs in proofs/. So
-# this adds the package to a new tool as README.md says, and releases that with an empty cache.
+# this adds the package to a new tool as README.md says, and proves and releases that with an empty
+# cache. Given a file, it does so for that program, and prints what the release prints.
 set -eu
 package=$PWD
 work=$(mktemp -d)
 trap 'rm -rf "$work"' EXIT
 export STET_CACHE="$work/cache"
 
-quietly() { "$@" >"$work/log" 2>&1 || { cat "$work/log"; exit 1; }; }
+quietly() { "$@" >"$work/log" 2>&1 || { cat "$work/log" >&2; exit 1; }; }
 
-quietly stet new "$work/app" tool empty
-cd "$work/app"
-quietly stet add "$package" me/noise
-cat >src/main.stet <<'END'
+# Reads the program from standard input.
+release_and_run() {
+  quietly stet new "$work/app" tool empty </dev/null
+  cd "$work/app"
+  cat >src/main.stet
+  quietly stet add "$package" me/noise
+  quietly stet prove
+  quietly stet release
+  out/main
+}
+
+if [ $# -gt 0 ]; then
+  release_and_run <"$1"
+  exit
+fi
+
+release_and_run >"$work/printed" <<'END'
 import me/noise
 
 fn main() {
@@ -20,6 +34,4 @@ fn main() {
 }
 END
 
-quietly stet release
-printed=$(out/main)
-test "$printed" = 0.3310711465244358 || { echo "the released program printed $printed"; exit 1; }
+echo 0.3310711465244358 | diff - "$work/printed"
