@@ -235,6 +235,9 @@ period of 0.
   fiftieth to a half of a cell wide. tests/closeness.tests has the figures.
 - That a seed's values stay the same from one version to the next. tests/pinned.tests holds them for
   every step in each dimension, with seven seeds and twelve positions.
+- That a program which adds the package can be proved and released, with an empty cache.
+  test/release.sh tries a small one. slow/releases.sh, which takes minutes and is run by hand, tries
+  the examples above and a program that uses every step in each dimension.
 
 ## Two messages that you may see
 - `stet add` counts about twenty unproved guards, as it only searches briefly. `stet prove` proves

@@ -65,6 +65,9 @@ pub proof fn bounds_hold(
   require xs.encloses(x), first <= below, above <= last, reached.size == last - first + 1
   require reached[below - first].encloses(a), reached[above - first].encloses(b)
 
+  // Every list that code can hold meets this. Stet infers it here, but not in a user's program.
+  require reached.size <= Size.max_items()
+
   claim if ladder.bounds(xs, first, reached) returns bounds {
     bounds.encloses(if below == above { a } else { ladder.gaps[below].value(a, b, x) })
   }
