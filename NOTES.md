@@ -22,6 +22,9 @@
    the points on either side, and a blend between the two values that it fades. So a level shelf is
    exactly level.
 10. A turn makes no feature wider, narrower, higher or lower.
+11. A program that adds the package can be proved and released, with no extra steps.
+12. A count of cells or of inner repeats that's a tie rounds up, whatever the period and however I
+    wrote the lengths.
 
 ## Other rules
 - A box includes its faces. One that touches a threshold is neither above nor below it, and every
@@ -59,8 +62,8 @@
 - Such a period isn't refitted, so the pattern slips at its seam by up to 1e-14 of the period, which
   is a millionth of a unit at the limit. Each further round of combining and stretching by an
   inexact factor may add as much. That only shows if the cells are about as small.
-- A count of cells or of inner repeats that's a tie, such as 2.5, is rounded up. No later step
-  changes that count.
+- A count of cells or of inner repeats that isn't a tie is the quotient of two floats, rounded to
+  the nearest whole number, so a very large one may be off by a few. No later step changes a count.
 - A straight curve's corners are creases, and so are its two ends. So the slope there comes from the
   line that the curve's recipe is heading onto, which is the lower one if that recipe is falling.
 - A mask that's exactly on a band's edge isn't in the gap. So neither a value there, nor bounds whose

@@ -58,6 +58,11 @@ slanted wood, paving, a tile and a world. Build either with, for example,
   `octaves` and `warped` reseed their own layers and pushes, but in the same way each time. So for
   octaves of octaves, or two warps by one push, put a `reseeded` between them.
 - `repeating` resizes each noise, by rounding its count of cells in a period to a whole number.
+- A count of cells or of inner repeats that's a tie, such as 2.5, is rounded up. An exact factor or
+  `lacunarity` (see below) counts as the fraction that it stands for, so `stretched(4.4)` has 7.5
+  cells in 33, and gets eight. After any other, or once a fraction's terms have grown past 2^53,
+  the count may not be known exactly. It's then a tie if it's under 100,000,000, and within one
+  part in 1e14 of one.
 - Along each axis, a repeat that's longer than the one around it is ignored, so
   `repeating(4096).repeating(256)` is just `repeating(256)`. One that's shorter or equal is resized
   as a whole, to go into it a whole number of times. They're compared after any stretches between
@@ -226,6 +231,7 @@ period of 0.
 - That a curve's bounds are its least and greatest, that a blend's are no wider than those of the
   bands it reaches and close in inside a gap, and that neither works out a part twice or needlessly.
 - That a repeat that's longer than the one around it is ignored, and features keep about their size.
+- That ties are rounded up, against whole-number arithmetic for periods and counts up to 2^53.
 - That `field` accepts ordinary recipes.
 - The periods of stretched and warped repeats, against exact arithmetic in all four dimensions.
 - Which factors are exact, and that a field has no period past the limit for the others.

@@ -5,6 +5,7 @@ import ./hash { Purpose }
 import ./lattice { Axis, Count, Frequency, Lattice }
 import ./limits { Problem, bounded }
 import ./periods { Length }
+import ./scale { Scale }
 import ./turn { Pivot, Turn }
 
 // Along one axis, where the part's 0 is among the field's positions, how long its unit is, and
@@ -14,7 +15,7 @@ data Ruler { origin: F64 = 0.0, unit: F64 = 1.0, repeat: Repeat? = none }
 // A repeat is `length` long in the field. Its `period` and the part's `unit` are in the repeat's
 // own units, so that no step outside it can round a count such as 2.5 the other way. `axis` is its
 // own number for the axis, which a turn inside it doesn't change.
-data Repeat { axis: Int, length: F64, period: Length, unit: F64 = 1.0 }
+data Repeat { axis: Int, length: F64, period: Length, unit: Scale = scale.one }
 
 pub type Frame<n> { key: u64, rulers: [Ruler; n] }
 
@@ -26,9 +27,25 @@ pub fn Frame.reseeded<n>(self, purpose: Purpose, number: Int) -> Frame<n> {
   Frame { ..self, key: hash.derive(@key, purpose, number) }
 }
 
+// Finding a factor's fraction takes a search, and only a repeat has a use for it.
+pub fn Frame.scale_of<n>(self, factor: F64) -> Scale {
+  if @rulers.all(ruler => ruler.repeat is none) { return Scale { rounded: factor, exact: none } }
+  Scale.of_factor(factor)
+}
+
 pub fn Frame.stretched<n>(self, factors: [F64; n]) -> Frame<n> {
   var frame = self
-  for axis in 0..n { frame.rulers[axis] = @rulers[axis].stretched(factors[axis]) }
+  for axis in 0..n {
+    frame.rulers[axis] = @rulers[axis].stretched(@scale_of(factors[axis]))
+  }
+
+  frame
+}
+
+// The same as `stretched` along every axis, for a factor that has been worked out from others.
+pub fn Frame.resized<n>(self, size: Scale) -> Frame<n> {
+  var frame = self
+  for axis in 0..n { frame.rulers[axis] = @rulers[axis].stretched(size) }
   frame
 }
 
@@ -113,14 +130,14 @@ fn Ruler.axis(self, at_origin: F64) -> Axis {
 
 fn Ruler.lattice_axis(self, at_origin: F64) -> Axis {
   repeat = @repeat else return @axis(at_origin)
-  cells: Count = repeat.count(1.0).to_int(1, 1 << 53) else fail Problem.out_of_range
+  cells: Count = repeat.count(scale.one).to_int(1, 1 << 53) else fail Problem.out_of_range
   fitted = Ruler { ..self, unit: repeat.length / F64(cells) }
   Axis { ..fitted.axis(at_origin), cells }
 }
 
-fn Ruler.stretched(self, factor: F64) -> Ruler {
-  repeat = @repeat.map(repeat => Repeat { ..repeat, unit: repeat.unit * factor })
-  Ruler { ..self, unit: @unit * factor, repeat }
+fn Ruler.stretched(self, size: Scale) -> Ruler {
+  repeat = @repeat.map(repeat => Repeat { ..repeat, unit: repeat.unit.times(size) })
+  Ruler { ..self, unit: @unit * size.rounded, repeat }
 }
 
 // The same ruler, for positions that have been multiplied by a `sign` of 1 or -1.
@@ -132,11 +149,13 @@ fn Ruler.repeating(self, axis: Int, period: Length) -> Ruler {
   outer = @repeat
     else return Ruler { ..self, repeat: Repeat { axis, length: period.rounded * @unit, period } }
 
-  if period.is_longer(than: outer.period, stretch: outer.unit) { return self }
-  length = outer.length / outer.count(period.rounded)
+  if period.is_longer(than: outer.period, stretch: outer.unit.rounded) { return self }
+  length = outer.length / outer.count(Scale.of_length(period))
   Ruler { ..self, unit: length / period.rounded, repeat: Repeat { axis, length, period } }
 }
 
 // The whole number, at least 1, that's nearest to how often this many of the part's units go into
 // a period.
-fn Repeat.count(self, units: F64) -> F64 { max(1.0, (@period.rounded / (units * @unit)).round()) }
+fn Repeat.count(self, units: Scale) -> F64 {
+  max(1.0, Scale.of_length(@period).count(units, @unit))
+}

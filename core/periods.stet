@@ -24,7 +24,7 @@ pub data Fraction { numerator: Period, denominator: Period }
 const max_multiple = 1000
 
 // The part of a length that's put down to rounding, by which 50 * 1.1 isn't quite 55.
-const tolerance = 1e-14
+pub const tolerance = 1e-14
 
 // An approximate period may be off by the tolerance, which in a longer one would leave a cliff.
 pub const max_approximate_period = 100_000_000
@@ -128,14 +128,20 @@ fn approximate(rounded: F64, nearby: Exactly) -> Length {
   Length { rounded, exact: if is_too_long { :unknown } else { nearby }, is_approximate: true }
 }
 
-// The exact factors are the simple fractions and the powers of two.
-fn Exactly.stretched(self, factor: F64) -> Exactly {
-  (length, power) = match self {
+pub fn Exactly.of_factor(factor: F64) -> Exactly { Length.whole(1).exact.stretched(factor) }
+
+// The fraction, and the power of two that it's multiplied by.
+pub fn Exactly.parts(self) -> (Fraction, Power)? {
+  match self {
     :fraction(length) => (length, 0)
     :scaled(length, power) => (length, power)
-    :unknown | :too_large => return self
+    :unknown | :too_large => none
   }
+}
 
+// The exact factors are the simple fractions and the powers of two.
+fn Exactly.stretched(self, factor: F64) -> Exactly {
+  (length, power) = @parts() else return self
   if guess(factor) is :fraction(ratio) and ratio.rounded() == factor {
     :fraction(stretched) = length.times(ratio) else return :too_large
     return stretched.doubled(power)

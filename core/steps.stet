@@ -13,6 +13,7 @@ import ./limits { Problem, bounded }
 import ./operations { Fold, Join }
 import ./periods { Length, Period, Rhythm }
 import ./plan { AxisIndex, Plan }
+import ./scale
 import ./turn { Turn }
 
 pub type Step<n> =
@@ -193,11 +194,12 @@ fn Bands.ladder<n>(self) -> Ladder {
 
 // The first layer keeps its seed, so that more octaves add detail to the same large shapes.
 fn plan_octaves<n>(octaves: Octaves, layer: Step<n>, frame: Frame<n>) -> Plan<n> {
-  var sum = layer.plan(frame), total_weight = 1.0, weight = 1.0, size = 1.0
+  lacunarity = frame.scale_of(octaves.lacunarity)
+  var sum = layer.plan(frame), total_weight = 1.0, weight = 1.0, size = scale.one
   for octave in 1..octaves.count {
     weight *= octaves.gain
-    size /= octaves.lacunarity
-    finer = layer.plan(frame.reseeded(:octave, octave).stretched([size; n]))
+    size = size.over(lacunarity)
+    finer = layer.plan(frame.reseeded(:octave, octave).resized(size))
     sum = :join(:add, sum, scaled(finer, weight))
     total_weight += weight
   }
