@@ -55,3 +55,29 @@ test "the farthest positions have values, and nothing else is a position" {
   expect noise.gradient<2>().field(1).value([far, -far]).abs() <= 1.0
   expect not noise.is_position([0.0, each(F64.nan(), F64.infinity(), -2.0 * far)])
 }
+
+// The standard deviation over the whole-number positions from 0 up to `side` along each axis.
+fn deviation<n>(field: noise.Field<n>, side: Int) -> F64 {
+  values = List.filled_by(side.pow(n), index => {
+    var at = [0.0; n]
+    for axis in 0..n { at[axis] = F64(index / side.pow(axis) % side) }
+    field.value(at)
+  })
+
+  mean = values.sum() / F64(values.size)
+  (values.sum(value => (value - mean) * (value - mean)) / F64(values.size)).sqrt()
+}
+
+test "a camera that's read by frame number shakes" {
+  expect deviation(noise.gradient<1>().field(each(651, 389)), 1000) >= 0.1
+}
+
+test "one that shook well already keeps its figure" {
+  expect (deviation(noise.gradient<1>().field(42), 1000) - 0.4155).abs() < 0.00005
+}
+
+test "whole-number positions vary in more dimensions too" {
+  expect deviation(noise.gradient<2>().field(436), 32) >= 0.05
+  expect deviation(noise.gradient<3>().field(534), 10) >= 0.05
+  expect deviation(noise.gradient<4>().field(534), 6) >= 0.05
+}
