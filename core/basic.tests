@@ -1,5 +1,8 @@
 import random
 import ./frame { Frame }
+import ./hash
+import ./lattice { Axis }
+import ./steps { Step }
 
 const kinds: [Kind; 4] = [:gradient, :cellular(:nearest), :cellular(:second), :cellular(:border)]
 
@@ -50,4 +53,41 @@ test "on average, a small box's bounds are under three times as wide as its valu
   }
 
   expect bounded < 3.0 * seen
+}
+
+// The standard deviation over a thousand whole-number positions.
+fn deviation<n>(basic: Basic<n>) -> F64 {
+  var rng = random.new(1), sum = 0.0, squares = 0.0
+  for _ in 0..1000 {
+    var at = [0.0; n]
+    for axis in 0..n { at[axis] = F64(rng.below(100_000)) }
+    value = basic.value(at)
+    (sum, squares) = (sum + value, squares + value * value)
+  }
+
+  (squares / 1000.0 - (sum / 1000.0).powi(2)).sqrt()
+}
+
+fn check_offsets_are_kept<n>(kind: Kind, seed: Int) {
+  :basic(planned) = Step<n>.basic(kind).plan(Frame.new<n>(seed)) else panic("it's one noise")
+  var seeded = copy planned
+  for axis in 0..n {
+    offset = hash.to_fraction(hash.derive(planned.lattice.key, :offset, axis))
+    seeded.lattice.axes[axis] = Axis { frequency: 1.0, offset }
+  }
+
+  if planned != seeded { expect kind is :gradient and deviation(seeded) < 0.2 }
+}
+
+test "a lattice is where its seed puts it, unless that leaves gradient noise under 0.2" (
+  seed: Int,
+) {
+  var rng = random.new(seed)
+  for _ in 0..10 {
+    kind = [:gradient, kinds[rng.below(4)]][rng.below(2)]
+    check_offsets_are_kept<1>(kind, rng.below(1 << 40))
+    check_offsets_are_kept<2>(kind, rng.below(1 << 40))
+    check_offsets_are_kept<3>(kind, rng.below(1 << 40))
+    check_offsets_are_kept<4>(kind, rng.below(1 << 40))
+  }
 }

@@ -81,3 +81,31 @@ test "whole-number positions vary in more dimensions too" {
   expect deviation(noise.gradient<3>().field(534), 10) >= 0.05
   expect deviation(noise.gradient<4>().field(534), 6) >= 0.05
 }
+
+// Gradient noise by itself, reseeded, as the finest layer of octaves, or as a warp's push.
+fn any_layer<n>(edit rng: random.Rng) -> noise.Recipe<n> {
+  hills = noise.gradient<n>()
+  match rng.below(4) {
+    0 => hills
+    1 => hills.reseeded(rng.below(1000))
+    2 => hills.octaves(2 + rng.below(3), gain: 1e9, lacunarity: [2.0, 3.0, 1.5][rng.below(3)])
+    else => {
+      position = noise.coordinate<n>(rng.below(n))
+      position.warped(hills, 1.0).minus(position)
+    }
+  }
+}
+
+// Few seeds are at risk, so each gets a glance, and the full measure if it looks still.
+fn check_varies<n>(edit rng: random.Rng, glance: Int, side: Int, least: F64) {
+  field = any_layer<n>(edit rng).field(rng.below(1 << 40))
+  if deviation(field, glance) < 1.3 * least { expect deviation(field, side) >= least }
+}
+
+test "whole-number positions vary for any seed, reseeding and layer" (seed: Int) {
+  var rng = random.new(seed)
+  for _ in 0..3 { check_varies<1>(edit rng, 16, 1000, 0.1) }
+  for _ in 0..10 { check_varies<2>(edit rng, 4, 32, 0.05) }
+  for _ in 0..30 { check_varies<3>(edit rng, 3, 10, 0.05) }
+  for _ in 0..60 { check_varies<4>(edit rng, 2, 6, 0.05) }
+}
