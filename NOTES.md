@@ -25,6 +25,8 @@
 11. A program that adds the package can be proved and released, with no extra steps.
 12. A count of cells or of inner repeats that's a tie rounds up, whatever the period and however I
     wrote the lengths.
+13. For every seed, reseeding and layer, gradient noise that I haven't moved or resized has a
+    standard deviation over whole-number positions of at least 0.1 in 1D, and 0.05 in more.
 
 ## Other rules
 - A box includes its faces. One that touches a threshold is neither above nor below it, and every
@@ -35,7 +37,11 @@
   however many creases meet there. Creases that rounding has set apart have a sliver between them,
   with a slope of its own. At a cellular noise's own point, that point's distance has a slope of 0.
 - A slope can be infinite or NaN, unlike a value, but only if a recipe multiplies it past 1e308.
-- Each noise's lattice is moved by a seeded part of a cell, so whole-number positions aren't all 0.
+- Each noise's lattice is moved by a seeded part of a cell. If that leaves gradient noise with a
+  corner less than an eighth of a cell from its origin, it's moved half a cell more along axis 0,
+  however it's then stretched, shifted or repeated.
+- Rule 13 is about many positions. A repeat of a few cells has only a few whole-number positions,
+  whose values may happen to be close, and `repeating(1)` has just one.
 - More octaves keep the first layer's shapes. Octaves of a repeating recipe keep its period.
 - Nested octaves, and two warps by one push, need a `reseeded` between them to be unrelated. Without
   one, two of the four layers of `octaves(2).octaves(2)` are the same, and

@@ -57,6 +57,8 @@ slanted wood, paving, a tile and a world. Build either with, for example,
 - A recipe that's used twice has the same pattern both times, unless you reseed one of them.
   `octaves` and `warped` reseed their own layers and pushes, but in the same way each time. So for
   octaves of octaves, or two warps by one push, put a `reseeded` between them.
+- Gradient noise can be read at whole numbers, as by frame number. Unless you move, resize or repeat
+  it, its standard deviation there is at least 0.1 in 1D and 0.05 in more, whatever the seed.
 - `repeating` resizes each noise, by rounding its count of cells in a period to a whole number.
 - A count of cells or of inner repeats that's a tie, such as 2.5, is rounded up. An exact factor or
   `lacunarity` (see below) counts as the fraction that it stands for, so `stretched(4.4)` has 7.5
@@ -232,6 +234,7 @@ period of 0.
   bands it reaches and close in inside a gap, and that neither works out a part twice or needlessly.
 - That a repeat that's longer than the one around it is ignored, and features keep about their size.
 - That ties are rounded up, against whole-number arithmetic for periods and counts up to 2^53.
+- That gradient noise varies enough over whole-number positions, for drawn seeds and layers.
 - That `field` accepts ordinary recipes.
 - The periods of stretched and warped repeats, against exact arithmetic in all four dimensions.
 - Which factors are exact, and that a field has no period past the limit for the others.

@@ -8,6 +8,11 @@ import ./periods { Length }
 import ./scale { Scale }
 import ./turn { Pivot, Turn }
 
+// How many cells from a corner count as near it. Over whole-number positions that are nearer,
+// gradient noise's standard deviation is at most about 0.15. Elsewhere it's at least about 0.15 in
+// 1D, and 0.06 in more dimensions.
+const corner_reach = 0.125
+
 // Along one axis, where the part's 0 is among the field's positions, how long its unit is, and
 // the innermost repeat that it's in.
 data Ruler { origin: F64 = 0.0, unit: F64 = 1.0, repeat: Repeat? = none }
@@ -113,13 +118,22 @@ pub fn Frame.coordinate<n>(self, axis: Int) -> Axis {
 
 // Gradient noise is 0 at the corners of its cells. So each lattice is moved by a random part of a
 // cell, or whole-number positions would all give 0, and layers would have their zeros in common.
-pub fn Frame.lattice<n>(self) -> Lattice<n> {
-  var axes = [Axis { frequency: 1.0, offset: 0.0 }; n]
+// If that leaves them near a corner, a lattice that `avoids_corners` is moved half a cell more.
+pub fn Frame.lattice<n>(self, avoids_corners: Bool = false) -> Lattice<n> {
+  var offsets = [0.0; n]
   for axis in 0..n {
-    axes[axis] = @rulers[axis].lattice_axis(hash.to_fraction(hash.derive(@key, :offset, axis)))
+    offsets[axis] = hash.to_fraction(hash.derive(@key, :offset, axis))
   }
 
+  if avoids_corners and is_near_corner(offsets) { offsets[0] += 0.5 }
+
+  var axes = [Axis { frequency: 1.0, offset: 0.0 }; n]
+  for axis in 0..n { axes[axis] = @rulers[axis].lattice_axis(offsets[axis]) }
   Lattice { key: @key, axes }
+}
+
+fn is_near_corner(fractions: [F64]) -> Bool {
+  fractions.sum(x => min(x, 1.0 - x) * min(x, 1.0 - x)) < corner_reach * corner_reach
 }
 
 // The axis that reads `at_origin` at the ruler's origin.

@@ -48,7 +48,8 @@ pub fn Step.plan<n>(self, frame: Frame<n>) -> Plan<n> {
     :basic(kind) => {
       // The cellular measures share their points, so that a border lines up with its cells.
       family = Int(kind is :cellular(_))
-      :basic(Basic { kind, lattice: frame.reseeded(:lattice, family).lattice() })
+      lattice = frame.reseeded(:lattice, family).lattice(avoids_corners: kind is :gradient)
+      :basic(Basic { kind, lattice })
     }
     :join(join, a, b) => :join(join, a.plan(frame), b.plan(frame))
     :fold(fold, inner) => :fold(fold, inner.plan(frame))

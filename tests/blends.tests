@@ -50,8 +50,8 @@ test "a world has sea, plains and mountains, and their range" {
   heights = [
     (1000.0, 224.425598),
     (1500.0, 70.013219),
-    (2000.0, -37.759102),
-    (3000.0, -42.795881),
+    (2000.0, -35.424018),
+    (3000.0, -38.946604),
     (7000.0, 7.515273),
   ]
 

@@ -99,33 +99,33 @@ fn digests(name: Str) -> [u32; 4] {
 }
 
 test digests {
-  "gradient"                  => [0x5a980359, 0xbb72cf5e, 0x6edd3eb8, 0xd6cf4a2d]
+  "gradient"                  => [0x0e94e060, 0xe855e411, 0x6edd3eb8, 0xd6cf4a2d]
   "nearest"                   => [0xc455cf31, 0xe5cac7fb, 0xacb236d5, 0xc5d55c70]
   "second"                    => [0xe7bbb784, 0x88820e40, 0x410d194a, 0x3aee296a]
   "border"                    => [0xb0f9d9fb, 0xdcddbec2, 0xb8fba29e, 0xbed1f04f]
   "coordinate"                => [0xa55390d4, 0xcf68d580, 0xdd95f109, 0xf056197c]
-  "arithmetic"                => [0x83331dab, 0x77203803, 0x76a4029c, 0xa3029de7]
-  "min and max"               => [0x041eb5b9, 0x23dbb2e5, 0x5e92cc05, 0xe89fee41]
-  "abs"                       => [0x8cb42091, 0x7a4f43bb, 0xcfa3f070, 0xb4d6080f]
-  "ridged"                    => [0x00c8c06f, 0xbe224698, 0x3fe0905a, 0x66b0ae2e]
-  "zigzag"                    => [0x54224b98, 0x69fbae53, 0x90379d5b, 0xf9135f2d]
-  "stretched"                 => [0x74a5d35c, 0x790612e9, 0xccee3297, 0x6b2efecb]
-  "stretched_axes"            => [0x777246f6, 0xd0a631e4, 0xe5fbcb47, 0x28033564]
-  "shifted"                   => [0x10066666, 0xf7a2c48d, 0x1bff5669, 0xb7ded462]
-  "reseeded"                  => [0x962cb243, 0xe06a6c24, 0x623158b5, 0x951376d4]
-  "octaves"                   => [0x20373270, 0x34fdfa2d, 0x49db4b29, 0x00138419]
+  "arithmetic"                => [0x8445b1c7, 0x2f2f8307, 0x76a4029c, 0xa3029de7]
+  "min and max"               => [0xa5bcaba7, 0xbb148434, 0x5e92cc05, 0xe89fee41]
+  "abs"                       => [0xdc304385, 0x62234899, 0xcfa3f070, 0xb4d6080f]
+  "ridged"                    => [0x5c42bfb0, 0x050d266c, 0x3fe0905a, 0x66b0ae2e]
+  "zigzag"                    => [0x13a14932, 0xf8174045, 0x90379d5b, 0xf9135f2d]
+  "stretched"                 => [0xe0dd5163, 0x78abb00f, 0xccee3297, 0x6b2efecb]
+  "stretched_axes"            => [0x750d65d8, 0x2c8c5616, 0xe5fbcb47, 0x28033564]
+  "shifted"                   => [0xd4b62f1a, 0xd20a657e, 0x1bff5669, 0xb7ded462]
+  "reseeded"                  => [0xbddf9858, 0x9555fce2, 0x623158b5, 0x951376d4]
+  "octaves"                   => [0xde8bc355, 0x197d3998, 0x49db4b29, 0x00138419]
   "uneven octaves"            => [0x2b417941, 0x77e95006, 0xdfcfaa83, 0xfb1f3608]
-  "warped"                    => [0xa66033bb, 0x64a74b69, 0x03249d59, 0x9155e76d]
-  "warped_axes"               => [0x18f1a13c, 0xbe4682ba, 0x3b916bc4, 0x19e6a4de]
-  "repeating"                 => [0x18b3ce77, 0xdb0714b1, 0xb66082a3, 0x93870ad7]
-  "repeating_axes"            => [0x6d7d4cb4, 0x688b9c38, 0xe87a76f9, 0x2ae21837]
-  "nested repeats"            => [0x7f41dc82, 0x74b6daad, 0x96a25aea, 0xf6c89376]
-  "octaves of a repeat"       => [0xc1bda994, 0x99ef9799, 0x42672bce, 0x3cf87f7c]
-  "uneven repeats"            => [0x97d3bac4, 0x5a1c5da3, 0x91499493, 0xd58376a0]
-  "octaves of uneven repeats" => [0x56760a39, 0x5bd8b6e7, 0xa69255ce, 0xe04414ff]
-  "straight curve"            => [0xcfd45f42, 0x5ec423c5, 0xc02df64d, 0xb9dd8fb5]
-  "smooth curve"              => [0x2c2bc3dd, 0xa40bc881, 0xaaa56e09, 0x9067a18f]
-  "blended"                   => [0x60d2a16e, 0x637cf5b1, 0x87a005a0, 0x51aac272]
+  "warped"                    => [0xe8372c46, 0x86a642a2, 0x03249d59, 0x9155e76d]
+  "warped_axes"               => [0x29e62964, 0xbbf5dc04, 0x3b916bc4, 0x19e6a4de]
+  "repeating"                 => [0x3eef4f57, 0x4981d008, 0xb66082a3, 0x93870ad7]
+  "repeating_axes"            => [0xbd98cd24, 0x95caeea8, 0xe87a76f9, 0x2ae21837]
+  "nested repeats"            => [0x806502ae, 0xcd104374, 0x96a25aea, 0xf6c89376]
+  "octaves of a repeat"       => [0xd50c4a93, 0x9ba4d522, 0x42672bce, 0x3cf87f7c]
+  "uneven repeats"            => [0x46098425, 0x37cb083a, 0x91499493, 0xd58376a0]
+  "octaves of uneven repeats" => [0xd78f71ee, 0xacec035b, 0xa69255ce, 0xe04414ff]
+  "straight curve"            => [0xdc0cd4a3, 0xb2eb7040, 0xc02df64d, 0xb9dd8fb5]
+  "smooth curve"              => [0xc61be080, 0x4c83bb04, 0xaaa56e09, 0x9067a18f]
+  "blended"                   => [0x0597de4b, 0x7bef3655, 0x87a005a0, 0x51aac272]
 }
 
 fn turned_digest<n>(degrees: F64) -> u32 {
@@ -140,10 +140,10 @@ fn turned_digests(degrees: F64) -> [u32; 3] {
 }
 
 test turned_digests {
-  30.0   => [0xb3bce257, 0xed23e54a, 0x794f48de]
-  45.0   => [0xb6bf00ff, 0x7c940358, 0x911a59ab]
-  90.0   => [0x3063b27d, 0x3a83c820, 0xf2a05476]
-  180.0  => [0xc6272a62, 0x010d4af7, 0x452465b2]
-  -137.5 => [0x91ca443d, 0x12a46b41, 0x31533ed3]
-  1e20   => [0xe3ae3293, 0x1dd4ea15, 0xdfd82bd9]
+  30.0   => [0xc5a3498f, 0xed23e54a, 0x794f48de]
+  45.0   => [0x149998da, 0x7c940358, 0x911a59ab]
+  90.0   => [0xafc6e1e0, 0x3a83c820, 0xf2a05476]
+  180.0  => [0x9661f11b, 0x010d4af7, 0x452465b2]
+  -137.5 => [0x913a7c61, 0x12a46b41, 0x31533ed3]
+  1e20   => [0xdc786385, 0x1dd4ea15, 0xdfd82bd9]
 }

@@ -25,5 +25,5 @@ fn everything<n>() -> F64 {
 // Users keep only a seed, so a change to these values would change the worlds that they've made.
 test "values are the same in every run and every version" {
   expect [everything<1>(), everything<2>(), everything<3>(), everything<4>()]
-    == [0.376292673204467, 0.20668594636033, 0.7037416590477299, -0.06575737681221283]
+    == [0.5164950000673313, 0.20668594636033, 0.7037416590477299, -0.06575737681221283]
 }
