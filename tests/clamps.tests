@@ -1,0 +1,36 @@
+// Clamps with one side left open, and the clamp that a power of a coordinate needs.
+import noise { Bounds, Recipe }
+import ./helpers { is_near }
+
+test "a clamp can leave either side open" {
+  (hills, largest) = (noise.gradient<2>(), F64.max_value())
+  above = hills.clamped(0.0, largest).field(42)
+  expect above.range == Bounds { low: 0.0, high: 1.0 }
+  expect is_near(above.value([0.3, 0.3]), 0.684272)
+
+  below = hills.clamped(-largest, 0.0).field(42)
+  expect below.range == Bounds { low: -1.0, high: 0.0 }
+  expect below.value([0.3, 0.3]) == 0.0
+}
+
+test "one that would push every value out of range is refused" {
+  (low, high) = each((1e60, 1e70), (-1e70, -1e60))
+  expect noise.gradient<2>().clamped(low, high).field(42) fails :out_of_range
+}
+
+fn fourth_power(x: Recipe<2>) -> Recipe<2> { x.times(x).times(x).times(x) }
+
+test "a coordinate's fourth power is refused, with a message that gives the way out" {
+  x = noise.coordinate<2>(0).stretched(1000.0)
+  expect fourth_power(x).field(42) fails :out_of_range
+  expect fourth_power(x).clamped(0.0, 1.0).field(42) fails :out_of_range
+  expect "{noise.Problem.out_of_range}".contains("clamp the coordinate first, before multiplying")
+}
+
+test "it's accepted if the coordinate is clamped first" {
+  falloff = fourth_power(noise.coordinate<2>(0).stretched(1000.0).clamped(-1.0, 1.0)).field(42)
+  halfway = falloff.sample([500.0, 0.0])
+  expect is_near(halfway.value, 0.0625)
+  expect (halfway.slope[0] - 0.0005).abs() < 1e-12 and halfway.slope[1] == 0.0
+  expect falloff.value([5000.0, 0.0]) == 1.0
+}
