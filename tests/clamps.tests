@@ -1,6 +1,7 @@
 // Clamps with one side left open, and the clamp that a power of a coordinate needs.
 import noise { Bounds, Recipe }
-import ./helpers { is_near }
+import random
+import ./helpers { any_recipe, is_near, somewhere }
 
 test "a clamp can leave either side open" {
   (hills, largest) = (noise.gradient<2>(), F64.max_value())
@@ -16,6 +17,40 @@ test "a clamp can leave either side open" {
 test "one that would push every value out of range is refused" {
   (low, high) = each((1e60, 1e70), (-1e70, -1e60))
   expect noise.gradient<2>().clamped(low, high).field(42) fails :out_of_range
+}
+
+const sizes = [0.0, 0.2, 1e49, 1e50, 1e50.nextafter(1e60), 1e60, F64.max_value(), F64.infinity()]
+
+fn any_limit(edit rng: random.Rng) -> F64 {
+  sizes[rng.below(sizes.size)] * [1.0, -1.0][rng.below(2)]
+}
+
+fn check_clamp<n>(edit rng: random.Rng) {
+  recipe = any_recipe<n>(edit rng, rng.below(3))
+  (a, b) = (any_limit(edit rng), any_limit(edit rng))
+  (low, high) = (min(a, b), max(a, b))
+  if low > 1e50 or high < -1e50 {
+    expect recipe.clamped(low, high).field(1) fails :out_of_range
+    return
+  }
+
+  (plain, clamped) = (recipe.field(1), recipe.clamped(low, high).field(1))
+  at = somewhere<n>(edit rng, 20.0)
+  expect clamped.value(at) == plain.value(at).clamp(low, high)
+  if low < plain.value(at) < high { expect clamped.sample(at) == plain.sample(at) }
+  expect clamped.range.low == plain.range.low.clamp(low, high)
+  expect clamped.range.high == plain.range.high.clamp(low, high)
+  for axis in 0..n { expect clamped.period(axis) == plain.period(axis) }
+}
+
+test "any limits clamp as they would a number, unless every value would pass 1e50" (seed: Int) {
+  var rng = random.new(seed)
+  for _ in 0..5 {
+    check_clamp<1>(edit rng)
+    check_clamp<2>(edit rng)
+    check_clamp<3>(edit rng)
+    check_clamp<4>(edit rng)
+  }
 }
 
 fn fourth_power(x: Recipe<2>) -> Recipe<2> { x.times(x).times(x).times(x) }
