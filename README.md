@@ -85,6 +85,33 @@ slanted wood, paving, a tile and a world. Build either with, for example,
   period of 256 do. It also does if a curve or a blend has a number past 1e50, or neighboring inputs
   or bands that are less than 1e-50 apart.
 
+## Clamps
+A high limit above 1e50, or a low one below -1e50, leaves that side unclamped, as in
+`clamped(0.0, F64.max_value())` or `clamped(0.0, F64.infinity())`. A low limit above 1e50, or a high
+one below -1e50, is `:out_of_range`.
+
+A position can be as large as 2^53, so a coordinate's fourth power can be `:out_of_range` too, even
+if it's then clamped. The way out is to clamp the coordinate before multiplying, as this island does.
+
+```stet
+import me/noise { Recipe }
+
+// Rises from 0 at the middle to 1 at 1,000 either way, and stays there.
+fn falloff(axis: Int) -> Recipe<2> {
+  require 0 <= axis < 2
+
+  x = noise.coordinate<2>(axis).stretched(1000.0).clamped(-1.0, 1.0)
+  x.times(x).times(x).times(x)
+}
+
+fn main() {
+  land = noise.gradient<2>().octaves(4).stretched(300.0).scaled(0.4).raised(0.5)
+  island = land.minus(falloff(0)).minus(falloff(1)).scaled(100.0).field(42)
+  Console.print("The middle is at {island.value([0.0, 0.0])}.")
+  Console.print("The sea floor is at {island.value([5000.0, 0.0])}.")
+}
+```
+
 ## Turns
 `turned` turns a pattern about the origin, and makes no feature wider, narrower, higher or lower.
 
@@ -235,7 +262,7 @@ period of 0.
 - That a repeat that's longer than the one around it is ignored, and features keep about their size.
 - That ties are rounded up, against whole-number arithmetic for periods and counts up to 2^53.
 - That gradient noise varies enough over whole-number positions, for drawn seeds and layers.
-- That `field` accepts ordinary recipes.
+- That `field` accepts ordinary recipes, and clamps with an open side.
 - The periods of stretched and warped repeats, against exact arithmetic in all four dimensions.
 - Which factors are exact, and that a field has no period past the limit for the others.
 - That slopes match how the values change, even where creases meet, and that nothing jumps between

@@ -29,6 +29,7 @@ pub type Period = periodic.Period
 // - `:out_of_range`: some number in it could pass 1e50, as the frequency of a 200th octave would,
 //   or a noise would have more than 2^53 cells in the innermost repeat that it's in. So is a curve
 //   or a blend with a number past 1e50, or with inputs or bands that are less than 1e-50 apart.
+//   A `coordinate` can reach 2^53, so clamp it first, before multiplying it by itself.
 // - `:cannot_repeat(axis)`: it's made to repeat along an axis whose `coordinate` it uses, or along
 //   which it has been `turned` by an angle that isn't a multiple of 90.
 pub type Problem = limits.Problem
@@ -148,12 +149,21 @@ pub fn Recipe.raised<n>(take self, amount: Finite) -> Recipe<n> {
   @plus(constant<n>(amount))
 }
 
-// Flattens whatever is below `low` or above `high`.
-pub fn Recipe.clamped<n>(take self, low: Finite, high: Finite) -> Recipe<n> {
+// Flattens whatever is below `low` or above `high`. A `low` below -1e50 or a `high` above 1e50,
+// such as the largest float or infinity, leaves that side unclamped.
+pub fn Recipe.clamped<n>(take self, low: F64, high: F64) -> Recipe<n> {
   require low <= high
   claim result.has_periods_of(self)
 
-  @max(constant<n>(low)).min(constant<n>(high))
+  floored = if low < -limits.max_magnitude { self } else { @limited(:max, low) }
+  if high > limits.max_magnitude { floored } else { floored.limited(:min, high) }
+}
+
+// Unlike `constant`, this takes an infinity, which `field` refuses as it does any number past 1e50.
+fn Recipe.limited<n>(take self, join: Join, limit: F64) -> Recipe<n> {
+  claim result.has_periods_of(self)
+
+  @joined(join, Recipe { step: :constant(limit) })
 }
 
 // Folds the negative values upward, which makes billows with creases between them.

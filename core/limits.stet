@@ -16,7 +16,8 @@ pub Problem is Shown {
     match self {
       :out_of_range =>
         "the recipe is too extreme: a number could pass 1e50, a repeat has over 2^53 cells, "
-          + "or two points or bands are less than 1e-50 apart"
+          + "or two points or bands are less than 1e-50 apart. For a power of a coordinate, "
+          + "clamp the coordinate first, before multiplying"
       :cannot_repeat(axis) =>
         "the recipe can't repeat along axis {axis}, as it uses that coordinate, "
           + "or is turned there by an angle that isn't a multiple of 90"

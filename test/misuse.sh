@@ -51,6 +51,10 @@ expect_panic "blended([$(band 0.0 1.0)])"
 expect_panic "blended([$(band 0.0 1.0), $(band 1.0 2.0)])"
 expect_panic "blended([$(band 1.0 0.0), $(band 2.0 3.0)])"
 
+expect_accepted 'clamped(0.0, F64.infinity())'
+expect_panic 'clamped(0.0, F64.nan())'
+expect_panic 'clamped(F64.nan(), 0.0)'
+
 expect_accepted 'turned(-1e300, 1, 0)'
 expect_panic 'turned(F64.nan())' Where
 expect_panic 'turned(F64.infinity())' Where
