@@ -60,6 +60,10 @@ slanted wood, paving, a tile and a world. Build either with, for example,
 - Gradient noise can be read at whole numbers, as by frame number. Unless you move, resize or repeat
   it, its standard deviation there is at least 0.1 in 1D and 0.05 in more, whatever the seed.
 - `repeating` resizes each noise, by rounding its count of cells in a period to a whole number.
+- **A tile of one cell is much flatter.** Gradient noise that's 200 wide reaches about 0.95, but in
+  `repeating(256)` it's fitted to one cell, and never passes 0.30. To keep its full height, make the
+  period at least 1.5 times the width of the widest noise, along each axis, so that it has two
+  cells. For that noise, that's 300 or more.
 - A count of cells or of inner repeats that's a tie, such as 2.5, is rounded up. An exact factor or
   `lacunarity` (see below) counts as the fraction that it stands for, so `stretched(4.4)` has 7.5
   cells in 33, and gets eight. After any other, or once a fraction's terms have grown past 2^53,

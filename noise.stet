@@ -312,7 +312,8 @@ pub fn Recipe.warped_axes<n>(take self, pushes: [Recipe<n>; n]) -> Recipe<n> {
 // Makes the pattern repeat along every axis, with no seam. Each noise in it is resized, by rounding
 // its count of cells in a period to a whole number that's at least 1. A part that already repeats
 // is resized as a whole in the same way, unless its repeat is longer than this one. That repeat is
-// then ignored, so that its features keep their size.
+// then ignored, so that its features keep their size. Gradient noise is much flatter in a tile of
+// one cell, which a period of at least 1.5 times its width avoids.
 pub fn Recipe.repeating<n>(take self, period: Period) -> Recipe<n> {
   claim every axis in 0..n { result.has_exact_period(axis, period) }
 

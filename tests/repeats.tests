@@ -1,6 +1,6 @@
 import noise { Recipe }
 import random
-import ./helpers { any_recipe, inside, moved, somewhere }
+import ./helpers { any_recipe, inside, is_near, moved, somewhere }
 
 // Where a field wraps its positions, which is where a seam would show.
 fn seam(period: Int) -> F64 { F64(period - period / 2) }
@@ -37,6 +37,28 @@ test "a noise is resized to the nearest size that fits" {
   exact = hills.stretched(fitted).repeating(100).field(3)
   expect (tile.value([2.0]) - exact.value([2.0])).abs() < 1e-12
   expect tile.value([2.0]) != tile.value([52.0])
+}
+
+test "hills are flatter in a tile of one cell, and have their full height in one of two" {
+  hills = noise.gradient<2>().stretched(200.0)
+  expect is_near(hills.repeating(256).field(42).value([10.0, 25.5]), 0.073411)
+  expect is_near(hills.repeating(300).field(42).value([10.0, 25.5]), 0.757213)
+  expect 0.25 < highest(hills.repeating(256)) < 0.3
+  expect 0.25 < highest(hills.repeating(299)) < 0.3
+  expect highest(hills.repeating(300)) > 0.85
+}
+
+// The furthest from 0 that 200 seeds get, on a grid that's 300 wide.
+fn highest(recipe: Recipe<2>) -> F64 {
+  var most = 0.0
+  for seed in 0..200 {
+    field = recipe.field(seed)
+    for x in 0..300 by 15 {
+      for y in 0..300 by 15 { most = max(most, field.value([F64(x), F64(y)]).abs()) }
+    }
+  }
+
+  most
 }
 
 test "a repeat inside a longer one is resized to fit" {
