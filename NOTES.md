@@ -1,11 +1,5 @@
 # Notes
 
-## Open questions
-- Should a slanted pattern be able to tile? The ticket for turns doesn't say. In
-  `turned(30.0).repeating(256)`, the pattern doesn't meet itself at the seam. That would be a jump
-  (rule 4), and hiding it would take another angle, or skewed or faded features (rule 10). So for
-  now, `field` refuses it with `:cannot_repeat`.
-
 ## Rules that must always hold
 1. The same recipe, seed and position give me the identical value, whatever I asked before.
 2. If I'm told that a box is above or below a threshold, every point in it is. No value in a box is
