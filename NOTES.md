@@ -35,7 +35,8 @@
   corner less than an eighth of a cell from its origin, it's moved half a cell more along axis 0,
   however it's then stretched, shifted or repeated.
 - Rule 13 is about many positions. A repeat of a few cells has only a few whole-number positions,
-  whose values may happen to be close, and `repeating(1)` has just one.
+  whose values may happen to be close, and `repeating(1)` has just one. It also stops where detail
+  fades (see below), which a 50th octave does a few units from the origin.
 - More octaves keep the first layer's shapes. Octaves of a repeating recipe keep its period.
 - Nested octaves, and two warps by one push, need a `reseeded` between them to be unrelated. Without
   one, two of the four layers of `octaves(2).octaves(2)` are the same, and
@@ -64,6 +65,7 @@
   inexact factor may add as much. That only shows if the cells are about as small.
 - A count of cells or of inner repeats that isn't a tie is the quotient of two floats, rounded to
   the nearest whole number, so a very large one may be off by a few. No later step changes a count.
+  A tie that rounds up to more than 2^53 becomes the nearest float.
 - A straight curve's corners are creases, and so are its two ends. So the slope there comes from the
   line that the curve's recipe is heading onto, which is the lower one if that recipe is falling.
 - A mask that's exactly on a band's edge isn't in the gap. So neither a value there, nor bounds whose
