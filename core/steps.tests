@@ -169,3 +169,14 @@ test "a very large tie is still known after an extreme power of two is undone" {
   back = Step<1>.stretch([1.0.ldexp(-power)], far)
   expect last_axis(repeat(11 * odd, back)).cells == (5 * odd + 1) / 2
 }
+
+// 11^18 is past 2^53, where a period would be lost, but under 2^63.
+test "a very large tie is still known after stretches that would lose a period" {
+  odd = (1 << 40) + 1 + 2 * each(0..20) * 99_991_234_567
+  var step = Step<1>.stretch([4.4], hills)
+  for factor in [1.1, 10.0 / 11.0] {
+    for _ in 0..18 { step = :stretch([factor], step) }
+  }
+
+  expect last_axis(repeat(11 * odd, step)).cells == (5 * odd + 1) / 2
+}

@@ -151,3 +151,13 @@ test "a stretch by an extreme power of two can be undone" {
   expect period_of(far.stretched(1.0.ldexp(-power))) == period
   expect period_of(far.stretched(3.0).stretched(1.0.ldexp(-power))) == 3 * period
 }
+
+test "a period that has passed 2^53 stays lost" {
+  (stretches, expected) = each((10, 100), (20, none))
+  var recipe = tile(100)
+  for factor in [1.1, 1.0 / 1.1] {
+    for _ in 0..stretches { recipe = recipe.stretched(factor) }
+  }
+
+  expect period_of(recipe) == expected
+}

@@ -1,6 +1,6 @@
 import noise
 import random
-import ./helpers { moved, somewhere }
+import ./helpers { is_near, moved, somewhere }
 
 fn check_spread<n>() {
   field = noise.gradient<n>().field(1)
@@ -108,4 +108,16 @@ test "whole-number positions vary for any seed, reseeding and layer" (seed: Int)
   for _ in 0..10 { check_varies<2>(edit rng, 4, 32, 0.05) }
   for _ in 0..30 { check_varies<3>(edit rng, 3, 10, 0.05) }
   for _ in 0..60 { check_varies<4>(edit rng, 2, 6, 0.05) }
+}
+
+test "a lattice that was moved off a corner stays moved" {
+  hills = noise.gradient<1>()
+  (recipe, at) = each(
+    (hills, 10.0),
+    (hills.stretched(200.0), 2000.0),
+    (hills.shifted([5.0]), 15.0),
+    (hills.repeating(64), 74.0),
+  )
+
+  expect is_near(recipe.field(651).value([at]), 0.589714)
 }

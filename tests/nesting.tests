@@ -1,7 +1,8 @@
 // Repeats inside other repeats.
+import math { pi }
 import noise { Period, Recipe }
 import random
-import ./helpers { any_recipe, somewhere }
+import ./helpers { any_recipe, is_near, somewhere }
 
 fn hills<n>() -> Recipe<n> { noise.gradient<n>().stretched(32.0) }
 
@@ -156,4 +157,34 @@ test "a tile that's stretched to the very length of a repeat keeps its pattern" 
     expect gives(tile.repeating(tens * tenths), [-0.3], expected)
     expect gives(tile.octaves(1).repeating(tens * tenths), [-0.3], expected)
   }
+}
+
+test "each layer's repeat is compared with the one around it at that layer's size" {
+  (inner, expected) = each((512, -0.028303), (none, -0.025346), (256, -0.022476))
+  layered = hills<1>().repeating_axes([inner]).octaves(3).repeating(256)
+  expect is_near(layered.field(42).value([138.0]), expected)
+}
+
+test "the finer octaves of a repeat are whole copies" {
+  (lacunarity, expected) =
+    each((1.4, -0.185112), (1.0, -0.185112), (1.5, -0.022114), (2.0, -0.022114))
+  layered = hills<1>().repeating(256).octaves(2, 0.5, lacunarity)
+  expect is_near(layered.field(42).value([10.0]), expected)
+}
+
+// Says whether a repeat of `inner` is ignored inside one of `outer`, with these stretches between.
+fn is_ignored(inner: Period, factors: [F64], outer: Period) -> Bool {
+  var written = noise.gradient<1>().repeating(inner), unwritten = noise.gradient<1>()
+  for factor in factors {
+    (written, unwritten) = (written.stretched(factor), unwritten.stretched(factor))
+  }
+
+  at = [-0.3 * F64(outer)]
+  written.repeating(outer).field(1).sample(at) == unwritten.repeating(outer).field(1).sample(at)
+}
+
+test "very close repeats are only told apart if the stretches between make one exact factor" {
+  expect is_ignored(100 << 43, [1.21], (121 << 43) - 1)
+  expect not is_ignored(100 << 43, [1.1, 1.1], (121 << 43) - 1)
+  expect is_ignored(1 << 50, [pi, 1.0 / pi], (1 << 50) - 1)
 }

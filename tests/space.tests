@@ -1,6 +1,6 @@
 import noise
 import random
-import ./helpers { any_recipe, between, somewhere }
+import ./helpers { any_recipe, between, is_near, somewhere }
 
 test "stretches and shifts apply in the order that they're written" (seed: Int) {
   base = noise.gradient<2>().plus(noise.cellular<2>()).plus(noise.coordinate<2>(1))
@@ -123,4 +123,13 @@ test "one push moves each axis differently, by no more than the distance" (seed:
   expect moves.all(move => 0.0 < move.abs() <= 5.0)
   expect moves[0] != moves[1] and moves[1] != moves[2]
   expect not moves.has(5.0 * hills.field(seed).value([0.0; 3]))
+}
+
+test "two warps by one push all but cancel" {
+  hills = noise.gradient<2>()
+  expect is_near(hills.field(42).value([0.3, 0.3]), 0.684272)
+  expect is_near(
+    hills.warped(hills, 0.01).warped(hills, -0.01).field(42).value([0.3, 0.3]),
+    0.684208,
+  )
 }

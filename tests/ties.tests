@@ -42,3 +42,16 @@ test "so is a tie of one tile's copies in the period that it shares with another
   tiles = hills().repeating(5).plus(hills().repeating(14))
   expect gives(tiles.octaves(2, lacunarity: 1.7), 0.3, -0.153498)
 }
+
+test "each axis settles its own tie" {
+  plane = noise.gradient<2>()
+  uneven = plane.stretched_axes([4.4, 4.400001])
+  expect is_near(uneven.repeating(33).field(42).value([10.0, 20.0]), 0.021263)
+  expect is_near(plane.stretched(4.4).repeating(33).field(42).value([10.0, 20.0]), -0.133518)
+  expect is_near(uneven.turned(90.0).repeating(33).field(42).value([-20.0, 10.0]), 0.021263)
+}
+
+test "cellular noise rounds a tie up" {
+  (width, expected) = each((4.4, 0.006802), (4.125, 0.006802), (4.400001, 0.296229))
+  expect gives(noise.cellular<1>(:nearest).stretched(width).repeating(33), 10.0, expected)
+}

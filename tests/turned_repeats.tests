@@ -1,7 +1,7 @@
 // Turns inside repeats, and repeats inside turns.
 import noise { Period, Recipe }
 import random
-import ./helpers { any_axes, any_recipe, between, moved, somewhere }
+import ./helpers { any_axes, any_recipe, between, is_near, moved, somewhere }
 
 fn hills() -> Recipe<3> { noise.gradient<3>().stretched(0.7) }
 fn block() -> Recipe<3> { hills().repeating_axes([4, 6, 9]) }
@@ -98,4 +98,12 @@ test "a repeat around a right angle fits the pattern as one inside it would" (se
   check_either_order<2>(edit rng)
   check_either_order<3>(edit rng)
   check_either_order<4>(edit rng)
+}
+
+test "two slants aren't a right angle" {
+  plane = noise.gradient<2>()
+  expect plane.turned(30.0).turned(60.0).repeating(256).field(42) fails :cannot_repeat(0)
+  field = plane.turned(90.0).repeating(256).field(42)
+  expect field.period(0) == 256 and field.period(1) == 256
+  expect is_near(field.value([10.0, 25.5]), 0.340496)
 }
