@@ -4,7 +4,6 @@
 import ./hash { Purpose }
 import ./lattice { Axis, Count, Frequency, Lattice }
 import ./limits { Problem, bounded }
-import ./periods { Length }
 import ./scale { Scale }
 import ./turn { Pivot, Turn }
 
@@ -20,7 +19,7 @@ data Ruler { origin: F64 = 0.0, unit: F64 = 1.0, repeat: Repeat? = none }
 // A repeat is `length` long in the field. Its `period` and the part's `unit` are in the repeat's
 // own units, so that no step outside it can round a count such as 2.5 the other way. `axis` is its
 // own number for the axis, which a turn inside it doesn't change.
-data Repeat { axis: Int, length: F64, period: Length, unit: Scale = scale.one }
+data Repeat { axis: Int, length: F64, period: Scale, unit: Scale = scale.one }
 
 pub type Frame<n> { key: u64, rulers: [Ruler; n] }
 
@@ -34,8 +33,8 @@ pub fn Frame.reseeded<n>(self, purpose: Purpose, number: Int) -> Frame<n> {
 
 // Finding a factor's fraction takes a search, and only a repeat has a use for it.
 pub fn Frame.scale_of<n>(self, factor: F64) -> Scale {
-  if @rulers.all(ruler => ruler.repeat is none) { return Scale { rounded: factor, exact: none } }
-  Scale.of_factor(factor)
+  if @rulers.any(ruler => ruler.repeat is not none) { return Scale.of_factor(factor) }
+  Scale { rounded: factor, exact: :not_sought }
 }
 
 pub fn Frame.stretched<n>(self, factors: [F64; n]) -> Frame<n> {
@@ -63,7 +62,7 @@ pub fn Frame.shifted<n>(self, distances: [F64; n]) -> Frame<n> {
   frame
 }
 
-pub fn Frame.repeating<n>(self, periods: [Length?; n]) -> Frame<n> {
+pub fn Frame.repeating<n>(self, periods: [Scale?; n]) -> Frame<n> {
   var frame = self
   for axis in 0..n {
     if periods[axis] is some(period) { frame.rulers[axis] = @rulers[axis].repeating(axis, period) }
@@ -159,17 +158,15 @@ fn Ruler.facing(self, sign: F64) -> Ruler { Ruler { ..self, origin: @origin * si
 
 // Inside another repeat, the part is resized so that a whole number of its periods fit in that one.
 // If it's longer than that one, it would have to be squeezed, so its own repeat is ignored.
-fn Ruler.repeating(self, axis: Int, period: Length) -> Ruler {
+fn Ruler.repeating(self, axis: Int, period: Scale) -> Ruler {
   outer = @repeat
     else return Ruler { ..self, repeat: Repeat { axis, length: period.rounded * @unit, period } }
 
-  if period.is_longer(than: outer.period, stretch: outer.unit.rounded) { return self }
-  length = outer.length / outer.count(Scale.of_length(period))
+  if outer.period.is_shorter(period, outer.unit) { return self }
+  length = outer.length / outer.count(period)
   Ruler { ..self, unit: length / period.rounded, repeat: Repeat { axis, length, period } }
 }
 
 // The whole number, at least 1, that's nearest to how often this many of the part's units go into
 // a period.
-fn Repeat.count(self, units: Scale) -> F64 {
-  max(1.0, Scale.of_length(@period).count(units, @unit))
-}
+fn Repeat.count(self, units: Scale) -> F64 { max(1.0, @period.count(units, @unit)) }

@@ -11,9 +11,9 @@ import ./interval { Interval }
 import ./ladder { Ladder }
 import ./limits { Problem, bounded }
 import ./operations { Fold, Join }
-import ./periods { Length, Period, Rhythm }
+import ./periods { Period, Rhythm }
 import ./plan { AxisIndex, Plan }
-import ./scale
+import ./scale { Scale }
 import ./turn { Turn }
 
 pub type Step<n> =
@@ -74,7 +74,7 @@ pub fn Step.plan<n>(self, frame: Frame<n>) -> Plan<n> {
     :reseed(purpose, number, inner) => inner.plan(frame.reseeded(purpose, number))
     :octaves(octaves, inner) => {
       // The finer layers are fitted to the first one's period, so that the sum keeps it.
-      var lengths: [Length?; n] = [none; n]
+      var lengths: [Scale?; n] = [none; n]
       for axis, rhythm in inner.rhythms() { lengths[axis] = rhythm.length() }
       plan_octaves(octaves, inner, frame.repeating(lengths))
     }
@@ -83,9 +83,9 @@ pub fn Step.plan<n>(self, frame: Frame<n>) -> Plan<n> {
       :warp(plans, inner.plan(frame))
     }
     :repeat(periods, inner) => {
-      var lengths: [Length?; n] = [none; n]
+      var lengths: [Scale?; n] = [none; n]
       for axis in 0..n {
-        lengths[axis] = periods[axis].map(period => Length.whole(period))
+        lengths[axis] = periods[axis].map(period => Scale.whole(period))
       }
 
       inner.plan(frame.repeating(lengths))

@@ -36,7 +36,7 @@ proof fn periods_carry_over<n>(step: Step<n>, axis: Int, period: Period) {
         if a.is_exact(axis) and b.is_exact(axis) {
           step.has_period(axis, period) and step.is_exact(axis)
         } else {
-          period > periods.max_approximate_period or step.has_period(axis, period)
+          period > scale.max_approximate_period or step.has_period(axis, period)
         }
       }
     }
