@@ -1,4 +1,5 @@
 import random
+import ../tests/helpers { deviation }
 import ./frame { Frame }
 import ./hash
 import ./lattice { Axis }
@@ -55,17 +56,14 @@ test "on average, a small box's bounds are under three times as wide as its valu
   expect bounded < 3.0 * seen
 }
 
-// The standard deviation over a thousand whole-number positions.
-fn deviation<n>(basic: Basic<n>) -> F64 {
-  var rng = random.new(1), sum = 0.0, squares = 0.0
-  for _ in 0..1000 {
+// The values at a thousand whole-number positions.
+fn whole_number_values<n>(basic: Basic<n>) -> List<F64> {
+  var rng = random.new(1)
+  List.filled_by(1000, _ => {
     var at = [0.0; n]
     for axis in 0..n { at[axis] = F64(rng.below(100_000)) }
-    value = basic.value(at)
-    (sum, squares) = (sum + value, squares + value * value)
-  }
-
-  (squares / 1000.0 - (sum / 1000.0).powi(2)).sqrt()
+    basic.value(at)
+  })
 }
 
 fn check_offsets_are_kept<n>(kind: Kind, seed: Int) {
@@ -76,7 +74,9 @@ fn check_offsets_are_kept<n>(kind: Kind, seed: Int) {
     seeded.lattice.axes[axis] = Axis { frequency: 1.0, offset }
   }
 
-  if planned != seeded { expect kind is :gradient and deviation(seeded) < 0.2 }
+  if planned != seeded {
+    expect kind is :gradient and deviation(whole_number_values(seeded)) < 0.2
+  }
 }
 
 test "a lattice is where its seed puts it, unless that leaves gradient noise under 0.2" (

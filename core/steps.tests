@@ -4,7 +4,7 @@ import ./lattice { Axis }
 
 type Fraction = (Int, Int)
 
-const hills: Step<1> = :basic(:gradient)
+const gradient: Step<1> = :basic(:gradient)
 
 fn repeat(period: Int, take inner: Step<1>) -> Step<1> { :repeat([period], inner) }
 
@@ -82,7 +82,7 @@ fn near_miss(edit rng: random.Rng, period: Period, length: Fraction) -> Period? 
 test "a tie of cells is rounded up, and any other count is what floats give" (seed: Int) {
   var rng = random.new(seed), ties = 0
   for _ in 0..200 {
-    Resized { step, size, rounded } = resized(edit rng, hills, can_layer: true)
+    Resized { step, size, rounded } = resized(edit rng, gradient, can_layer: true)
     (period, cells) = any_tie(edit rng, size) else continue
     expect last_axis(repeat(period, step)).cells == cells
     ties += 1
@@ -99,7 +99,7 @@ test "so it is with the copies of an inner repeat" (seed: Int) {
   var rng = random.new(seed), ties = 0
   for _ in 0..200 {
     tile = 1 + rng.below(1 << rng.below(26))
-    Resized { step, size, rounded } = resized(edit rng, repeat(tile, hills), can_layer: false)
+    Resized { step, size, rounded } = resized(edit rng, repeat(tile, gradient), can_layer: false)
     length = times(size, (tile, 1))
     (period, copies) = any_tie(edit rng, length) else continue
     expect has_copies(repeat(period, step), period, tile, F64(copies))
@@ -125,7 +125,7 @@ test "so it is with the copies in a finer layer, whatever the period" (seed: Int
     // The two tiles' common period is `multiple` of the shorter.
     (multiple, copies) = any_tie(edit rng, times(size, (1, 1))) else continue
     tile = 1 + rng.below(1 + (((1 << 53) / multiple - 1) >> rng.below(54)))
-    tiles = Step<1>.join(:add, repeat(multiple * tile, hills), repeat(tile, hills))
+    tiles = Step<1>.join(:add, repeat(multiple * tile, gradient), repeat(tile, gradient))
     expect has_copies(:octaves(octaves, tiles), multiple * tile, tile, F64(copies))
   }
 }
@@ -133,7 +133,7 @@ test "so it is with the copies in a finer layer, whatever the period" (seed: Int
 test "a very long tile that just misses a tie isn't rounded up" (seed: Int) {
   var rng = random.new(seed)
   half = 50 * ((1 << 44) + rng.below(1 << 44))
-  tile = Step<1>.stretch([1.1], repeat(2 * half, hills))
+  tile = Step<1>.stretch([1.1], repeat(2 * half, gradient))
   period = half / 10 * 33
   expect has_copies(repeat(period, tile), period, 2 * half, 2.0)
   expect has_copies(repeat(period - 4, tile), period - 4, 2 * half, 1.0)
@@ -153,19 +153,19 @@ test "after a factor that isn't exact, a count that's nearly a tie is one, up to
     half = 1 + rng.below(1000)
     (size, period) = (F64(2 * half), half * (2 * below + 1))
     expected = if below < 100_000_000 { below + 1 } else { below }
-    just_over = roughly(edit rng, size * (1.0 + 5e-15), hills)
+    just_over = roughly(edit rng, size * (1.0 + 5e-15), gradient)
     expect last_axis(repeat(period, just_over)).cells == expected
-    well_over = roughly(edit rng, size * (1.0 + 2e-14), hills)
+    well_over = roughly(edit rng, size * (1.0 + 2e-14), gradient)
     expect last_axis(repeat(period, well_over)).cells == below
 
-    tile = roughly(edit rng, 1.0 + 5e-15, repeat(2 * half, hills))
+    tile = roughly(edit rng, 1.0 + 5e-15, repeat(2 * half, gradient))
     expect has_copies(repeat(period, tile), period, 2 * half, F64(expected))
   }
 }
 
 test "a very large tie is still known after an extreme power of two is undone" {
   (power, odd) = (each(-900, -70, 70, 900), (1 << 40) + 1 + 2 * each(0..20) * 99_991_234_567)
-  far = Step<1>.stretch([1.0.ldexp(power)], :stretch([4.4], hills))
+  far = Step<1>.stretch([1.0.ldexp(power)], :stretch([4.4], gradient))
   back = Step<1>.stretch([1.0.ldexp(-power)], far)
   expect last_axis(repeat(11 * odd, back)).cells == (5 * odd + 1) / 2
 }
@@ -173,7 +173,7 @@ test "a very large tie is still known after an extreme power of two is undone" {
 // 11^18 is past 2^53, where a period would be lost, but under 2^63.
 test "a very large tie is still known after stretches that would lose a period" {
   odd = (1 << 40) + 1 + 2 * each(0..20) * 99_991_234_567
-  var step = Step<1>.stretch([4.4], hills)
+  var step = Step<1>.stretch([4.4], gradient)
   for factor in [1.1, 10.0 / 11.0] {
     for _ in 0..18 { step = :stretch([factor], step) }
   }

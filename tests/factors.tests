@@ -2,9 +2,7 @@
 import math { pi }
 import noise { Recipe }
 import random
-import ./helpers { between }
-
-fn tile(period: Int) -> Recipe<1> { noise.gradient<1>().repeating(period) }
+import ./helpers { between, seam, tile }
 
 fn period_of(recipe: Recipe<1>) -> Int? { recipe.field(1).period(0) }
 
@@ -39,14 +37,14 @@ test "a short tile of nearly whole length makes no cliff beside a long one" {
 // be off by a millionth, which later stretches have enlarged to at most `slack`.
 data Tiles { recipe: Recipe<1>, steepness: F64, slack: F64 }
 
-fn any_tiles(edit rng: random.Rng, depth: Int) -> Tiles {
+fn any_stretched_tiles(edit rng: random.Rng, depth: Int) -> Tiles {
   if depth == 0 {
     return Tiles { recipe: tile(1 + rng.below(1 << rng.below(44))), steepness: 3.0, slack: 1e-6 }
   }
 
-  Tiles { recipe, steepness, slack } = any_tiles(edit rng, depth - 1)
+  Tiles { recipe, steepness, slack } = any_stretched_tiles(edit rng, depth - 1)
   if rng.below(3) == 0 {
-    other = any_tiles(edit rng, rng.below(depth))
+    other = any_stretched_tiles(edit rng, rng.below(depth))
     return Tiles {
       recipe: recipe.plus(other.recipe),
       steepness: steepness + other.steepness,
@@ -73,11 +71,10 @@ fn any_tiles(edit rng: random.Rng, depth: Int) -> Tiles {
 test "tiles that are stretched by any factors and added have no cliff at their seam" (seed: Int) {
   var rng = random.new(seed)
   for _ in 0..100 {
-    Tiles { recipe, steepness, slack } = any_tiles(edit rng, 1 + rng.below(4))
+    Tiles { recipe, steepness, slack } = any_stretched_tiles(edit rng, 1 + rng.below(4))
     field = recipe.field(seed)
     period = field.period(0) else continue
-    seam = F64(period - period / 2)
-    jump = field.value([seam]) - field.value([seam.nextafter(0.0)])
+    jump = field.value([seam(period)]) - field.value([seam(period).nextafter(0.0)])
     rounding = 4.0 * F64.epsilon() * F64(period)
     expect jump.abs() <= steepness * (rounding + slack)
   }

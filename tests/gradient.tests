@@ -1,6 +1,6 @@
 import noise
 import random
-import ./helpers { is_near, moved, somewhere }
+import ./helpers { deviation, gives, moved, somewhere }
 
 fn check_spread<n>() {
   field = noise.gradient<n>().field(1)
@@ -57,29 +57,28 @@ test "the farthest positions have values, and nothing else is a position" {
 }
 
 // The standard deviation over the whole-number positions from 0 up to `side` along each axis.
-fn deviation<n>(field: noise.Field<n>, side: Int) -> F64 {
+fn grid_deviation<n>(field: noise.Field<n>, side: Int) -> F64 {
   values = List.filled_by(side.pow(n), index => {
     var at = [0.0; n]
     for axis in 0..n { at[axis] = F64(index / side.pow(axis) % side) }
     field.value(at)
   })
 
-  mean = values.sum() / F64(values.size)
-  (values.sum(value => (value - mean) * (value - mean)) / F64(values.size)).sqrt()
+  deviation(values)
 }
 
 test "a camera that's read by frame number shakes" {
-  expect deviation(noise.gradient<1>().field(each(651, 389)), 1000) >= 0.1
+  expect grid_deviation(noise.gradient<1>().field(each(651, 389)), 1000) >= 0.1
 }
 
 test "one that shook well already keeps its figure" {
-  expect (deviation(noise.gradient<1>().field(42), 1000) - 0.4155).abs() < 0.00005
+  expect (grid_deviation(noise.gradient<1>().field(42), 1000) - 0.4155).abs() < 0.00005
 }
 
 test "whole-number positions vary in more dimensions too" {
-  expect deviation(noise.gradient<2>().field(436), 32) >= 0.05
-  expect deviation(noise.gradient<3>().field(534), 10) >= 0.05
-  expect deviation(noise.gradient<4>().field(534), 6) >= 0.05
+  expect grid_deviation(noise.gradient<2>().field(436), 32) >= 0.05
+  expect grid_deviation(noise.gradient<3>().field(534), 10) >= 0.05
+  expect grid_deviation(noise.gradient<4>().field(534), 6) >= 0.05
 }
 
 // Gradient noise by itself, reseeded, as the finest layer of octaves, or as a warp's push.
@@ -99,7 +98,7 @@ fn any_layer<n>(edit rng: random.Rng) -> noise.Recipe<n> {
 // Few seeds are at risk, so each gets a glance, and the full measure if it looks still.
 fn check_varies<n>(edit rng: random.Rng, glance: Int, side: Int, least: F64) {
   field = any_layer<n>(edit rng).field(rng.below(1 << 40))
-  if deviation(field, glance) < 1.3 * least { expect deviation(field, side) >= least }
+  if grid_deviation(field, glance) < 1.3 * least { expect grid_deviation(field, side) >= least }
 }
 
 test "whole-number positions vary for any seed, reseeding and layer" (seed: Int) {
@@ -119,5 +118,5 @@ test "a lattice that was moved off a corner stays moved" {
     (hills.repeating(64), 74.0),
   )
 
-  expect is_near(recipe.field(651).value([at]), 0.589714)
+  expect gives(recipe.field(651), [at], 0.589714)
 }

@@ -1,5 +1,27 @@
-import noise { Band, Period, Point, Recipe, Shape }
+import noise { Band, Field, Period, Point, Recipe, Shape }
 import random
+
+// Gradient noise whose cells are this wide.
+pub fn hills<n>(width: F64) -> Recipe<n> { noise.gradient<n>().stretched(width) }
+
+// A line of hills that are fitted into a repeat.
+pub fn tile(period: Int, width: F64 = 1.0) -> Recipe<1> { hills<1>(width).repeating(period) }
+
+// Where a field wraps its positions, which is where a seam would show.
+pub fn seam(period: Int) -> F64 { F64(period - period / 2) }
+
+pub fn is_near(a: F64, b: F64) -> Bool { (a - b).abs() <= 1e-6 }
+
+// The usual tolerance suits a value that's written to six places.
+pub fn gives<n>(field: Field<n>, at: [F64; n], expected: F64, within: F64 = 1e-6) -> Bool {
+  (field.value(at) - expected).abs() < within
+}
+
+// The standard deviation.
+pub fn deviation(values: [F64]) -> F64 {
+  mean = values.sum() / F64(values.size)
+  (values.sum(value => (value - mean) * (value - mean)) / F64(values.size)).sqrt()
+}
 
 // A position within `reach` of the origin along each axis.
 pub fn somewhere<n>(edit rng: random.Rng, reach: F64) -> [F64; n] {
@@ -111,5 +133,3 @@ pub fn inside<n>(edit rng: random.Rng, low: [F64; n], high: [F64; n]) -> [F64; n
 
   at
 }
-
-pub fn is_near(a: F64, b: F64) -> Bool { (a - b).abs() <= 1e-6 }

@@ -2,13 +2,7 @@
 import math { pi }
 import noise { Period, Recipe }
 import random
-import ./helpers { any_recipe, is_near, somewhere }
-
-fn hills<n>() -> Recipe<n> { noise.gradient<n>().stretched(32.0) }
-
-fn gives<n>(recipe: Recipe<n>, at: [F64; n], expected: F64) -> Bool {
-  (recipe.field(1).value(at) - expected).abs() < 1e-9
-}
+import ./helpers { any_recipe, gives, hills, somewhere, tile }
 
 fn check_agrees(a: Recipe<1>, b: Recipe<1>) {
   (first, second) = (a.field(1), b.field(1))
@@ -20,31 +14,31 @@ fn check_agrees(a: Recipe<1>, b: Recipe<1>) {
 
 test "hills keep their size when a shorter tile is made of them" {
   longer = each(
-    hills<1>().repeating(4096),
-    hills<1>().repeating(300),
+    hills<1>(32.0).repeating(4096),
+    hills<1>(32.0).repeating(300),
     noise.gradient<1>().repeating(16).stretched(32.0),
   )
 
   tile = longer.repeating(256)
   expect tile.field(1).period(0) == 256
-  expect gives(tile, [10.0], 0.215206264)
-  check_agrees(tile, hills<1>().repeating(256))
+  expect gives(tile.field(1), [10.0], 0.215206264, within: 1e-9)
+  check_agrees(tile, hills<1>(32.0).repeating(256))
 }
 
 test "so do octaves of tiles that have a long common period" {
-  tiles = hills<1>().repeating(256).plus(hills<1>().repeating(250))
+  tiles = hills<1>(32.0).repeating(256).plus(hills<1>(32.0).repeating(250))
   check_agrees(tiles.octaves(1).repeating(1024), tiles.repeating(1024))
   for (count, expected) in [(1, 0.430412527), (3, 0.294788423)] {
     tile = tiles.octaves(count).repeating(1024)
     expect tile.field(1).period(0) == 1024
-    expect gives(tile, [10.0], expected)
+    expect gives(tile.field(1), [10.0], expected, within: 1e-9)
   }
 }
 
 test "a repeat is only ignored along the axes where it's longer" {
-  tile = hills<2>().repeating_axes([4096, 64]).repeating(256)
-  expect gives(tile, [10.0, 25.5], 0.487322350)
-  (field, expected) = (tile.field(1), hills<2>().repeating_axes([256, 64]).field(1))
+  tile = hills<2>(32.0).repeating_axes([4096, 64]).repeating(256)
+  expect gives(tile.field(1), [10.0, 25.5], 0.487322350, within: 1e-9)
+  (field, expected) = (tile.field(1), hills<2>(32.0).repeating_axes([256, 64]).field(1))
   expect field.period(0) == 256 and field.period(1) == 256
   for x in -2000..=2000 by 25 {
     for y in -2000..=2000 by 125 {
@@ -54,25 +48,25 @@ test "a repeat is only ignored along the axes where it's longer" {
 }
 
 test "a lacunarity under 1 gives coarser layers within the period" {
-  tile = hills<1>().repeating(256).octaves(2, lacunarity: 0.5)
-  expect gives(tile, [10.0], 0.144729054)
-  check_agrees(tile, hills<1>().octaves(2, lacunarity: 0.5).repeating(256))
+  tile = hills<1>(32.0).repeating(256).octaves(2, lacunarity: 0.5)
+  expect gives(tile.field(1), [10.0], 0.144729054, within: 1e-9)
+  check_agrees(tile, hills<1>(32.0).octaves(2, lacunarity: 0.5).repeating(256))
 }
 
 test "a repeat that's shorter, or equal but for rounding, is resized as a whole" {
-  expect gives(hills<1>().repeating(100).repeating(256), [10.0], 0.135280066)
+  expect gives(tile(100, width: 32.0).repeating(256).field(1), [10.0], 0.135280066, within: 1e-9)
   tie = noise.gradient<1>().stretched(20.0).repeating(50)
-  expect gives(tie.stretched(1.1).repeating(55), [10.0], -0.191092241)
+  expect gives(tie.stretched(1.1).repeating(55).field(1), [10.0], -0.191092241, within: 1e-9)
 }
 
 test "the detail of octaves repeats within a tile, unless they come before the repeat" {
-  tile = hills<1>().repeating(256)
+  tile = hills<1>(32.0).repeating(256)
   for (layered, repeats) in [
     (tile.octaves(2), true),
-    (hills<1>().octaves(2).repeating(256), false),
+    (hills<1>(32.0).octaves(2).repeating(256), false),
   ] {
     detail = layered.scaled(1.5).minus(tile)
-    expect gives(detail, [138.0], detail.field(1).value([10.0])) == repeats
+    expect gives(detail.field(1), [138.0], detail.field(1).value([10.0]), within: 1e-9) == repeats
   }
 }
 
@@ -84,12 +78,12 @@ fn feature_size(recipe: Recipe<1>) -> F64 {
 }
 
 test "features keep about their size in any nest of repeats that have room for them" (seed: Int) {
-  var rng = random.new(seed), recipe = hills<1>()
+  var rng = random.new(seed), recipe = hills<1>(32.0)
   for _ in 0..2 + rng.below(2) {
     recipe = recipe.repeating(256 + rng.below(256 << rng.below(12)))
     match rng.below(4) {
       0 => recipe = recipe.octaves(1)
-      1 => recipe = recipe.plus(hills<1>().repeating(256 + rng.below(256))).octaves(1)
+      1 => recipe = recipe.plus(hills<1>(32.0).repeating(256 + rng.below(256))).octaves(1)
       else => {}
     }
   }
@@ -99,7 +93,7 @@ test "features keep about their size in any nest of repeats that have room for t
 }
 
 // Takes one of the steps that can come between two repeats without changing their lengths.
-fn restyled<n>(recipe: Recipe<n>, step: Int, other: Recipe<n>) -> Recipe<n> {
+fn with_step<n>(recipe: Recipe<n>, step: Int, other: Recipe<n>) -> Recipe<n> {
   match step {
     0 => recipe.shifted([0.7; n]).abs().reseeded(1)
     1 => recipe.plus(other)
@@ -123,8 +117,8 @@ fn check_ignored<n>(edit rng: random.Rng) {
   }
 
   (step, other) = (rng.below(5), any_recipe<n>(edit rng, 1, can_repeat: true))
-  (written, unwritten) =
-    (restyled(inner.repeating_axes(longer), step, other), restyled(inner, step, other))
+  written = with_step(inner.repeating_axes(longer), step, other)
+  unwritten = with_step(inner, step, other)
   at = somewhere<n>(edit rng, 50.0)
   expect written.stretched_axes(factors).repeating_axes(outer).field(1).sample(at)
     == unwritten.stretched_axes(factors).repeating_axes(outer).field(1).sample(at)
@@ -154,22 +148,22 @@ test "a tile that's stretched to the very length of a repeat keeps its pattern" 
   factor = F64(tenths) / 10.0
   for tile in [tie.stretched(factor), tie.stretched(factor.sqrt()).stretched(factor.sqrt())] {
     expected = tile.field(1).value([-0.3])
-    expect gives(tile.repeating(tens * tenths), [-0.3], expected)
-    expect gives(tile.octaves(1).repeating(tens * tenths), [-0.3], expected)
+    expect gives(tile.repeating(tens * tenths).field(1), [-0.3], expected, within: 1e-9)
+    expect gives(tile.octaves(1).repeating(tens * tenths).field(1), [-0.3], expected, within: 1e-9)
   }
 }
 
 test "each layer's repeat is compared with the one around it at that layer's size" {
   (inner, expected) = each((512, -0.028303), (none, -0.025346), (256, -0.022476))
-  layered = hills<1>().repeating_axes([inner]).octaves(3).repeating(256)
-  expect is_near(layered.field(42).value([138.0]), expected)
+  layered = hills<1>(32.0).repeating_axes([inner]).octaves(3).repeating(256)
+  expect gives(layered.field(42), [138.0], expected)
 }
 
 test "the finer octaves of a repeat are whole copies" {
   (lacunarity, expected) =
     each((1.4, -0.185112), (1.0, -0.185112), (1.5, -0.022114), (2.0, -0.022114))
-  layered = hills<1>().repeating(256).octaves(2, 0.5, lacunarity)
-  expect is_near(layered.field(42).value([10.0]), expected)
+  layered = hills<1>(32.0).repeating(256).octaves(2, 0.5, lacunarity)
+  expect gives(layered.field(42), [10.0], expected)
 }
 
 // Says whether a repeat of `inner` is ignored inside one of `outer`, with these stretches between.

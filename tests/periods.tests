@@ -2,7 +2,7 @@
 // a length as the power of each prime in it, so 7.5 is 3 * 5 / 2.
 import noise { Period, Recipe }
 import random
-import ./helpers { between, moved, somewhere }
+import ./helpers { between, moved, seam, somewhere }
 
 const primes = [2, 3, 5, 7, 11, 1009, 1013]
 
@@ -103,7 +103,7 @@ fn combined<n>(edit rng: random.Rng, a: Modeled<n>, b: Modeled<n>) -> Modeled<n>
 }
 
 // Takes a step that leaves the periods alone.
-fn restyled<n>(edit rng: random.Rng, inner: Modeled<n>) -> Modeled<n> {
+fn with_same_periods<n>(edit rng: random.Rng, inner: Modeled<n>) -> Modeled<n> {
   recipe = match rng.below(5) {
     0 => inner.recipe.ridged().clamped(-0.9, 0.9)
     1 => inner.recipe.scaled(3.0).zigzag()
@@ -130,7 +130,7 @@ fn any_repeat<n>(edit rng: random.Rng, depth: Int, most: Int) -> Modeled<n> {
       combined(edit rng, inner, other)
     }
     6 => repeated(edit rng, inner, most)
-    else => restyled(edit rng, inner)
+    else => with_same_periods(edit rng, inner)
   }
 }
 
@@ -151,7 +151,7 @@ fn check_periods<n>(edit rng: random.Rng, most: Int) {
     // The pattern itself has to repeat too, or it would jump where positions are wrapped. A float
     // can only get close to that seam if it isn't too many cells from the origin.
     if cells > 1e12 { continue }
-    at[axis] = F64(period - period / 2)
+    at[axis] = seam(period)
 
     // The step is a few roundings long, since nested repeats can squeeze a cell to under 1e-8.
     step = 1e-15 * F64(period)

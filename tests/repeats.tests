@@ -1,9 +1,6 @@
 import noise { Recipe }
 import random
-import ./helpers { any_recipe, inside, is_near, moved, somewhere }
-
-// Where a field wraps its positions, which is where a seam would show.
-fn seam(period: Int) -> F64 { F64(period - period / 2) }
+import ./helpers { any_recipe, gives, inside, moved, seam, somewhere, tile }
 
 fn check_seams<n>(seed: Int) {
   var rng = random.new(seed)
@@ -41,8 +38,8 @@ test "a noise is resized to the nearest size that fits" {
 
 test "hills are flatter in a tile of one cell, and have their full height in one of two" {
   hills = noise.gradient<2>().stretched(200.0)
-  expect is_near(hills.repeating(256).field(42).value([10.0, 25.5]), 0.073411)
-  expect is_near(hills.repeating(300).field(42).value([10.0, 25.5]), 0.757213)
+  expect gives(hills.repeating(256).field(42), [10.0, 25.5], 0.073411)
+  expect gives(hills.repeating(300).field(42), [10.0, 25.5], 0.757213)
   expect 0.25 < highest(hills.repeating(256)) < 0.3
   expect 0.25 < highest(hills.repeating(299)) < 0.3
   expect highest(hills.repeating(300)) > 0.85
@@ -79,8 +76,8 @@ test "a period with more cells than a float can count is refused" {
   expect noise.gradient<1>().stretched(0.5).repeating(1 << 53).field(0) fails :out_of_range
 
   // Only a noise's own period counts, and not one that it shares or is fitted into.
-  expect tile(1).plus(tile(7)).plus(tile(1 << 52)).octaves(2).field(0) succeeds
-  expect tile(1).stretched(0.5).repeating(1 << 53).field(0) succeeds
+  expect refitted(1).plus(refitted(7)).plus(refitted(1 << 52)).octaves(2).field(0) succeeds
+  expect refitted(1).stretched(0.5).repeating(1 << 53).field(0) succeeds
 }
 
 test "a refusal's message gives its reason" {
@@ -103,13 +100,13 @@ test "tiles whose common period is too long to report can still have octaves" {
 }
 
 // Tiles of any lengths, which are stretched and combined in up to `depth` nested steps.
-fn any_tiles(edit rng: random.Rng, depth: Int) -> Recipe<2> {
+fn any_layered_tiles(edit rng: random.Rng, depth: Int) -> Recipe<2> {
   if depth == 0 {
     return noise.gradient<2>().repeating(1 + rng.below(1 << rng.below(54)))
   }
 
-  inner = any_tiles(edit rng, depth - 1)
-  other = any_tiles(edit rng, rng.below(depth))
+  inner = any_layered_tiles(edit rng, depth - 1)
+  other = any_layered_tiles(edit rng, rng.below(depth))
   match rng.below(5) {
     0 => inner.stretched(F64(1 + rng.below(30)) / 10.0)
     1 => inner.octaves(2)
@@ -121,7 +118,7 @@ fn any_tiles(edit rng: random.Rng, depth: Int) -> Recipe<2> {
 test "whatever their common period, tiles take octaves and keep their shapes" (seed: Int) {
   var rng = random.new(seed)
   for _ in 0..10 {
-    tiles = any_tiles(edit rng, 1 + rng.below(4))
+    tiles = any_layered_tiles(edit rng, 1 + rng.below(4))
     detailed = tiles.octaves(1 + rng.below(8), gain: 1e-9)
     expect detailed.field(seed) succeeds
     at = somewhere<2>(edit rng, 50.0)
@@ -151,37 +148,39 @@ test "whole-number positions a period apart match exactly" (seed: Int) {
   check_exact<4>(seed)
 }
 
-fn tile(period: Int) -> Recipe<1> { noise.gradient<1>().stretched(0.7).repeating(period) }
+// A tile whose noise had to be resized to fit.
+fn refitted(period: Int) -> Recipe<1> { tile(period, width: 0.7) }
 
 test "a recipe that's made of repeating ones repeats exactly too" {
+  root = 2.0.sqrt()
   cases: List<(Recipe<1>, Int?)> = [
-    (tile(16).shifted([0.1]).abs().scaled(3.0).reseeded(1), 16),
-    (tile(16).stretched(3.0), 48),
-    (tile(50).stretched(1.1), 55),
-    (tile(5).stretched(1.5), 15),
-    (tile(10).stretched(0.25).stretched(4.0), 10),
-    (tile(10).octaves(5, lacunarity: 2.137), 10),
-    (tile(12).plus(tile(8)), 24),
-    (tile(1009).plus(tile(1013)), 1009 * 1013),
-    (tile(5).stretched(1.5).max(tile(5)), 15),
-    (tile(6).warped(tile(4), 0.3), 12),
-    (tile(6).warped(noise.gradient<1>(), 0.3), none),
-    (tile(6).plus(noise.coordinate<1>(0)), none),
-    (tile(6).stretched(2.0.sqrt()), none),
-    (tile(6).stretched(2.0.sqrt()).plus(tile(4).stretched(2.0.sqrt())).stretched(2.0.sqrt()), 24),
-    (tile(20_000).stretched(1.0001), 20_002),
-    (tile(7).stretched(1.0 / 1000.0), 7),
-    (tile(2).stretched(1.0 / 1001.0), none),
-    (tile(1009).stretched(0.5).plus(tile(1013)), 1009 * 1013),
-    (tile(1 << 50).stretched(0.1), 1 << 49),
-    (tile(1 << 50).plus(tile(1).stretched(1.5)), 3 << 50),
-    (tile(((1 << 53) + 1) / 3).stretched(3.0), none),
-    (noise.constant<1>(1.0).minus(tile(6)), 6),
-    (tile(6).stretched(1.0 + 1e-13), none),
-    (tile(1009).stretched(1e8 / 1009.0), 100_000_000),
-    (tile(1009).stretched(1e12 / 1009.0), none),
-    (tile(1 << 50).plus(tile(1).stretched(1.5)).stretched(1.0 / 1024.0), 3 << 40),
-    (tile(1 << 40).plus(tile((1 << 40) - 1)), none),
+    (refitted(16).shifted([0.1]).abs().scaled(3.0).reseeded(1), 16),
+    (refitted(16).stretched(3.0), 48),
+    (refitted(50).stretched(1.1), 55),
+    (refitted(5).stretched(1.5), 15),
+    (refitted(10).stretched(0.25).stretched(4.0), 10),
+    (refitted(10).octaves(5, lacunarity: 2.137), 10),
+    (refitted(12).plus(refitted(8)), 24),
+    (refitted(1009).plus(refitted(1013)), 1009 * 1013),
+    (refitted(5).stretched(1.5).max(refitted(5)), 15),
+    (refitted(6).warped(refitted(4), 0.3), 12),
+    (refitted(6).warped(noise.gradient<1>(), 0.3), none),
+    (refitted(6).plus(noise.coordinate<1>(0)), none),
+    (refitted(6).stretched(root), none),
+    (refitted(6).stretched(root).plus(refitted(4).stretched(root)).stretched(root), 24),
+    (refitted(20_000).stretched(1.0001), 20_002),
+    (refitted(7).stretched(1.0 / 1000.0), 7),
+    (refitted(2).stretched(1.0 / 1001.0), none),
+    (refitted(1009).stretched(0.5).plus(refitted(1013)), 1009 * 1013),
+    (refitted(1 << 50).stretched(0.1), 1 << 49),
+    (refitted(1 << 50).plus(refitted(1).stretched(1.5)), 3 << 50),
+    (refitted(((1 << 53) + 1) / 3).stretched(3.0), none),
+    (noise.constant<1>(1.0).minus(refitted(6)), 6),
+    (refitted(6).stretched(1.0 + 1e-13), none),
+    (refitted(1009).stretched(1e8 / 1009.0), 100_000_000),
+    (refitted(1009).stretched(1e12 / 1009.0), none),
+    (refitted(1 << 50).plus(refitted(1).stretched(1.5)).stretched(1.0 / 1024.0), 3 << 40),
+    (refitted(1 << 40).plus(refitted((1 << 40) - 1)), none),
   ]
 
   for (recipe, expected) in cases {

@@ -1,6 +1,6 @@
 import noise
 import random
-import ./helpers { any_recipe, between, is_near, somewhere }
+import ./helpers { any_recipe, between, gives, somewhere }
 
 test "stretches and shifts apply in the order that they're written" (seed: Int) {
   base = noise.gradient<2>().plus(noise.cellular<2>()).plus(noise.coordinate<2>(1))
@@ -127,9 +127,6 @@ test "one push moves each axis differently, by no more than the distance" (seed:
 
 test "two warps by one push all but cancel" {
   hills = noise.gradient<2>()
-  expect is_near(hills.field(42).value([0.3, 0.3]), 0.684272)
-  expect is_near(
-    hills.warped(hills, 0.01).warped(hills, -0.01).field(42).value([0.3, 0.3]),
-    0.684208,
-  )
+  expect gives(hills.field(42), [0.3, 0.3], 0.684272)
+  expect gives(hills.warped(hills, 0.01).warped(hills, -0.01).field(42), [0.3, 0.3], 0.684208)
 }

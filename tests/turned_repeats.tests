@@ -1,10 +1,9 @@
 // Turns inside repeats, and repeats inside turns.
 import noise { Period, Recipe }
 import random
-import ./helpers { any_axes, any_recipe, between, is_near, moved, somewhere }
+import ./helpers { any_axes, any_recipe, between, gives, hills, moved, seam, somewhere }
 
-fn hills() -> Recipe<3> { noise.gradient<3>().stretched(0.7) }
-fn block() -> Recipe<3> { hills().repeating_axes([4, 6, 9]) }
+fn block() -> Recipe<3> { hills<3>(0.7).repeating_axes([4, 6, 9]) }
 
 test "a turn keeps the periods that still lie along an axis, with no jump at their seams" {
   (level, height) = (noise.constant<3>(1.0), noise.coordinate<3>(2))
@@ -26,9 +25,9 @@ test "a turn keeps the periods that still lie along an axis, with no jump at the
     (block().plus(level.turned(30.0)).octaves(2), [4, 6, 9]),
     (block().plus(height.turned(30.0)).octaves(2), [4, 6, none]),
     (block().plus(height.turned(30.0, 1, 2)).octaves(2), [4, none, none]),
-    (hills().turned(30.0).repeating_axes([none, none, 5]), [none, none, 5]),
-    (hills().plus(level.turned(30.0)).repeating(5), [5, 5, 5]),
-    (hills().turned(90.0).repeating_axes([5, none, none]), [5, none, none]),
+    (hills<3>(0.7).turned(30.0).repeating_axes([none, none, 5]), [none, none, 5]),
+    (hills<3>(0.7).plus(level.turned(30.0)).repeating(5), [5, 5, 5]),
+    (hills<3>(0.7).turned(90.0).repeating_axes([5, none, none]), [5, none, none]),
   ]
 
   for (recipe, expected) in cases {
@@ -38,18 +37,17 @@ test "a turn keeps the periods that still lie along an axis, with no jump at the
       period = expected[axis] else continue
       var at = [-3.0, 2.0, 7.0]
       expect field.sample(moved(at, axis, F64(period))) == field.sample(at)
-      at[axis] = F64(period - period / 2)
+      at[axis] = seam(period)
       expect (field.value(moved(at, axis, -1e-11)) - field.value(at)).abs() < 1e-9
     }
   }
 }
 
 test "a repeat around a slant is refused" {
-  expect hills().turned(30.0).repeating(8).field(1) fails :cannot_repeat(0)
+  expect hills<3>(0.7).turned(30.0).repeating(8).field(1) fails :cannot_repeat(0)
   expect block().turned(45.0).repeating_axes([none, 8, 8]).field(1) fails :cannot_repeat(1)
-  expect hills().warped(hills().turned(1.0, 1, 2), 0.3).repeating(8).field(1) fails :cannot_repeat(
-    1
-  )
+  bent = hills<3>(0.7).warped(hills<3>(0.7).turned(1.0, 1, 2), 0.3)
+  expect bent.repeating(8).field(1) fails :cannot_repeat(1)
 
   // The slant makes it vary along axis 1 too.
   ramp = noise.coordinate<3>(0).turned(30.0)
@@ -61,7 +59,7 @@ test "a refusal names the axis as its repeat does" {
   expect x.turned(90.0).repeating_axes([8, none, 8]).field(1) succeeds
   expect x.turned(90.0).repeating(8).field(1) fails :cannot_repeat(1)
   expect x.repeating(8).turned(90.0).field(1) fails :cannot_repeat(0)
-  slanted = hills().turned(30.0).turned(90.0, 0, 2)
+  slanted = hills<3>(0.7).turned(30.0).turned(90.0, 0, 2)
   expect slanted.repeating_axes([8, none, none]).field(1) succeeds
   expect slanted.repeating_axes([8, none, 8]).field(1) fails :cannot_repeat(2)
 }
@@ -105,5 +103,5 @@ test "two slants aren't a right angle" {
   expect plane.turned(30.0).turned(60.0).repeating(256).field(42) fails :cannot_repeat(0)
   field = plane.turned(90.0).repeating(256).field(42)
   expect field.period(0) == 256 and field.period(1) == 256
-  expect is_near(field.value([10.0, 25.5]), 0.340496)
+  expect gives(field, [10.0, 25.5], 0.340496)
 }
