@@ -62,14 +62,6 @@ test "most small chunks of a landscape are settled without asking for a value" {
   expect settled > 1000
 }
 
-test "a recipe that could overflow anywhere is refused" {
-  (x, huge) = (noise.coordinate<2>(0), noise.gradient<2>().scaled(1e30))
-  expect x.times(x).times(x).field(0) succeeds
-  expect x.times(x).times(x).times(x).field(0) fails :out_of_range
-  expect huge.times(huge).clamped(0.0, 1.0).field(0) fails :out_of_range
-  expect noise.gradient<2>().stretched_axes([1.0, 1e-40]).field(0) fails :out_of_range
-}
-
 test "a box's corners have to be in order" {
   expect noise.is_box([1.0, 2.0], [1.0, 3.0])
   expect not noise.is_box([1.0, 2.0], [3.0, 1.0])

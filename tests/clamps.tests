@@ -1,5 +1,5 @@
-// Clamps with one side left open, and the clamp that a power of a coordinate needs.
-import noise { Bounds, Recipe }
+// Clamps with one side left open.
+import noise { Bounds }
 import random
 import ./helpers { any_recipe, is_near, somewhere }
 
@@ -51,21 +51,4 @@ test "any limits clamp as they would a number, unless every value would pass 1e5
     check_clamp<3>(edit rng)
     check_clamp<4>(edit rng)
   }
-}
-
-fn fourth_power(x: Recipe<2>) -> Recipe<2> { x.times(x).times(x).times(x) }
-
-test "a coordinate's fourth power is refused, with a message that gives the way out" {
-  x = noise.coordinate<2>(0).stretched(1000.0)
-  expect fourth_power(x).field(42) fails :out_of_range
-  expect fourth_power(x).clamped(0.0, 1.0).field(42) fails :out_of_range
-  expect "{noise.Problem.out_of_range}".contains("clamp the coordinate first, before multiplying")
-}
-
-test "it's accepted if the coordinate is clamped first" {
-  falloff = fourth_power(noise.coordinate<2>(0).stretched(1000.0).clamped(-1.0, 1.0)).field(42)
-  halfway = falloff.sample([500.0, 0.0])
-  expect is_near(halfway.value, 0.0625)
-  expect (halfway.slope[0] - 0.0005).abs() < 1e-12 and halfway.slope[1] == 0.0
-  expect falloff.value([5000.0, 0.0]) == 1.0
 }

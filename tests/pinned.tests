@@ -147,3 +147,14 @@ test turned_digests {
   -137.5 => [0x913a7c61, 0x12a46b41, 0x31533ed3]
   1e20   => [0xdc786385, 0x1dd4ea15, 0xdfd82bd9]
 }
+
+fn everything<n>() -> F64 {
+  hills = noise.gradient<n>()
+  mixed = hills.octaves(3).plus(noise.cellular<n>(:border).reseeded(2)).warped(hills, 0.4)
+  mixed.stretched(7.0).repeating(64).field(2027).value([-12.5; n])
+}
+
+test "values are the same in every run and every version" {
+  expect [everything<1>(), everything<2>(), everything<3>(), everything<4>()]
+    == [0.5164950000673313, 0.20668594636033, 0.7037416590477299, -0.06575737681221283]
+}

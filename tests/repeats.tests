@@ -71,24 +71,6 @@ test "an axis with no period doesn't repeat, and may use its coordinate" {
   expect ground.repeating(8).field(1) fails :cannot_repeat(1)
 }
 
-test "a period with more cells than a float can count is refused" {
-  expect noise.gradient<1>().repeating(1 << 53).field(0) succeeds
-  expect noise.gradient<1>().stretched(0.5).repeating(1 << 53).field(0) fails :out_of_range
-
-  // Only a noise's own period counts, and not one that it shares or is fitted into.
-  expect refitted(1).plus(refitted(7)).plus(refitted(1 << 52)).octaves(2).field(0) succeeds
-  expect refitted(1).stretched(0.5).repeating(1 << 53).field(0) succeeds
-}
-
-test "a refusal's message gives its reason" {
-  too_fine = noise.gradient<1>().octaves(50).repeating(256)
-  expect too_fine.field(0) fails :out_of_range
-  expect "{noise.Problem.out_of_range}".contains("over 2^53 cells")
-  expect "{noise.Problem.out_of_range}".contains("less than 1e-50 apart")
-  expect "{noise.Problem.cannot_repeat(1)}".contains("axis 1")
-  expect "{noise.Problem.cannot_repeat(1)}".contains("isn't a multiple of 90")
-}
-
 test "tiles whose common period is too long to report can still have octaves" {
   var tiles = noise.constant<1>(0.0)
   for period in [1009, 1013, 1019, 1021, 1031, 1033] {

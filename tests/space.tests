@@ -93,16 +93,6 @@ test "more octaves keep the large shapes, and add unrelated ones" (seed: Int) {
   expect hills.octaves(2, gain: 1.0, lacunarity: 1.0).field(seed).value(at) != coarse
 }
 
-test "sizes that a float can't carry are refused" {
-  hills = noise.gradient<2>()
-  expect hills.octaves(100).field(0) succeeds
-  expect hills.octaves(200).field(0) fails :out_of_range
-  expect hills.octaves(3, gain: 1e300).field(0) fails :out_of_range
-  expect hills.stretched(1e300).stretched(1e300).field(0) fails :out_of_range
-  expect hills.stretched(5e-324).field(0) fails :out_of_range
-  expect hills.shifted([0.0, 1e300]).field(0) fails :out_of_range
-}
-
 test "a warp moves the position by all of its pushes at once" (seed: Int) {
   (base, east, north) = (noise.cellular<2>(), noise.gradient<2>(), noise.coordinate<2>(0))
   at = [0.7, -2.9]

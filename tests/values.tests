@@ -1,6 +1,6 @@
 import noise
 import random
-import ./helpers { somewhere }
+import ./helpers { any_recipe, somewhere }
 
 test "each way of combining recipes does that to their values" (seed: Int) {
   (hills, pits) = (noise.gradient<2>(), noise.cellular<2>())
@@ -40,4 +40,18 @@ test "a border is the second distance less the nearest, to the same points" (see
 test "recipes are equal if they were built in the same way" {
   expect noise.gradient<3>().scaled(2.0) == noise.gradient<3>().scaled(2.0)
   expect noise.gradient<3>().scaled(2.0) != noise.gradient<3>().scaled(3.0)
+}
+
+test "the order of asking makes no difference" (seed: Int) {
+  var rng = random.new(seed)
+  recipe = any_recipe<3>(edit rng, 3)
+  var positions = List<[F64; 3]>()
+  for _ in 0..10 { positions.push(somewhere<3>(edit rng, 5.0)) }
+  field = recipe.field(seed)
+  values = positions.map(at => field.value(at).bits())
+  again = recipe.field(seed)
+  for i, at in reverse positions {
+    expect again.sample(at).value.bits() == values[i]
+    expect field.value(at).bits() == values[i]
+  }
 }
