@@ -1,5 +1,6 @@
 import noise { Band, Bounds, Field, Recipe }
-import ./helpers { is_near }
+import random
+import ./helpers { any_bands, any_box, any_recipe, is_near }
 
 fn flat(low: F64, high: F64, value: F64 = 0.0) -> Band<1> {
   Band { low, high, recipe: noise.constant<1>(value) }
@@ -143,4 +144,67 @@ test "curves and blends can be nested a thousand deep" {
   field = recipe.field(0)
   expect field.value([0.5]) == 0.5 and field.sample([0.5]).slope[0] > 0.0
   expect field.range == Bounds { low: 0.0, high: 1.0 }
+}
+
+fn plain_blend<n>(bands: [Band<n>], values: [F64], mask: F64) -> F64 {
+  i = bands.find_where(band => mask <= band.high) else return values[values.size - 1]
+  if i == 0 or mask >= bands[i].low { return values[i] }
+  t = (mask - bands[i - 1].high) / (bands[i].low - bands[i - 1].high)
+  weight = 3.0 * t * t - 2.0 * t * t * t
+  weight * values[i] + (1.0 - weight) * values[i - 1]
+}
+
+fn is_reached<n>(bands: [Band<n>], i: Int, masks: Bounds) -> Bool {
+  (i == 0 or masks.high > bands[i - 1].high)
+    and (i == bands.size - 1 or masks.low < bands[i + 1].low)
+}
+
+// A field with a period wraps its positions, which rounds them differently from a blend that has
+// another period or none. So to compare them exactly, each loses its period.
+fn unwrapped<n>(recipe: Recipe<n>) -> Field<n> {
+  recipe.plus(noise.gradient<n>().scaled(0.0)).field(1)
+}
+
+fn check_blend<n>(edit rng: random.Rng) {
+  recipe = any_recipe<n>(edit rng, rng.below(3))
+  bands = any_bands<n>(edit rng, rng.below(3))
+  (mask, field) = (unwrapped(recipe), unwrapped(recipe.blended(bands)))
+  lands = bands.map(band => unwrapped(band.recipe))
+  for _ in 0..10 {
+    (low, high) = any_box<n>(edit rng)
+    expected = plain_blend(bands, lands.map(land => land.value(low)), mask.value(low))
+    expect (field.value(low) - expected).abs() < 1e-12
+
+    var reached = List<Bounds>()
+    for i, land in lands {
+      if is_reached(bands, i, mask.bounds(low, high)) { reached.push(land.bounds(low, high)) }
+    }
+
+    bounds = field.bounds(low, high)
+    expect reached.any(land => land.low <= bounds.low)
+    expect reached.any(land => land.high >= bounds.high)
+  }
+}
+
+test "a blend agrees with a plain version, and is no wider than the bands it reaches" (seed: Int) {
+  var rng = random.new(seed)
+  check_blend<1>(edit rng)
+  check_blend<2>(edit rng)
+  check_blend<3>(edit rng)
+  check_blend<4>(edit rng)
+}
+
+test "a blend has the period of the sum of its mask and its bands" (seed: Int) {
+  var rng = random.new(seed)
+  mask = noise.gradient<2>().repeating(1 + rng.below(12))
+  var bands = any_bands<2>(edit rng, 1, can_repeat: true), sum = copy mask
+  for edit band in bands {
+    factor = [1.0, 1.5, 0.1, 1.0001][rng.below(4)]
+    band.recipe = band.recipe.repeating_axes([1 + rng.below(12), none]).stretched(factor)
+    sum = sum.plus(band.recipe)
+  }
+
+  for axis in 0..2 {
+    expect mask.blended(bands).field(1).period(axis) == sum.field(1).period(axis)
+  }
 }

@@ -1,5 +1,6 @@
 import noise { Bounds, Field, Point, Shape }
-import ./helpers { is_near }
+import random
+import ./helpers { any_box, any_points, any_recipe, is_near }
 
 const coast: List<Point> = [(-1.0, -40.0), (0.0, 0.0), (0.25, 5.0), (0.5, 5.0), (1.0, 105.0)]
 
@@ -109,4 +110,49 @@ test "points may be right at the limits" {
 test "a curve can have 100,000 points" {
   field = curve_of_x(List.filled_by(100_000, i => (F64(i), F64(i * i))))
   expect field.value([5000.5]) == 25_005_000.5
+}
+
+fn line_steepness(a: Point, b: Point) -> F64 { (b.1 - a.1) / (b.0 - a.0) }
+
+fn plain_steepness(points: [Point], i: Int) -> F64 {
+  if i == 0 or i == points.size - 1 { return 0.0 }
+  (a, b) = (line_steepness(points[i - 1], points[i]), line_steepness(points[i], points[i + 1]))
+  if a * b > 0.0 { 2.0 * a * b / (a + b) } else { 0.0 }
+}
+
+fn plain_curve(points: [Point], shape: Shape, x: F64) -> F64 {
+  if x <= points[0].0 { return points[0].1 }
+  i = points.find_where(point => x < point.0) else return points[points.size - 1].1
+  ((x0, y0), (x1, y1)) = (points[i - 1], points[i])
+  t = (x - x0) / (x1 - x0)
+  if shape is :straight { return y0 + t * (y1 - y0) }
+  (square, cube) = (t * t, t * t * t)
+  (2.0 * cube - 3.0 * square + 1.0) * y0
+    + (3.0 * square - 2.0 * cube) * y1
+    + (cube - 2.0 * square + t) * (x1 - x0) * plain_steepness(points, i - 1)
+    + (cube - square) * (x1 - x0) * plain_steepness(points, i)
+}
+
+fn check_curve<n>(edit rng: random.Rng, shape: Shape) {
+  recipe = any_recipe<n>(edit rng, rng.below(3))
+  points = any_points(edit rng)
+  (inner, field) = (recipe.field(1), recipe.curved(points, shape).field(1))
+  for _ in 0..10 {
+    (low, high) = any_box<n>(edit rng)
+    expect (field.value(low) - plain_curve(points, shape, inner.value(low))).abs() < 1e-12
+
+    xs = inner.bounds(low, high)
+    turns = points.map(point => point.0).filter(x => xs.has(x)) + [xs.low, xs.high]
+    ys = turns.map(x => plain_curve(points, shape, x)).sorted()
+    bounds = field.bounds(low, high)
+    expect (bounds.low - ys[0]).abs() < 1e-12 and (bounds.high - ys[ys.size - 1]).abs() < 1e-12
+  }
+}
+
+test "a curve and its bounds agree with a plain version" (seed: Int, shape: Shape) {
+  var rng = random.new(seed)
+  check_curve<1>(edit rng, shape)
+  check_curve<2>(edit rng, shape)
+  check_curve<3>(edit rng, shape)
+  check_curve<4>(edit rng, shape)
 }

@@ -1,7 +1,7 @@
 // Recipes and positions at the ends of what the signatures accept.
-import noise { Recipe }
+import noise { Band, Point, Recipe }
 import random
-import ./helpers { any_axes, any_recipe }
+import ./helpers { any_axes, any_recipe, between }
 
 const sizes = [5e-324, 1e-300, 1e-30, 1e-9, 0.1, 1.0, 3.0, 1e9, 1e16, 1e30, 1e50, F64.max_value()]
 const periods = [1, 3, 1 << 31, (1 << 53) - 1, 1 << 53]
@@ -102,4 +102,54 @@ test "so does one that's a thousand turns deep, and its periods are found in goo
   expect (field.sample([0.5; 4]).slope[1] - 1.0).abs() < 1e-9
   expect field.side([1.0; 4], [1.01; 4], 0.9) == :above
   expect level.plus(noise.gradient<4>().repeating(8)).field(0).period(0) == 8
+}
+
+// Neighbors may be a hundred orders of magnitude apart, or only a few floats.
+fn awkward_numbers(edit rng: random.Rng) -> List<F64> {
+  var numbers = List<F64>(), x = 0.1
+  for _ in 0..5 {
+    size = [0.0, 1e-322, 1e-300, 1e-49, 1e-9, 1.0, 1.0, 1e16, 1e50][rng.below(9)]
+    x = if rng.below(3) == 0 {
+      x * (1.0 - 1e-15 * rng.float())
+    } else {
+      between(edit rng, -size, size)
+    }
+
+    numbers.push(x)
+  }
+
+  numbers
+}
+
+test "with numbers of any size, neither step overshoots, jumps or leaves its bounds" (seed: Int) {
+  var rng = random.new(seed), points = List<Point>()
+  outputs = awkward_numbers(edit rng)
+  for i, x in awkward_numbers(edit rng).sorted() {
+    // Closer inputs are out of range.
+    if points.all(point => x - point.0 >= 1e-50) { points.push((x, outputs[i])) }
+  }
+
+  bands = points.map(((x, y)) => Band { low: x, high: x, recipe: noise.constant<1>(y) })
+  for i in 1..points.size {
+    ((x0, y0), (x1, y1)) = (points[i - 1], points[i])
+
+    // From 0 to 1, this crosses the gap. Each end has its turn at 0, where positions are finest.
+    (from, to, start) = if rng.below(2) == 0 { (x0, x1, y0) } else { (x1, x0, y1) }
+    input = noise.coordinate<1>(0).curved([(0.0, from), (1.0, to)])
+    for recipe in [input.curved(points), input.curved(points, :smooth), input.blended(bands)] {
+      field = recipe.field(0)
+      expect field.value([0.0]).bits() == start.bits()
+      for t in [1e-300, 1e-20, 1e-9, 0.5 - 1e-16, rng.float(), 1.0 - 1e-16] {
+        close = List.filled_by(8, step => F64.from_bits(t.bits() + u64(step)))
+        bounds = field.bounds([close[0]], [close[7]])
+        expect min(y0, y1) <= bounds.low and bounds.high <= max(y0, y1)
+        expect close.all(at => bounds.has(field.value([at])))
+        expect field.sample([t]).slope[0].is_finite()
+
+        // Nothing is over twice as steep as the line. The input and the value are then rounded,
+        // each of which can double how far it has come.
+        expect (field.value([t]) - start).abs() <= 8.0 * t * (y1 - y0).abs()
+      }
+    }
+  }
 }

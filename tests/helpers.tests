@@ -133,3 +133,12 @@ pub fn inside<n>(edit rng: random.Rng, low: [F64; n], high: [F64; n]) -> [F64; n
 
   at
 }
+
+// The corners of a box near the origin, which may be a single point.
+pub fn any_box<n>(edit rng: random.Rng) -> ([F64; n], [F64; n]) {
+  low = somewhere<n>(edit rng, 10.0)
+  var high = copy low
+  width = [0.0, 0.01, 0.1, 2.0][rng.below(4)]
+  for axis in 0..n { high[axis] += width * rng.float() }
+  (low, high)
+}
