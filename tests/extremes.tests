@@ -153,3 +153,9 @@ test "with numbers of any size, neither step overshoots, jumps or leaves its bou
     }
   }
 }
+
+test "the farthest positions have values, and nothing else is a position" {
+  far = noise.max_coordinate
+  expect noise.gradient<2>().field(1).value([far, -far]).abs() <= 1.0
+  expect not noise.is_position([0.0, each(F64.nan(), F64.infinity(), -2.0 * far)])
+}

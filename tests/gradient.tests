@@ -50,12 +50,6 @@ test "gradient noise doesn't jump between cells" (seed: Int) {
   }
 }
 
-test "the farthest positions have values, and nothing else is a position" {
-  far = noise.max_coordinate
-  expect noise.gradient<2>().field(1).value([far, -far]).abs() <= 1.0
-  expect not noise.is_position([0.0, each(F64.nan(), F64.infinity(), -2.0 * far)])
-}
-
 // The standard deviation over the whole-number positions from 0 up to `side` along each axis.
 fn grid_deviation<n>(field: noise.Field<n>, side: Int) -> F64 {
   values = List.filled_by(side.pow(n), index => {

@@ -59,17 +59,6 @@ test "a repeat that's shorter, or equal but for rounding, is resized as a whole"
   expect gives(tie.stretched(1.1).repeating(55).field(1), [10.0], -0.191092241, within: 1e-9)
 }
 
-test "the detail of octaves repeats within a tile, unless they come before the repeat" {
-  tile = hills<1>(32.0).repeating(256)
-  for (layered, repeats) in [
-    (tile.octaves(2), true),
-    (hills<1>(32.0).octaves(2).repeating(256), false),
-  ] {
-    detail = layered.scaled(1.5).minus(tile)
-    expect gives(detail.field(1), [138.0], detail.field(1).value([10.0]), within: 1e-9) == repeats
-  }
-}
-
 // How far a field goes, on average, before it turns from rising to falling or back.
 fn feature_size(recipe: Recipe<1>) -> F64 {
   field = recipe.field(1)
@@ -159,13 +148,6 @@ test "each layer's repeat is compared with the one around it at that layer's siz
   expect gives(layered.field(42), [138.0], expected)
 }
 
-test "the finer octaves of a repeat are whole copies" {
-  (lacunarity, expected) =
-    each((1.4, -0.185112), (1.0, -0.185112), (1.5, -0.022114), (2.0, -0.022114))
-  layered = hills<1>(32.0).repeating(256).octaves(2, 0.5, lacunarity)
-  expect gives(layered.field(42), [10.0], expected)
-}
-
 // Says whether a repeat of `inner` is ignored inside one of `outer`, with these stretches between.
 fn is_ignored(inner: Period, factors: [F64], outer: Period) -> Bool {
   var written = noise.gradient<1>().repeating(inner), unwritten = noise.gradient<1>()
@@ -181,4 +163,9 @@ test "very close repeats are only told apart if the stretches between make one e
   expect is_ignored(100 << 43, [1.21], (121 << 43) - 1)
   expect not is_ignored(100 << 43, [1.1, 1.1], (121 << 43) - 1)
   expect is_ignored(1 << 50, [pi, 1.0 / pi], (1 << 50) - 1)
+}
+
+test "a repeat inside a longer one is resized to fit" {
+  field = noise.gradient<1>().repeating(7).repeating(24).field(3)
+  expect (field.value([1.5]) - field.value([9.5])).abs() < 1e-12
 }

@@ -1,11 +1,11 @@
-// Compares the periods of stretched and combined repeats with a model that has no floats. It keeps
-// a length as the power of each prime in it, so 7.5 is 3 * 5 / 2.
+// The periods of stretched and combined repeats.
 import noise { Period, Recipe }
 import random
-import ./helpers { between, moved, seam, somewhere }
+import ./helpers { any_recipe, between, moved, seam, somewhere, tile }
 
 const primes = [2, 3, 5, 7, 11, 1009, 1013]
 
+// The model has no floats. It keeps a length as the power of each prime in it, so 7.5 is 3 * 5 / 2.
 type Powers = [Int; 7]
 
 // A recipe, and the length after which it repeats along each axis, if it does. None of its repeats
@@ -172,4 +172,78 @@ test "stretched and combined repeats have the period that exact arithmetic gives
     check_periods<3>(edit rng, most)
     check_periods<4>(edit rng, most)
   }
+}
+
+// A tile whose noise had to be resized to fit.
+fn refitted(period: Int) -> Recipe<1> { tile(period, width: 0.7) }
+
+test "a recipe that's made of repeating ones repeats exactly too" {
+  root = 2.0.sqrt()
+  cases: List<(Recipe<1>, Int?)> = [
+    (refitted(16).shifted([0.1]).abs().scaled(3.0).reseeded(1), 16),
+    (refitted(16).stretched(3.0), 48),
+    (refitted(50).stretched(1.1), 55),
+    (refitted(5).stretched(1.5), 15),
+    (refitted(10).stretched(0.25).stretched(4.0), 10),
+    (refitted(10).octaves(5, lacunarity: 2.137), 10),
+    (refitted(12).plus(refitted(8)), 24),
+    (refitted(1009).plus(refitted(1013)), 1009 * 1013),
+    (refitted(5).stretched(1.5).max(refitted(5)), 15),
+    (refitted(6).warped(refitted(4), 0.3), 12),
+    (refitted(6).warped(noise.gradient<1>(), 0.3), none),
+    (refitted(6).plus(noise.coordinate<1>(0)), none),
+    (refitted(6).stretched(root), none),
+    (refitted(6).stretched(root).plus(refitted(4).stretched(root)).stretched(root), 24),
+    (refitted(20_000).stretched(1.0001), 20_002),
+    (refitted(7).stretched(1.0 / 1000.0), 7),
+    (refitted(2).stretched(1.0 / 1001.0), none),
+    (refitted(1009).stretched(0.5).plus(refitted(1013)), 1009 * 1013),
+    (refitted(1 << 50).stretched(0.1), 1 << 49),
+    (refitted(1 << 50).plus(refitted(1).stretched(1.5)), 3 << 50),
+    (refitted(((1 << 53) + 1) / 3).stretched(3.0), none),
+    (noise.constant<1>(1.0).minus(refitted(6)), 6),
+    (refitted(6).stretched(1.0 + 1e-13), none),
+    (refitted(1009).stretched(1e8 / 1009.0), 100_000_000),
+    (refitted(1009).stretched(1e12 / 1009.0), none),
+    (refitted(1 << 50).plus(refitted(1).stretched(1.5)).stretched(1.0 / 1024.0), 3 << 40),
+    (refitted(1 << 40).plus(refitted((1 << 40) - 1)), none),
+  ]
+
+  for (recipe, expected) in cases {
+    field = recipe.field(1)
+    expect field.period(0) == expected
+    period = expected else continue
+    for x in -20..20 {
+      expect field.value([F64(x)]).bits() == field.value([F64(x + period)]).bits()
+    }
+  }
+}
+
+test "each axis gets its period from the parts that vary along it" {
+  (hills, still) = (noise.gradient<3>(), noise.constant<3>(0.0))
+  (block, height) = (hills.repeating_axes([4, 6, 9]), noise.coordinate<3>(1))
+  cases: List<(Recipe<3>, [Int?; 3])> = [
+    (block.minus(height), [4, none, 9]),
+    (height.minus(block), [4, none, 9]),
+    (height.warped(block, 1.0), [4, none, 9]),
+    (block.warped_axes([height, still, still]), [4, none, 9]),
+    (block.warped_axes([still, hills.repeating(5), hills.repeating(3)]), [60, 30, 45]),
+    (block.warped_axes([still, still, hills]), [none, none, none]),
+    (hills.repeating_axes([2, none, none]).repeating_axes([none, none, 5]), [2, none, 5]),
+  ]
+
+  for (recipe, expected) in cases {
+    for axis in 0..3 { expect recipe.field(1).period(axis) == expected[axis] }
+  }
+}
+
+// A wrong period would still match exactly, but would leave a jump where positions are wrapped.
+test "any recipe is continuous at its seam, whatever period it's found to have" (seed: Int) {
+  var rng = random.new(seed)
+  (a, b) = (any_recipe<2>(edit rng, 2, true), any_recipe<2>(edit rng, 2, true))
+  (p, q) = (1 + rng.below(9), 1 + rng.below(9))
+  stretched = b.repeating(q).stretched(F64(1 + rng.below(30)) / 10.0)
+  field = a.repeating(p).octaves(2, lacunarity: 1.9).warped(stretched, 0.5).field(seed)
+  x = seam(field.period(0) else panic("both parts repeat"))
+  expect (field.value([x - 1e-11, 0.3]) - field.value([x + 1e-11, 0.3])).abs() < 1e-7
 }

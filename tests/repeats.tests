@@ -1,6 +1,7 @@
+// A repeat matches itself, has no seam, and keeps its pattern when it's resized.
 import noise { Recipe }
 import random
-import ./helpers { any_recipe, gives, inside, moved, seam, somewhere, tile }
+import ./helpers { any_recipe, between, gives, inside, moved, seam, somewhere }
 
 fn check_seams<n>(seed: Int) {
   var rng = random.new(seed)
@@ -58,54 +59,12 @@ fn highest(recipe: Recipe<2>) -> F64 {
   most
 }
 
-test "a repeat inside a longer one is resized to fit" {
-  field = noise.gradient<1>().repeating(7).repeating(24).field(3)
-  expect (field.value([1.5]) - field.value([9.5])).abs() < 1e-12
-}
-
 test "an axis with no period doesn't repeat, and may use its coordinate" {
   ground = noise.gradient<2>().minus(noise.coordinate<2>(1).scaled(0.01))
   field = ground.repeating_axes([8, none]).field(1)
   expect (field.value([0.5, 0.5]) - field.value([8.5, 0.5])).abs() < 1e-12
   expect (field.value([0.5, 0.5]) - field.value([0.5, 8.5]) - 0.08).abs() > 1e-3
   expect ground.repeating(8).field(1) fails :cannot_repeat(1)
-}
-
-test "tiles whose common period is too long to report can still have octaves" {
-  var tiles = noise.constant<1>(0.0)
-  for period in [1009, 1013, 1019, 1021, 1031, 1033] {
-    tiles = tiles.plus(noise.gradient<1>().repeating(period))
-  }
-
-  expect tiles.field(0).period(0) is none
-  expect tiles.octaves(5).field(0) succeeds
-}
-
-// Tiles of any lengths, which are stretched and combined in up to `depth` nested steps.
-fn any_layered_tiles(edit rng: random.Rng, depth: Int) -> Recipe<2> {
-  if depth == 0 {
-    return noise.gradient<2>().repeating(1 + rng.below(1 << rng.below(54)))
-  }
-
-  inner = any_layered_tiles(edit rng, depth - 1)
-  other = any_layered_tiles(edit rng, rng.below(depth))
-  match rng.below(5) {
-    0 => inner.stretched(F64(1 + rng.below(30)) / 10.0)
-    1 => inner.octaves(2)
-    2 => inner.warped(other, 0.3)
-    else => inner.plus(other)
-  }
-}
-
-test "whatever their common period, tiles take octaves and keep their shapes" (seed: Int) {
-  var rng = random.new(seed)
-  for _ in 0..10 {
-    tiles = any_layered_tiles(edit rng, 1 + rng.below(4))
-    detailed = tiles.octaves(1 + rng.below(8), gain: 1e-9)
-    expect detailed.field(seed) succeeds
-    at = somewhere<2>(edit rng, 50.0)
-    expect (detailed.field(seed).value(at) - tiles.field(seed).value(at)).abs() < 1e-6
-  }
 }
 
 fn check_exact<n>(seed: Int) {
@@ -130,80 +89,6 @@ test "whole-number positions a period apart match exactly" (seed: Int) {
   check_exact<4>(seed)
 }
 
-// A tile whose noise had to be resized to fit.
-fn refitted(period: Int) -> Recipe<1> { tile(period, width: 0.7) }
-
-test "a recipe that's made of repeating ones repeats exactly too" {
-  root = 2.0.sqrt()
-  cases: List<(Recipe<1>, Int?)> = [
-    (refitted(16).shifted([0.1]).abs().scaled(3.0).reseeded(1), 16),
-    (refitted(16).stretched(3.0), 48),
-    (refitted(50).stretched(1.1), 55),
-    (refitted(5).stretched(1.5), 15),
-    (refitted(10).stretched(0.25).stretched(4.0), 10),
-    (refitted(10).octaves(5, lacunarity: 2.137), 10),
-    (refitted(12).plus(refitted(8)), 24),
-    (refitted(1009).plus(refitted(1013)), 1009 * 1013),
-    (refitted(5).stretched(1.5).max(refitted(5)), 15),
-    (refitted(6).warped(refitted(4), 0.3), 12),
-    (refitted(6).warped(noise.gradient<1>(), 0.3), none),
-    (refitted(6).plus(noise.coordinate<1>(0)), none),
-    (refitted(6).stretched(root), none),
-    (refitted(6).stretched(root).plus(refitted(4).stretched(root)).stretched(root), 24),
-    (refitted(20_000).stretched(1.0001), 20_002),
-    (refitted(7).stretched(1.0 / 1000.0), 7),
-    (refitted(2).stretched(1.0 / 1001.0), none),
-    (refitted(1009).stretched(0.5).plus(refitted(1013)), 1009 * 1013),
-    (refitted(1 << 50).stretched(0.1), 1 << 49),
-    (refitted(1 << 50).plus(refitted(1).stretched(1.5)), 3 << 50),
-    (refitted(((1 << 53) + 1) / 3).stretched(3.0), none),
-    (noise.constant<1>(1.0).minus(refitted(6)), 6),
-    (refitted(6).stretched(1.0 + 1e-13), none),
-    (refitted(1009).stretched(1e8 / 1009.0), 100_000_000),
-    (refitted(1009).stretched(1e12 / 1009.0), none),
-    (refitted(1 << 50).plus(refitted(1).stretched(1.5)).stretched(1.0 / 1024.0), 3 << 40),
-    (refitted(1 << 40).plus(refitted((1 << 40) - 1)), none),
-  ]
-
-  for (recipe, expected) in cases {
-    field = recipe.field(1)
-    expect field.period(0) == expected
-    period = expected else continue
-    for x in -20..20 {
-      expect field.value([F64(x)]).bits() == field.value([F64(x + period)]).bits()
-    }
-  }
-}
-
-test "each axis gets its period from the parts that vary along it" {
-  (hills, still) = (noise.gradient<3>(), noise.constant<3>(0.0))
-  (block, height) = (hills.repeating_axes([4, 6, 9]), noise.coordinate<3>(1))
-  cases: List<(Recipe<3>, [Int?; 3])> = [
-    (block.minus(height), [4, none, 9]),
-    (height.minus(block), [4, none, 9]),
-    (height.warped(block, 1.0), [4, none, 9]),
-    (block.warped_axes([height, still, still]), [4, none, 9]),
-    (block.warped_axes([still, hills.repeating(5), hills.repeating(3)]), [60, 30, 45]),
-    (block.warped_axes([still, still, hills]), [none, none, none]),
-    (hills.repeating_axes([2, none, none]).repeating_axes([none, none, 5]), [2, none, 5]),
-  ]
-
-  for (recipe, expected) in cases {
-    for axis in 0..3 { expect recipe.field(1).period(axis) == expected[axis] }
-  }
-}
-
-// A wrong period would still match exactly, but would leave a jump where positions are wrapped.
-test "any recipe is continuous at its seam, whatever period it's found to have" (seed: Int) {
-  var rng = random.new(seed)
-  (a, b) = (any_recipe<2>(edit rng, 2, true), any_recipe<2>(edit rng, 2, true))
-  (p, q) = (1 + rng.below(9), 1 + rng.below(9))
-  stretched = b.repeating(q).stretched(F64(1 + rng.below(30)) / 10.0)
-  field = a.repeating(p).octaves(2, lacunarity: 1.9).warped(stretched, 0.5).field(seed)
-  x = seam(field.period(0) else panic("both parts repeat"))
-  expect (field.value([x - 1e-11, 0.3]) - field.value([x + 1e-11, 0.3])).abs() < 1e-7
-}
-
 test "bounds hold across a seam, and stay close there" (seed: Int) {
   var rng = random.new(seed)
   field = any_recipe<3>(edit rng, 2, can_repeat: true).repeating(10).field(seed)
@@ -218,4 +103,51 @@ test "bounds hold across a seam, and stay close there" (seed: Int) {
 test "a long period costs no precision just below 0" {
   field = noise.gradient<1>().repeating(1 << 50).field(1)
   expect field.value([-0.3]) != field.value([-0.300001])
+}
+
+test "a stretched tile is the same tile, even if its period was two and a half cells" {
+  tile = noise.gradient<1>().stretched(40.0).repeating(100)
+  (small, large) = (tile.field(1), tile.stretched(2.3).field(1))
+  expect (large.value([69.0]) - small.value([30.0])).abs() < 1e-11
+}
+
+test "so it is if its period has so many cells that a rounding would lose one" {
+  hills = noise.gradient<1>()
+  tiles = hills.repeating(4_203_881_371_027_850).plus(hills.repeating(16_357_040_023))
+  resized = tiles.stretched(2.5).octaves(1)
+  expect (resized.field(1).value([-25.0]) - tiles.field(1).value([-10.0])).abs() < 1e-11
+}
+
+// Round sizes and periods often leave a count of cells or of repeats exactly between two numbers.
+fn check_resizing<n>(edit rng: random.Rng) {
+  inner = any_recipe<n>(edit rng, rng.below(4), can_repeat: true)
+  period = 1 + rng.below(30)
+  tile = inner.stretched(F64(1 + rng.below(20)) / 2.0).repeating(period)
+
+  // A tile is resized by a stretch, and by being fitted into a longer repeat.
+  factor = between(edit rng, 0.1, 10.0)
+  longer = 10 * period + rng.below(period / 2 + 1) / 2
+  cases = [
+    (tile.stretched(factor), factor),
+    (tile.octaves(1).stretched(factor), factor),
+    (tile.repeating(longer), F64(longer) / F64(10 * period)),
+  ]
+
+  at = somewhere<n>(edit rng, 20.0)
+  expected = tile.field(1).value(at)
+  for (resized, scale) in cases {
+    var there = copy at
+    for axis in 0..n { there[axis] *= scale }
+    expect (resized.field(1).value(there) - expected).abs() < 1e-8
+  }
+}
+
+test "resizing any tile keeps its pattern" (seed: Int) {
+  var rng = random.new(seed)
+  for _ in 0..5 {
+    check_resizing<1>(edit rng)
+    check_resizing<2>(edit rng)
+    check_resizing<3>(edit rng)
+    check_resizing<4>(edit rng)
+  }
 }

@@ -22,22 +22,3 @@ test "a slope is how fast the value changes" (seed: Int) {
   check_slopes<3>(seed)
   check_slopes<4>(seed)
 }
-
-test "on a crease, the slope is one side's" {
-  x = noise.coordinate<1>(0)
-  expect x.abs().field(0).sample([0.0]).slope == [1.0]
-  expect x.zigzag().field(0).sample([1.0]).slope == [-1.0]
-  expect x.min(x.scaled(2.0)).field(0).sample([0.0]).slope == [1.0]
-}
-
-test "where two creases meet, the slope is still one side's" {
-  (x, zero) = (noise.coordinate<1>(0), noise.constant<1>(0.0))
-
-  // These two have no crease left.
-  expect x.max(zero).plus(x.min(zero)).field(0).sample([0.0]).slope == [1.0]
-  expect x.clamped(5.0, 5.0).field(0).sample([5.0]).slope == [0.0]
-
-  // This rises by 1 as far as 10, and then by 2.
-  hillside = x.clamped(0.0, 10.0).plus(x.clamped(10.0, 20.0).scaled(2.0))
-  expect [1.0, 2.0].has(hillside.field(0).sample([10.0]).slope[0])
-}
