@@ -14,15 +14,24 @@ test "a clamp can leave either side open" {
   expect below.value([0.3, 0.3]) == 0.0
 }
 
-test "one that would push every value out of range is refused" {
+test "a clamp that would push every value out of range is refused" {
   (low, high) = each((1e60, 1e70), (-1e70, -1e60))
   expect noise.gradient<2>().clamped(low, high).field(42) fails :out_of_range
 }
 
-const sizes = [0.0, 0.2, 1e49, 1e50, 1e50.nextafter(1e60), 1e60, F64.max_value(), F64.infinity()]
+const limit_sizes = [
+  0.0,
+  0.2,
+  1e49,
+  1e50,
+  1e50.nextafter(1e60),
+  1e60,
+  F64.max_value(),
+  F64.infinity(),
+]
 
 fn any_limit(edit rng: random.Rng) -> F64 {
-  sizes[rng.below(sizes.size)] * [1.0, -1.0][rng.below(2)]
+  limit_sizes[rng.below(limit_sizes.size)] * [1.0, -1.0][rng.below(2)]
 }
 
 fn check_clamp<n>(edit rng: random.Rng) {

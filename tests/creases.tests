@@ -104,7 +104,7 @@ fn next_tie(from: F64) -> F64 {
   from + length
 }
 
-test "so it is where two of a cellular noise's points are equally far away" (seed: Int) {
+test "where two cellular points are equally far, the slope is the greater side's" (seed: Int) {
   var rng = random.new(seed)
   starts = noise.Measure.all.map(measure => noise.cellular<1>(measure))
   for _ in 0..5 {
@@ -114,14 +114,14 @@ test "so it is where two of a cellular noise's points are equally far away" (see
   }
 }
 
-test "on a crease, the slope is one side's" {
+test "on a fold's or a min's crease, the slope is the greater side's" {
   x = noise.coordinate<1>(0)
   expect x.abs().field(0).sample([0.0]).slope == [1.0]
   expect x.zigzag().field(0).sample([1.0]).slope == [-1.0]
   expect x.min(x.scaled(2.0)).field(0).sample([0.0]).slope == [1.0]
 }
 
-test "where two creases meet, the slope is still one side's" {
+test "where two clamps' creases meet, the slope is the greater side's" {
   (x, zero) = (noise.coordinate<1>(0), noise.constant<1>(0.0))
 
   // These two have no crease left.

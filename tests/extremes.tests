@@ -71,7 +71,7 @@ test "an extreme recipe is refused, or else has finite bounds and slopes" (seed:
   expect accepted > 25
 }
 
-test "so it is if it's turned by an extreme angle" (seed: Int) {
+test "an extreme turn is refused, or else has finite bounds and slopes" (seed: Int) {
   var rng = random.new(seed), accepted = 0
   for _ in 0..25 {
     accepted += Int(try_extreme<2>(edit rng, is_turned: true))
@@ -91,7 +91,7 @@ test "a recipe that's a thousand steps deep fits on the stack" {
   expect field.side([0.0; 4], [1.0; 4], 999.0) == :above
 }
 
-test "so does one that's a thousand turns deep, and its periods are found in good time" {
+test "a thousand turns fit on the stack, and their periods are found in good time" {
   var slanted = noise.coordinate<4>(0), level = noise.constant<4>(1.0)
   for _ in 0..1000 {
     (slanted, level) = (slanted.turned(0.09), level.turned(0.09))
@@ -121,7 +121,7 @@ fn awkward_numbers(edit rng: random.Rng) -> List<F64> {
   numbers
 }
 
-test "with numbers of any size, neither step overshoots, jumps or leaves its bounds" (seed: Int) {
+test "no curve or blend of extreme numbers overshoots, jumps or leaves its bounds" (seed: Int) {
   var rng = random.new(seed), points = List<Point>()
   outputs = awkward_numbers(edit rng)
   for i, x in awkward_numbers(edit rng).sorted() {

@@ -87,7 +87,7 @@ fn within_limit(period: Int) -> Int? {
 // A tile of this length, but for rounding. No simple fraction is the factor that it's stretched by.
 fn nearly(length: Int) -> Recipe<1> { tile(length).stretched(1.0 + 2e-15) }
 
-test "the limit is on the period at the step that finds it" (seed: Int) {
+test "the limit on an approximate period applies at the step that finds it" (seed: Int) {
   var rng = random.new(seed)
   for length in [1 + rng.below(1 << rng.below(40)), 100_000_000, 100_000_001] {
     expect period_of(nearly(length)) == within_limit(length)
@@ -102,7 +102,7 @@ test "the limit is on the period at the step that finds it" (seed: Int) {
   }
 }
 
-test "the limit holds wherever such a length is combined" (seed: Int) {
+test "the limit on an approximate period applies wherever it's combined" (seed: Int) {
   var rng = random.new(seed)
   drawn = (1 + rng.below(1 << rng.below(27)), 1 + rng.below(1 << rng.below(27)))
   for (p, q) in [drawn, (256, 390_625), (17, 5_882_353)] {
@@ -121,7 +121,7 @@ test "the limit holds wherever such a length is combined" (seed: Int) {
   }
 }
 
-test "so it does if that length had no period of its own" {
+test "the limit on an approximate period applies to a part that had none of its own" {
   period = each(100_000_000, 100_000_001, 1 << 40)
   part = tile(period).stretched(1.0 / 1009.0)
   expect period_of(part) is none

@@ -65,11 +65,11 @@ test "a camera that's read by frame number shakes" {
   expect grid_deviation(noise.gradient<1>().field(each(651, 389)), 1000) >= 0.1
 }
 
-test "one that shook well already keeps its figure" {
+test "a camera whose lattice is clear of the corners shakes by its pinned amount" {
   expect (grid_deviation(noise.gradient<1>().field(42), 1000) - 0.4155).abs() < 0.00005
 }
 
-test "whole-number positions vary in more dimensions too" {
+test "whole-number positions vary in 2D to 4D, for seeds that start near a corner" {
   expect grid_deviation(noise.gradient<2>().field(436), 32) >= 0.05
   expect grid_deviation(noise.gradient<3>().field(534), 10) >= 0.05
   expect grid_deviation(noise.gradient<4>().field(534), 6) >= 0.05

@@ -25,7 +25,7 @@ test "hills keep their size when a shorter tile is made of them" {
   check_agrees(tile, hills<1>(32.0).repeating(256))
 }
 
-test "so do octaves of tiles that have a long common period" {
+test "octaves of tiles with a long common period keep their size in a shorter tile" {
   tiles = hills<1>(32.0).repeating(256).plus(hills<1>(32.0).repeating(250))
   check_agrees(tiles.octaves(1).repeating(1024), tiles.repeating(1024))
   for (count, expected) in [(1, 0.430412527), (3, 0.294788423)] {

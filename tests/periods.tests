@@ -177,7 +177,7 @@ test "stretched and combined repeats have the period that exact arithmetic gives
 // A tile whose noise had to be resized to fit.
 fn refitted(period: Int) -> Recipe<1> { tile(period, width: 0.7) }
 
-test "a recipe that's made of repeating ones repeats exactly too" {
+test "a recipe that's made of repeating ones has their period, and repeats exactly" {
   root = 2.0.sqrt()
   cases: List<(Recipe<1>, Int?)> = [
     (refitted(16).shifted([0.1]).abs().scaled(3.0).reseeded(1), 16),

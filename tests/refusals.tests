@@ -48,7 +48,7 @@ test "a coordinate's fourth power is refused, with a message that gives the way 
   expect "{noise.Problem.out_of_range}".contains("clamp the coordinate first, before multiplying")
 }
 
-test "it's accepted if the coordinate is clamped first" {
+test "a coordinate's fourth power is accepted if the coordinate is clamped first" {
   falloff = fourth_power(noise.coordinate<2>(0).stretched(1000.0).clamped(-1.0, 1.0)).field(42)
   halfway = falloff.sample([500.0, 0.0])
   expect is_near(halfway.value, 0.0625)

@@ -111,7 +111,7 @@ test "a stretched tile is the same tile, even if its period was two and a half c
   expect (large.value([69.0]) - small.value([30.0])).abs() < 1e-11
 }
 
-test "so it is if its period has so many cells that a rounding would lose one" {
+test "a stretched tile is the same tile, even with so many cells that a rounding would lose one" {
   hills = noise.gradient<1>()
   tiles = hills.repeating(4_203_881_371_027_850).plus(hills.repeating(16_357_040_023))
   resized = tiles.stretched(2.5).octaves(1)

@@ -16,7 +16,7 @@ test "a lacunarity of 2.5 gives three copies, and one just under it gives two" {
   expect gives(inner.octaves(2, lacunarity: 2.499999).field(42), [at], two)
 }
 
-test "it gives three copies for every period" {
+test "a lacunarity of 2.5 gives three copies for every period" {
   for period in 1..=1024 {
     inner = tile(period)
     expect inner.octaves(2, lacunarity: 2.5).field(42).sample([0.3])
@@ -32,12 +32,12 @@ test "a tie of copies is rounded up after a stretch" {
   expect gives(inner.repeating(275).field(42), [10.0], 0.657980)
 }
 
-test "so is a tie of cells" {
+test "a tie of cells is rounded up after a stretch" {
   expect gives(hills<1>(4.4).repeating(33).field(42), [10.0], 0.006142)
   expect gives(hills<1>(4.400001).repeating(33).field(42), [10.0], 0.123307)
 }
 
-test "so is a tie of one tile's copies in the period that it shares with another" {
+test "a tie of one tile's copies in the period that it shares with another is rounded up" {
   tiles = tile(5).plus(tile(14))
   expect gives(tiles.octaves(2, lacunarity: 1.7).field(42), [0.3], -0.153498)
 }
@@ -151,7 +151,7 @@ test "a tie of cells is rounded up, and any other count is what floats give" (se
   expect ties > 10
 }
 
-test "so it is with the copies of an inner repeat" (seed: Int) {
+test "a tie of an inner repeat's copies is rounded up, and no near miss is" (seed: Int) {
   var rng = random.new(seed), ties = 0
   for _ in 0..200 {
     tile = 1 + rng.below(1 << rng.below(26))
@@ -171,7 +171,7 @@ test "so it is with the copies of an inner repeat" (seed: Int) {
   expect ties > 10
 }
 
-test "so it is with the copies in a finer layer, whatever the period" (seed: Int) {
+test "a tie of the copies in a finer layer is rounded up, whatever the period" (seed: Int) {
   var rng = random.new(seed)
   for _ in 0..200 {
     (top, bottom) = any_fraction(edit rng)

@@ -24,7 +24,7 @@ test "a turned recipe's bounds are close on a small box" {
   expect field.side([9.99, 19.99], [10.01, 20.01], 18.7) == :below
 }
 
-test "a multiple of 90 is exact" {
+test "a turn by a multiple of 90 is exact" {
   at = [1e15, 3.0]
   expect x().turned(90.0).field(42).value(at) == 3.0
   expect y().turned(180.0).field(42).value(at) == -3.0
@@ -65,7 +65,7 @@ test "a turn and a stretch apply in the order that they're written" {
   check_sample(hills.turned(30.0).stretched_axes([40.0, 4.0]), at, 0.246269, [0.040054, -0.075626])
 }
 
-test "so do a turn and a shift" {
+test "a turn and a shift apply in the order that they're written" {
   expect x().shifted([5.0, 0.0]).turned(90.0).field(42).value([1.0, 2.0]) == -3.0
   expect x().turned(90.0).shifted([5.0, 0.0]).field(42).value([1.0, 2.0]) == 2.0
 }
@@ -88,7 +88,7 @@ fn looked_up<n>(at: [F64; n], degrees: F64, first: Int, second: Int) -> [F64; n]
   there
 }
 
-fn check_against_plain<n>(edit rng: random.Rng) {
+fn check_turn<n>(edit rng: random.Rng) {
   recipe = any_recipe<n>(edit rng, rng.below(4))
   (first, second) = any_axes<n>(edit rng)
   degrees = [between(edit rng, -720.0, 720.0), 45.0 * F64(rng.below(33) - 16)][rng.below(2)]
@@ -120,9 +120,9 @@ fn check_against_plain<n>(edit rng: random.Rng) {
 test "any turned recipe gives the original's value at the turned position" (seed: Int) {
   var rng = random.new(seed)
   for _ in 0..3 {
-    check_against_plain<2>(edit rng)
-    check_against_plain<3>(edit rng)
-    check_against_plain<4>(edit rng)
+    check_turn<2>(edit rng)
+    check_turn<3>(edit rng)
+    check_turn<4>(edit rng)
   }
 }
 
