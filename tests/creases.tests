@@ -130,5 +130,5 @@ test "where two clamps' creases meet, the slope is the greater side's" {
 
   // This rises by 1 as far as 10, and then by 2.
   hillside = x.clamped(0.0, 10.0).plus(x.clamped(10.0, 20.0).scaled(2.0))
-  expect [1.0, 2.0].has(hillside.field(0).sample([10.0]).slope[0])
+  expect hillside.field(0).sample([10.0]).slope == [2.0]
 }

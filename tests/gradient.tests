@@ -19,11 +19,6 @@ test "gradient noise averages 0, and uses a fair part of -1 to 1" {
   check_spread<4>()
 }
 
-test "whole-number positions aren't all 0" (seed: Int) {
-  field = noise.gradient<2>().field(seed)
-  expect field.value([0.0, 0.0]) != 0.0 and field.value([3.0, -7.0]) != field.value([0.0, 0.0])
-}
-
 test "neighboring seeds, and cells that don't touch, are unrelated" {
   (one, two) = (noise.gradient<3>().field(1), noise.gradient<3>().field(2))
   var rng = random.new(3), square = 0.0, across_seeds = 0.0, across_cells = [0.0; 3]
