@@ -2,6 +2,7 @@
 part proofs/basic
 
 import ./cellular
+import ./frame { Frame }
 import ./gradient
 import ./interval { Interval, encloses }
 import ./lattice { Lattice, Patch, Piece, Spot, split_box }
@@ -10,6 +11,13 @@ import ./sample { Rates, Sample, multiple }
 pub type Kind = gradient | cellular(cellular.Measure)
 
 pub data Basic<n> { kind: Kind, lattice: Lattice<n> }
+
+pub fn Basic.new<n>(kind: Kind, frame: Frame<n>) -> Basic<n> {
+  match kind {
+    :gradient => Basic { kind, lattice: gradient.new_lattice(frame) }
+    :cellular(_) => Basic { kind, lattice: cellular.new_lattice(frame) }
+  }
+}
 
 pub fn Basic.value<n>(self, at: [F64; n]) -> F64 { @value_at(@lattice.locate(at)) }
 

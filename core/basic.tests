@@ -1,6 +1,5 @@
 import random
 import ../tests/helpers { deviation }
-import ./frame { Frame }
 import ./hash
 import ./lattice { Axis }
 import ./steps { Step }
@@ -10,7 +9,7 @@ const kinds: [Kind; 4] = [:gradient, :cellular(:nearest), :cellular(:second), :c
 // Tries a box at its corners, on its faces and inside. Returns the width of its bounds, and of the
 // values that were seen.
 fn try_box<n>(edit rng: random.Rng, kind: Kind, width: F64) -> (F64, F64) {
-  basic = Basic { kind, lattice: Frame.new<n>(rng.below(1000)).lattice() }
+  basic = Basic.new(kind, Frame.new<n>(rng.below(1000)))
   var box = [Interval { low: 0.0, high: 0.0 }; n]
   for axis in 0..n {
     low = 20.0 * rng.float() - 10.0

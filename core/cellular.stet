@@ -2,6 +2,7 @@
 // distances to the nearest two.
 part proofs/cellular
 
+import ./frame { Frame }
 import ./hash
 import ./interval { Interval, corners, greater, lesser, margin }
 import ./lattice { Cell, Lattice, Patch, Spot }
@@ -38,6 +39,13 @@ data Search<n> {
 // The cells that are left once a step from the middle cell has been chosen along the first few
 // axes. None of their points has a squared distance below `least`.
 data Slab<n> { hash: u64, steps: [F64; n], least: F64 }
+
+// Every measure gets the same lattice, so that a border lines up with its cells. It's unrelated to
+// gradient noise's.
+pub fn new_lattice<n>(frame: Frame<n>) -> Lattice<n> {
+  seeded = frame.reseeded(:lattice, 1)
+  seeded.lattice(seeded.offsets())
+}
 
 // The noise at a spot, from 0 to `max_distance`.
 pub fn value<n>(lattice: Lattice<n>, measure: Measure, spot: Spot<n>) -> F64 {

@@ -1,5 +1,4 @@
 import random
-import ./frame { Frame }
 
 // Measures to the point of every cell within three of the spot's, and sorts the distances.
 fn plain_distances<n>(lattice: Lattice<n>, spot: Spot<n>) -> List<F64> {
@@ -25,7 +24,7 @@ fn plain_distances<n>(lattice: Lattice<n>, spot: Spot<n>) -> List<F64> {
 fn check_against_plain<n>(count: Int) {
   var rng = random.new(n)
   for seed in 0..count {
-    lattice = Frame.new<n>(seed).lattice()
+    lattice = new_lattice(Frame.new<n>(seed))
     var spot = Spot { cell: [0; n], fraction: [0.0; n] }
     for axis in 0..n {
       spot.cell[axis] = rng.below(100) - 50
@@ -49,7 +48,7 @@ test "the search finds the same two points as measuring to all of them" {
 }
 
 test "the slope at a point itself is 0, and not NaN" {
-  lattice = Frame.new<1>(0).lattice()
+  lattice = new_lattice(Frame.new<1>(0))
   point = F64(hash.mix(lattice.key) % 65536) / 65536.0
   expect sample(lattice, :nearest, Spot { cell: [0], fraction: [point] }, [[1.0]])
     == Sample { value: 0.0, slope: [0.0] }

@@ -2,15 +2,10 @@
 // shifts are gathered here and built into each lattice, so they cost nothing at a position. A turn
 // moves the position itself, so inside one, "the field" means the positions that it hands on.
 import ./hash { Purpose }
-import ./lattice { Axis, Count, Frequency, Lattice }
+import ./lattice { Axis, AxisIndex, Count, Frequency, Lattice }
 import ./limits { Problem, bounded }
 import ./scale { Scale }
 import ./turn { Pivot, Turn }
-
-// How many cells from a corner count as near it. Over whole-number positions that are nearer,
-// gradient noise's standard deviation is at most about 0.15. Elsewhere it's at least about 0.15 in
-// 1D, and 0.06 in more dimensions.
-const corner_reach = 0.125
 
 // Along one axis, where the part's 0 is among the field's positions, how long its unit is, and
 // the innermost repeat that it's in.
@@ -37,19 +32,13 @@ pub fn Frame.scale_of<n>(self, factor: F64) -> Scale {
   Scale { rounded: factor, exact: :not_sought }
 }
 
-pub fn Frame.stretched<n>(self, factors: [F64; n]) -> Frame<n> {
+// `size_along` gives the factor for an axis.
+pub fn Frame.stretched<n>(self, size_along: fn(AxisIndex<n>) -> Scale) -> Frame<n> {
   var frame = self
   for axis in 0..n {
-    frame.rulers[axis] = @rulers[axis].stretched(@scale_of(factors[axis]))
+    frame.rulers[axis] = @rulers[axis].stretched(size_along(axis))
   }
 
-  frame
-}
-
-// The same as `stretched` along every axis, for a factor that has been worked out from others.
-pub fn Frame.resized<n>(self, size: Scale) -> Frame<n> {
-  var frame = self
-  for axis in 0..n { frame.rulers[axis] = @rulers[axis].stretched(size) }
   frame
 }
 
@@ -115,24 +104,22 @@ pub fn Frame.coordinate<n>(self, axis: Int) -> Axis {
   @rulers[axis].axis(0.0)
 }
 
-// Gradient noise is 0 at the corners of its cells. So each lattice is moved by a random part of a
-// cell, or whole-number positions would all give 0, and layers would have their zeros in common.
-// If that leaves them near a corner, a lattice that `avoids_corners` is moved half a cell more.
-pub fn Frame.lattice<n>(self, avoids_corners: Bool = false) -> Lattice<n> {
+// A seeded part of a cell for each axis. Moving a lattice by these keeps its cells out of line with
+// whole-number positions, and with the cells of other layers.
+pub fn Frame.offsets<n>(self) -> [F64; n] {
   var offsets = [0.0; n]
   for axis in 0..n {
     offsets[axis] = hash.to_fraction(hash.derive(@key, :offset, axis))
   }
 
-  if avoids_corners and is_near_corner(offsets) { offsets[0] += 0.5 }
+  offsets
+}
 
+// The lattice that has the part's origin at these `offsets`, which are in cells.
+pub fn Frame.lattice<n>(self, offsets: [F64; n]) -> Lattice<n> {
   var axes = [Axis { frequency: 1.0, offset: 0.0 }; n]
   for axis in 0..n { axes[axis] = @rulers[axis].lattice_axis(offsets[axis]) }
   Lattice { key: @key, axes }
-}
-
-fn is_near_corner(fractions: [F64]) -> Bool {
-  fractions.sum(x => min(x, 1.0 - x) * min(x, 1.0 - x)) < corner_reach * corner_reach
 }
 
 // The axis that reads `at_origin` at the ruler's origin.

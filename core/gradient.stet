@@ -1,7 +1,9 @@
 // Gradient noise. Each corner of a cell has a ramp in a random direction, and the noise is a smooth
-// blend of those ramps.
+// blend of those ramps. It's 0 at every corner, so its lattice is placed to keep the corners away
+// from whole-number positions.
 part proofs/gradient
 
+import ./frame { Frame }
 import ./hash
 import ./interval { Interval, greater, holds, lesser, margin }
 import ./lattice { Cell, Lattice, Patch, Spot }
@@ -17,6 +19,23 @@ const directions: [[[Component; 4]; 256]; 4] =
 
 // A blend reaches sqrt(n) / 2 when every corner points at the center. These scale that to 1.
 const scales: [F64; 4] = [2.0, 1.414213562373095, 1.154700538379251, 1.0]
+
+// How many cells from a corner count as near it. Over whole-number positions that are nearer, the
+// noise's standard deviation is at most about 0.15. Elsewhere it's at least about 0.15 in 1D, and
+// 0.06 in more dimensions.
+const corner_reach = 0.125
+
+// If its seed leaves whole-number positions near the corners, the lattice is moved half a cell.
+pub fn new_lattice<n>(frame: Frame<n>) -> Lattice<n> {
+  seeded = frame.reseeded(:lattice, 0)
+  var offsets = seeded.offsets()
+  if is_near_corner(offsets) { offsets[0] += 0.5 }
+  seeded.lattice(offsets)
+}
+
+fn is_near_corner(fractions: [F64]) -> Bool {
+  fractions.sum(x => min(x, 1.0 - x) * min(x, 1.0 - x)) < corner_reach * corner_reach
+}
 
 fn all_directions() -> [[[Component; 4]; 256]; 4]? {
   [

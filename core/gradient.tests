@@ -1,5 +1,4 @@
 import random
-import ./frame { Frame }
 
 // Adds up each corner's ramp, weighted by how near the corner is.
 fn plain_value<n>(lattice: Lattice<n>, spot: Spot<n>) -> F64 {
@@ -29,7 +28,7 @@ fn check_against_plain<n>(seed: Int) {
     (spot.cell[axis], spot.fraction[axis]) = (rng.below(100) - 50, rng.float())
   }
 
-  lattice = Frame.new<n>(seed).lattice()
+  lattice = new_lattice(Frame.new<n>(seed))
   expect (value(lattice, spot) - plain_value(lattice, spot)).abs() < 1e-13
 }
 

@@ -5,6 +5,8 @@ part proofs/lattice
 import ./interval { Interval, between, encloses, greater, holds, lesser }
 import ./limits { Bounded }
 
+pub type AxisIndex<n> = Int where 0 <= it < n
+
 // A position `x` is `x * frequency + offset` cells along this axis. If there's a number of `cells`,
 // the lattice starts again after that many.
 pub data Axis { frequency: Frequency, offset: Bounded, cells: Count? = none }

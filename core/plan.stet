@@ -7,7 +7,7 @@ import ./curve { Curve }
 import ./gap
 import ./interval { Interval, encloses }
 import ./ladder { Ladder }
-import ./lattice { Axis }
+import ./lattice { Axis, AxisIndex }
 import ./limits { Bounded }
 import ./operations { Fold, Join }
 import ./sample { Rates, Sample, multiple, weighted_sum }
@@ -23,8 +23,6 @@ pub type Plan<n> =
   | blend(Bands<n>, Plan<n>)
   | warp(Pushes<n>, Plan<n>)
   | turn(Pivot<n>, Plan<n>)
-
-pub type AxisIndex<n> = Int where 0 <= it < n
 
 // How far a warp moves the position along each axis.
 pub type Pushes<n> = List<Plan<n>> where it.size == n

@@ -9,10 +9,11 @@ import ./gap { Gap }
 import ./hash { Purpose }
 import ./interval { Interval }
 import ./ladder { Ladder }
+import ./lattice { AxisIndex }
 import ./limits { Problem, bounded }
 import ./operations { Fold, Join }
 import ./periods { Period, Rhythm }
-import ./plan { AxisIndex, Plan }
+import ./plan { Plan }
 import ./scale { Scale }
 import ./turn { Turn }
 
@@ -45,12 +46,7 @@ pub fn Step.plan<n>(self, frame: Frame<n>) -> Plan<n> {
   match self {
     :constant(value) => :constant(bounded(value))
     :coordinate(axis) => :coordinate(axis, frame.coordinate(axis))
-    :basic(kind) => {
-      // The cellular measures share their points, so that a border lines up with its cells.
-      family = Int(kind is :cellular(_))
-      lattice = frame.reseeded(:lattice, family).lattice(avoids_corners: kind is :gradient)
-      :basic(Basic { kind, lattice })
-    }
+    :basic(kind) => :basic(Basic.new(kind, frame))
     :join(join, a, b) => :join(join, a.plan(frame), b.plan(frame))
     :fold(fold, inner) => :fold(fold, inner.plan(frame))
     :curve(points, shape, inner) => :curve(Curve.new(points, shape), inner.plan(frame))
@@ -58,7 +54,7 @@ pub fn Step.plan<n>(self, frame: Frame<n>) -> Plan<n> {
       plans = List.filled_by(bands.steps.size, i => bands.steps[i].plan(frame))
       :blend(plan.Bands { ladder: bands.ladder(), plans }, mask.plan(frame))
     }
-    :stretch(factors, inner) => inner.plan(frame.stretched(factors))
+    :stretch(factors, inner) => inner.plan(frame.stretched(axis => frame.scale_of(factors[axis])))
     :shift(distances, inner) => inner.plan(frame.shifted(distances))
     :turn(turn, inner) => {
       // A slanted pattern wouldn't meet itself at the seam.
@@ -200,7 +196,7 @@ fn plan_octaves<n>(octaves: Octaves, layer: Step<n>, frame: Frame<n>) -> Plan<n>
   for octave in 1..octaves.count {
     weight *= octaves.gain
     size = size.over(lacunarity)
-    finer = layer.plan(frame.reseeded(:octave, octave).resized(size))
+    finer = layer.plan(frame.reseeded(:octave, octave).stretched(_ => size))
     sum = :join(:add, sum, scaled(finer, weight))
     total_weight += weight
   }

@@ -2,10 +2,9 @@
 part proofs/turn
 
 import ./interval { Interval }
-import ./lattice { Axis }
+import ./lattice { Axis, AxisIndex }
 import ./limits { Bounded, bounded }
 import ./operations
-import ./plan { AxisIndex }
 import ./sample { Rates, multiple, weighted_sum }
 
 // A positive angle carries what lay along the first axis toward the second.
