@@ -11,8 +11,10 @@ import ./core/limits
 import ./core/operations { Join }
 import ./core/periods as periodic
 import ./core/plan { Plan }
+import ./core/planning
+import ./core/rhythm
 import ./core/sample
-import ./core/steps { Bands, Octaves, Step }
+import ./core/steps { BandSteps, Octaves, Step }
 import ./core/tiling { Tiling }
 import ./core/turn { Turn }
 
@@ -23,7 +25,7 @@ const least_positive = 5e-324
 
 pub type Finite = F64 where it.is_finite()
 pub type Positive = Finite where it > 0.0
-pub type Period = periodic.Period
+pub type Period = rhythm.Period
 
 // Why a recipe can't be made into a field:
 // - `:out_of_range`: some number in it could pass 1e50, as the frequency of a 200th octave would,
@@ -225,7 +227,7 @@ pub fn Recipe.blended<n>(take self, bands: [Band<n>]) -> Recipe<n> {
   require is_blend(bands)
 
   levels = bands.map(band => Interval { low: band.low, high: band.high })
-  Recipe { step: :blend(Bands { levels, steps: bands.map(band => band.recipe.step) }, @step) }
+  Recipe { step: :blend(BandSteps { levels, steps: bands.map(band => band.recipe.step) }, @step) }
 }
 
 // Makes every feature `factor` times as wide, without changing how high it is. A period is
@@ -334,7 +336,7 @@ pub fn Recipe.repeating_axes<n>(take self, periods: [Period?; n]) -> Recipe<n> {
 pub spec fn Recipe.has_period<n>(self, axis: Int, period: Period) -> Bool {
   require 0 <= axis < n
 
-  @step.has_period(axis, period)
+  periodic.has_period(@step, axis, period)
 }
 
 // Says also that the period doesn't rest on a length that was only near to a fraction, as one is
@@ -342,7 +344,7 @@ pub spec fn Recipe.has_period<n>(self, axis: Int, period: Period) -> Bool {
 pub spec fn Recipe.has_exact_period<n>(self, axis: Int, period: Period) -> Bool {
   require 0 <= axis < n
 
-  @has_period(axis, period) and @step.is_exact(axis)
+  @has_period(axis, period) and periodic.is_exact(@step, axis)
 }
 
 // Says that wherever `other` has a period, this has the same one, which is exact if that is.
@@ -386,9 +388,9 @@ pub fn Recipe.field<n>(self, seed: Int) -> Field<n> fails Problem {
     }
   }
 
-  plan = @step.plan(Frame.new<n>(seed))
+  plan = planning.plan_of(@step, Frame.new<n>(seed))
   var periods: [Period?; n] = [none; n]
-  for axis, rhythm in @step.rhythms() { periods[axis] = rhythm.period() }
+  for axis, along in periodic.rhythms_of(@step) { periods[axis] = along.period() }
 
   // Bounding all of space also shows that no position can make anything overflow.
   everywhere = [Interval { low: -max_coordinate, high: max_coordinate }; n]

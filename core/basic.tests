@@ -2,7 +2,6 @@ import random
 import ../tests/helpers { deviation }
 import ./hash
 import ./lattice { Axis }
-import ./steps { Step }
 
 const kinds: [Kind; 4] = [:gradient, :cellular(:nearest), :cellular(:second), :cellular(:border)]
 
@@ -66,7 +65,7 @@ fn whole_number_values<n>(basic: Basic<n>) -> List<F64> {
 }
 
 fn check_offsets_are_kept<n>(kind: Kind, seed: Int) {
-  :basic(planned) = Step<n>.basic(kind).plan(Frame.new<n>(seed)) else panic("it's one noise")
+  planned = Basic.new(kind, Frame.new<n>(seed))
   var seeded = copy planned
   for axis in 0..n {
     offset = hash.to_fraction(hash.derive(planned.lattice.key, :offset, axis))

@@ -1,58 +1,98 @@
-// Works out a recipe's period from those of its parts.
-import ./scale { Scale, max_approximate_period }
+// Works out a recipe's period along each axis, from those of its parts.
+part proofs/periods
 
-// How a recipe varies along one axis.
-pub type Rhythm = flat | repeats(Scale) | irregular
+import ./rhythm { Period, Rhythm }
+import ./scale
+import ./steps { Step }
+import ./turn { Turn }
 
-pub type Period = Int where 1 <= it <= 1 << 53
+pub spec fn has_period<n>(step: Step<n>, axis: Int, period: Period) -> Bool {
+  require 0 <= axis < n
 
-// How many repeats of a length such as 7.5 are tried, in looking for a whole number of units.
-const max_multiple = 1000
-
-pub fn Rhythm.with_period(period: Period) -> Rhythm { :repeats(Scale.whole(period)) }
-
-pub fn Rhythm.length(self) -> Scale? {
-  if self is :repeats(length) { length } else { none }
+  if rhythms_of(step) returns rhythms { rhythms[axis].period() == period }
 }
 
-pub fn Rhythm.stretched(self, factor: F64) -> Rhythm {
-  if self is :repeats(length) { :repeats(length.stretched(factor)) } else { self }
+pub spec fn is_exact<n>(step: Step<n>, axis: Int) -> Bool {
+  require 0 <= axis < n
+
+  if rhythms_of(step) returns rhythms { rhythms[axis].is_exact() }
 }
 
-// The rhythm of anything that's made from two recipes.
-pub fn Rhythm.joined(self, other: Rhythm) -> Rhythm {
-  // Two periods give their least common multiple, unless that's too long to be a period.
-  claim if @period() is some(a) and other.period() is some(b) {
-    if @is_exact() and other.is_exact() {
-      result.period() == Period.of(a / a.gcd(b) * b)
-        and (result.period() is none or result.is_exact())
-    } else if a / a.gcd(b) * b <= max_approximate_period {
-      result.period() == Period.of(a / a.gcd(b) * b) and not result.is_exact()
-    } else {
-      result.period() is none
+// How the step varies along each axis.
+pub fn rhythms_of<n>(step: Step<n>) -> [Rhythm; n] {
+  claim if step is :constant(_) {
+    every axis in 0..n { result[axis] is :flat }
+  }
+
+  claim if step is :repeat(periods, _) {
+    every axis in 0..n {
+      if periods[axis] is some(period) { result[axis].period() == period }
     }
   }
 
-  // A field is wrapped at its period, which would tear a part that hadn't come round by then.
-  claim if result.period() is some(both) and @period() is some(a) and other.period() is some(b) {
-    both % a == 0 and both % b == 0
-  }
-
-  claim if self is :irregular or other is :irregular { result.period() is none }
-
-  match (self, other) {
-    (:flat, _) => other
-    (_, :flat) => self
-    (:repeats(a), :repeats(b)) => :repeats(a.common_multiple(b) else return :irregular)
-    (:irregular, _) | (_, :irregular) => :irregular
+  match step {
+    :constant(_) => [Rhythm.flat; n]
+    :coordinate(used) => {
+      var rhythms = [Rhythm.flat; n]
+      rhythms[used] = :irregular
+      rhythms
+    }
+    :basic(_) => [Rhythm.irregular; n]
+    :join(_, a, b) => after_join(rhythms_of(a), rhythms_of(b))
+    :fold(_, inner) | :shift(_, inner) | :reseed(_, _, inner) | :octaves(_, inner) =>
+      rhythms_of(inner)
+    :curve(_, _, inner) => rhythms_of(inner)
+    :blend(bands, mask) => after_joins(rhythms_of(mask), bands.steps)
+    :stretch(factors, inner) => after_stretch(rhythms_of(inner), factors)
+    :turn(turn, inner) => after_turn(rhythms_of(inner), turn)
+    :warp(pushes, inner) => after_joins(rhythms_of(inner), pushes)
+    :repeat(periods, inner) => after_repeat(rhythms_of(inner), periods)
   }
 }
 
-// The shortest whole number of units after which it repeats.
-pub fn Rhythm.period(self) -> Period? {
-  :repeats(length) = self else return none
-  units = try length.plain_fraction()
-  if units.denominator <= max_multiple { Period.of(units.numerator) } else { none }
+fn after_join<n>(a: [Rhythm; n], b: [Rhythm; n]) -> [Rhythm; n] {
+  claim every axis in 0..n { identical(result[axis], a[axis].joined(b[axis])) }
+
+  var rhythms = a
+  for axis in 0..n { rhythms[axis] = a[axis].joined(b[axis]) }
+  rhythms
 }
 
-pub spec fn Rhythm.is_exact(self) -> Bool { self is :repeats(length) and length.is_exact() }
+fn after_joins<n>(first: [Rhythm; n], others: [Step<n>]) -> [Rhythm; n] {
+  var rhythms = first
+  for other in others { rhythms = after_join(rhythms, rhythms_of(other)) }
+  rhythms
+}
+
+fn after_stretch<n>(inner: [Rhythm; n], factors: [F64; n]) -> [Rhythm; n] {
+  var rhythms = inner
+  for axis in 0..n { rhythms[axis] = inner[axis].stretched(factors[axis]) }
+  rhythms
+}
+
+fn after_turn<n>(inner: [Rhythm; n], turn: Turn<n>) -> [Rhythm; n] {
+  var rhythms = inner
+  if turn.swaps_axes() {
+    rhythms[turn.first] = inner[turn.second]
+    rhythms[turn.second] = inner[turn.first]
+  } else if turn.is_slant() and not are_flat(inner, turn) {
+    rhythms[turn.first] = :irregular
+    rhythms[turn.second] = :irregular
+  }
+
+  rhythms
+}
+
+// Says whether nothing varies along either of a turn's axes.
+pub fn are_flat<n>(rhythms: [Rhythm; n], turn: Turn<n>) -> Bool {
+  rhythms[turn.first] is :flat and rhythms[turn.second] is :flat
+}
+
+fn after_repeat<n>(inner: [Rhythm; n], periods: [Period?; n]) -> [Rhythm; n] {
+  var rhythms = inner
+  for axis in 0..n {
+    if periods[axis] is some(period) { rhythms[axis] = Rhythm.with_period(period) }
+  }
+
+  rhythms
+}

@@ -4,8 +4,8 @@
 part proofs/tiling
 
 import ./interval { Interval }
-import ./periods { Period }
 import ./plan { Plan }
+import ./rhythm { Period }
 
 // The largest size of a coordinate. Past it, a float can't hold every whole number.
 pub const max_coordinate = 9_007_199_254_740_992.0

@@ -4,6 +4,7 @@ import random
 import ../core/frame { Frame }
 import ../core/lattice { Axis }
 import ../core/plan { Plan }
+import ../core/planning { plan_of }
 import ../core/steps { Octaves, Step }
 import ./helpers { gives, hills, tile }
 
@@ -65,7 +66,7 @@ const gradient: Step<1> = :basic(:gradient)
 fn repeat(period: Int, take inner: Step<1>) -> Step<1> { :repeat([period], inner) }
 
 // The axis of a recipe's last noise, which is in the last layer of any octaves.
-fn last_axis(step: Step<1>) -> Axis { last_axis_of(step.plan(Frame.new<1>(1))) }
+fn last_axis(step: Step<1>) -> Axis { last_axis_of(plan_of(step, Frame.new<1>(1))) }
 
 fn last_axis_of(plan: Plan<1>) -> Axis {
   match plan {
