@@ -12,7 +12,7 @@ pub type Kind = gradient | cellular(cellular.Measure)
 
 pub data Basic<n> { kind: Kind, lattice: Lattice<n> }
 
-pub fn Basic.new<n>(kind: Kind, frame: Frame<n>) -> Basic<n> {
+pub inline fn Basic.new<n>(kind: Kind, frame: Frame<n>) -> Basic<n> {
   match kind {
     :gradient => Basic { kind, lattice: gradient.new_lattice(frame) }
     :cellular(_) => Basic { kind, lattice: cellular.new_lattice(frame) }

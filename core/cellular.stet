@@ -42,7 +42,7 @@ data Slab<n> { hash: u64, steps: [F64; n], least: F64 }
 
 // Every measure gets the same lattice, so that a border lines up with its cells. It's unrelated to
 // gradient noise's.
-pub fn new_lattice<n>(frame: Frame<n>) -> Lattice<n> {
+pub inline fn new_lattice<n>(frame: Frame<n>) -> Lattice<n> {
   seeded = frame.reseeded(:lattice, 1)
   seeded.lattice(seeded.offsets())
 }

@@ -6,8 +6,9 @@ pub data Fraction { numerator: Term, denominator: Term = 1, power: Power = 0 }
 
 pub type Term = Int where it >= 1
 
-// A power of two that's past this range would take any length out of a float's range.
-type Power = Int where -2048 <= it <= 2048
+// A power of two that's past this range would take any length out of a float's range. An i16 keeps
+// a Scale small, since each step of a plan copies several on the stack.
+type Power = i16 where -2048 <= it <= 2048
 
 // Past this, a float can't hold every whole number.
 pub const max_whole = 1 << 53
@@ -89,7 +90,7 @@ pub fn product<n>(factors: [Fraction; n]) -> Fraction? {
 // The same number, with every two moved out of its terms and into its power.
 pub fn Fraction.with_odd_terms(self) -> Fraction? {
   (up, down) = (@numerator.trailing_zeros(), @denominator.trailing_zeros())
-  power = try Power.of(@power + up - down)
+  power = try Power.of(Int(@power) + up - down)
   Fraction { numerator: @numerator >> up, denominator: @denominator >> down, power }
 }
 
@@ -101,7 +102,7 @@ pub fn Fraction.without_power(self) -> Fraction? {
     (@numerator, @denominator)
   }
 
-  for _ in 0..@power.abs() {
+  for _ in 0..Int(@power).abs() {
     if shrunk % 2 == 0 {
       shrunk /= 2
     } else if grown <= max_whole / 2 {

@@ -106,7 +106,7 @@ pub fn Frame.coordinate<n>(self, axis: Int) -> Axis {
 
 // A seeded part of a cell for each axis. Moving a lattice by these keeps its cells out of line with
 // whole-number positions, and with the cells of other layers.
-pub fn Frame.offsets<n>(self) -> [F64; n] {
+pub inline fn Frame.offsets<n>(self) -> [F64; n] {
   var offsets = [0.0; n]
   for axis in 0..n {
     offsets[axis] = hash.to_fraction(hash.derive(@key, :offset, axis))
@@ -116,7 +116,7 @@ pub fn Frame.offsets<n>(self) -> [F64; n] {
 }
 
 // The lattice that has the part's origin at these `offsets`, which are in cells.
-pub fn Frame.lattice<n>(self, offsets: [F64; n]) -> Lattice<n> {
+pub inline fn Frame.lattice<n>(self, offsets: [F64; n]) -> Lattice<n> {
   var axes = [Axis { frequency: 1.0, offset: 0.0 }; n]
   for axis in 0..n { axes[axis] = @rulers[axis].lattice_axis(offsets[axis]) }
   Lattice { key: @key, axes }

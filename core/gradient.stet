@@ -26,7 +26,7 @@ const scales: [F64; 4] = [2.0, 1.414213562373095, 1.154700538379251, 1.0]
 const corner_reach = 0.125
 
 // If its seed leaves whole-number positions near the corners, the lattice is moved half a cell.
-pub fn new_lattice<n>(frame: Frame<n>) -> Lattice<n> {
+pub inline fn new_lattice<n>(frame: Frame<n>) -> Lattice<n> {
   seeded = frame.reseeded(:lattice, 0)
   var offsets = seeded.offsets()
   if is_near_corner(offsets) { offsets[0] += 0.5 }
