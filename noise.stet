@@ -1,14 +1,16 @@
 // Gradient and cellular noise in one to four dimensions. Build a `Recipe`, give it a seed to get a
-// `Field`, and ask the field for values.
+// `Field`, and ask the field for values. laws.stet defines the terms that the claims here use.
 
 pub module
 
+part laws
+
+import ./core/arguments { are_between, least_positive }
 import ./core/cellular as cellular_noise
 import ./core/curve
 import ./core/frame { Frame }
 import ./core/interval { Interval }
 import ./core/limits
-import ./core/operations { Join }
 import ./core/periods as periodic
 import ./core/plan { Plan }
 import ./core/planning
@@ -21,17 +23,15 @@ import ./core/turn { Turn }
 // The largest size of a coordinate. Past it, a float can't hold every whole number.
 pub const max_coordinate = tiling.max_coordinate
 
-const least_positive = 5e-324
-
 pub type Finite = F64 where it.is_finite()
 pub type Positive = Finite where it > 0.0
 pub type Period = rhythm.Period
 
 // Why a recipe can't be made into a field:
-// - `:out_of_range`: some number in it could pass 1e50, as the frequency of a 200th octave would,
-//   or a noise would have more than 2^53 cells in the innermost repeat that it's in. So is a curve
-//   or a blend with a number past 1e50, or with inputs or bands that are less than 1e-50 apart.
-//   A `coordinate` can reach 2^53, so clamp it first, before multiplying it by itself.
+// - `:out_of_range`: some number in it could pass 1e50, as the frequency of a 200th octave would.
+//   A `coordinate` can reach 2^53, so clamp it first, before multiplying it by itself. This is also
+//   the problem if a noise would have more than 2^53 cells in the innermost repeat that it's in, or
+//   if a curve or a blend has a number past 1e50, or inputs or bands less than 1e-50 apart.
 // - `:cannot_repeat(axis)`: it's made to repeat along an axis whose `coordinate` it uses, or along
 //   which it has been `turned` by an angle that isn't a multiple of 90.
 pub type Problem = limits.Problem
@@ -103,14 +103,10 @@ pub fn coordinate<n>(axis: Int) -> Recipe<n> {
   Recipe { step: :coordinate(axis) }
 }
 
-fn Recipe.joined<n>(take self, join: Join, take other: Recipe<n>) -> Recipe<n> {
-  Recipe { step: :join(join, @step, other.step) }
-}
-
 pub fn Recipe.plus<n>(take self, take other: Recipe<n>) -> Recipe<n> {
   claim result.has_common_periods_of(self, other)
 
-  @joined(:add, other)
+  Recipe { step: :join(:add, @step, other.step) }
 }
 
 pub fn Recipe.minus<n>(take self, take other: Recipe<n>) -> Recipe<n> {
@@ -122,19 +118,19 @@ pub fn Recipe.minus<n>(take self, take other: Recipe<n>) -> Recipe<n> {
 pub fn Recipe.times<n>(take self, take other: Recipe<n>) -> Recipe<n> {
   claim result.has_common_periods_of(self, other)
 
-  @joined(:multiply, other)
+  Recipe { step: :join(:multiply, @step, other.step) }
 }
 
 pub fn Recipe.min<n>(take self, take other: Recipe<n>) -> Recipe<n> {
   claim result.has_common_periods_of(self, other)
 
-  @joined(:min, other)
+  Recipe { step: :join(:min, @step, other.step) }
 }
 
 pub fn Recipe.max<n>(take self, take other: Recipe<n>) -> Recipe<n> {
   claim result.has_common_periods_of(self, other)
 
-  @joined(:max, other)
+  Recipe { step: :join(:max, @step, other.step) }
 }
 
 // Multiplies each value by `factor`.
@@ -157,15 +153,10 @@ pub fn Recipe.clamped<n>(take self, low: F64, high: F64) -> Recipe<n> {
   require low <= high
   claim result.has_periods_of(self)
 
-  floored = if low < -limits.max_magnitude { self } else { @limited(:max, low) }
-  if high > limits.max_magnitude { floored } else { floored.limited(:min, high) }
-}
-
-// Unlike `constant`, this takes an infinity, which `field` refuses as it does any number past 1e50.
-fn Recipe.limited<n>(take self, join: Join, limit: F64) -> Recipe<n> {
-  claim result.has_periods_of(self)
-
-  @joined(join, Recipe { step: :constant(limit) })
+  // `constant` would panic at an infinity, which `field` refuses as it does any number past 1e50.
+  (floor, ceiling) = (Recipe<n> { step: :constant(low) }, Recipe<n> { step: :constant(high) })
+  floored = if low < -limits.max_magnitude { self } else { @max(floor) }
+  if high > limits.max_magnitude { floored } else { floored.min(ceiling) }
 }
 
 // Folds the negative values upward, which makes billows with creases between them.
@@ -332,45 +323,6 @@ pub fn Recipe.repeating_axes<n>(take self, periods: [Period?; n]) -> Recipe<n> {
   Recipe { step: :repeat(periods, @step) }
 }
 
-// Says that this recipe's fields have this period along an axis, whatever their seed.
-pub spec fn Recipe.has_period<n>(self, axis: Int, period: Period) -> Bool {
-  require 0 <= axis < n
-
-  periodic.has_period(@step, axis, period)
-}
-
-// Says also that the period doesn't rest on a length that was only near to a fraction, as one is
-// after a stretch by 1.0001.
-pub spec fn Recipe.has_exact_period<n>(self, axis: Int, period: Period) -> Bool {
-  require 0 <= axis < n
-
-  @has_period(axis, period) and periodic.is_exact(@step, axis)
-}
-
-// Says that wherever `other` has a period, this has the same one, which is exact if that is.
-pub spec fn Recipe.has_periods_of<n>(self, other: Recipe<n>) -> Bool {
-  every axis in 0..n, period: Period {
-    (if other.has_period(axis, period) { @has_period(axis, period) })
-      and (if other.has_exact_period(axis, period) { @has_exact_period(axis, period) })
-  }
-}
-
-// Says that where `a` and `b` both have a period, this has their least common multiple, unless
-// that's over 100,000,000. If both are exact, so is this, and it may be up to 2^53.
-pub spec fn Recipe.has_common_periods_of<n>(self, a: Recipe<n>, b: Recipe<n>) -> Bool {
-  every axis in 0..n, p: Period, q: Period {
-    if a.has_period(axis, p)
-        and b.has_period(axis, q)
-        and Period.of(p / p.gcd(q) * q) is some(both) {
-      if a.has_exact_period(axis, p) and b.has_exact_period(axis, q) {
-        @has_exact_period(axis, both)
-      } else {
-        both > 100_000_000 or @has_period(axis, both)
-      }
-    }
-  }
-}
-
 // A recipe with a seed, which has a value at every position. `range` holds all of those values.
 pub type Field<n> { plan: Plan<n>, tiling: Tiling<n>, pub readonly range: Bounds }
   claim every at: [F64; n] {
@@ -379,6 +331,7 @@ pub type Field<n> { plan: Plan<n>, tiling: Tiling<n>, pub readonly range: Bounds
     }
   }
 
+// Gives the recipe a seed. The same recipe and seed always make the same field.
 pub fn Recipe.field<n>(self, seed: Int) -> Field<n> fails Problem {
   require 1 <= n <= 4
   claim never panics except ["deep recursion"]
@@ -416,89 +369,12 @@ pub fn Field.period<n>(self, axis: Int) -> Period? {
   @tiling.periods[axis]
 }
 
-// Two positions match exactly if, along each axis, they're the same or are whole numbers that are a
-// whole number of periods apart.
-pub proof fn repeats_exactly<n>(field: Field<n>, a: [F64; n], b: [F64; n]) {
-  require 1 <= n <= 4,
-    is_position(a),
-    is_position(b),
-    every axis in 0..n {
-      identical(a[axis], b[axis])
-        or (field.period(axis) is some(period)
-          and tiling.are_periods_apart(a[axis], b[axis], period))
-    }
-
-  claim if field.value(a) returns x and field.value(b) returns y { identical(x, y) }
-  claim if field.sample(a) returns x and field.sample(b) returns y { identical(x, y) }
-
-  tiling.repeats(field.tiling, a, b)
-}
-
-// The same, starting from the recipe. Whatever the recipe and the seed, `repeating` makes positions
-// match exactly if they're a whole number of that very period apart.
-pub proof fn repeating_is_exact<n>(
-  recipe: Recipe<n>,
-  period: Period,
-  seed: Int,
-  a: [F64; n],
-  b: [F64; n],
-) {
-  require 1 <= n <= 4, are_periods_apart(a, b, [period; n])
-  claim if recipe.repeating(period).field(seed) returns field { field.matches_at(a, b) }
-
-  if recipe.repeating(period).field(seed) returns field { repeats_exactly(field, a, b) }
-}
-
-// So does `repeating_axes`, along each axis that it's given a period for.
-pub proof fn repeating_axes_is_exact<n>(
-  recipe: Recipe<n>,
-  periods: [Period?; n],
-  seed: Int,
-  a: [F64; n],
-  b: [F64; n],
-) {
-  require 1 <= n <= 4, are_periods_apart(a, b, periods)
-  claim if recipe.repeating_axes(periods).field(seed) returns field { field.matches_at(a, b) }
-
-  if recipe.repeating_axes(periods).field(seed) returns field { repeats_exactly(field, a, b) }
-}
-
-// Says that along each axis, two positions are the same, or are whole numbers that are a whole
-// number of that axis's periods apart.
-pub spec fn are_periods_apart<n>(a: [F64; n], b: [F64; n], periods: [Period?; n]) -> Bool {
-  is_position(a) and is_position(b) and every axis in 0..n {
-    identical(a[axis], b[axis])
-      or (periods[axis] is some(period) and tiling.are_periods_apart(a[axis], b[axis], period))
-  }
-}
-
-// Says that two positions have the identical value and slope.
-pub spec fn Field.matches_at<n>(self, a: [F64; n], b: [F64; n]) -> Bool {
-  require 1 <= n <= 4, is_position(a), is_position(b)
-
-  (if @value(a) returns x and @value(b) returns y { identical(x, y) })
-    and (if @sample(a) returns x and @sample(b) returns y { identical(x, y) })
-}
-
-// This has no loop, since a `require` that runs one gives each caller a warning about its speed.
-fn are_between<n>(xs: [F64; n], low: [F64; n], high: [F64; n]) -> Bool {
-  first_are_between<n, n>(xs, low, high)
-}
-
-fn first_are_between<n, count>(xs: [F64; n], low: [F64; n], high: [F64; n]) -> Bool {
-  if count == 0 {
-    true
-  } else {
-    first_are_between<n, count - 1>(xs, low, high)
-      and low[count - 1] <= xs[count - 1] <= high[count - 1]
-  }
-}
-
 // Says whether a field can be asked about this position. NaN and the infinities are ruled out.
 pub fn is_position<n>(at: [F64; n]) -> Bool {
   are_between(at, [-max_coordinate; n], [max_coordinate; n])
 }
 
+// The value at a position, which is always finite.
 pub fn Field.value<n>(self, at: [F64; n]) -> F64 {
   require 1 <= n <= 4, is_position(at)
   claim never panics except ["deep recursion"]
@@ -523,10 +399,6 @@ pub fn Field.sample<n>(self, at: [F64; n]) -> Sample<n> {
 // flat or a single point.
 pub fn is_box<n>(low: [F64; n], high: [F64; n]) -> Bool {
   is_position(low) and are_between(high, low, [max_coordinate; n])
-}
-
-pub spec fn is_inside<n>(at: [F64; n], low: [F64; n], high: [F64; n]) -> Bool {
-  every axis in 0..n { low[axis] <= at[axis] <= high[axis] }
 }
 
 // Holds what `value` gives at every position in a box, rounding included. The bounds may be wider

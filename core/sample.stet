@@ -12,7 +12,8 @@ pub inline fn Sample.is_below<n>(self, other: Sample<n>) -> Bool {
 // Says whether the value falls toward that side.
 pub inline fn Sample.is_falling<n>(self) -> Bool { @slope < [0.0; n] }
 
-// The slope of each of a part's coordinates, along the field's own axes. A warp changes them.
+// The slope of each of a part's coordinates, along the field's own axes. A warp or a turn changes
+// them.
 pub type Rates<n> = [[F64; n]; n]
 
 pub inline fn unwarped<n>() -> Rates<n> {

@@ -75,7 +75,19 @@ fn tile(at: [F64; 2]) -> Field<2> {
   hills.repeating(8).clamped(0.0, 0.5).abs().field(42)
 }
 
-fn main() { Console.print("{is_dry(tile([0.5, 0.5]), [0.5, 0.5], [0.6, 0.6])}") }
+// A user can meet this law's `require` by `period` alone.
+fn edges(ground: Field<2>) -> (F64, F64) {
+  require ground.period(0) == 8
+  claim identical(result.0, result.1)
+
+  proof noise.repeats_exactly(ground, [0.0, 0.5], [8.0, 0.5])
+  (ground.value([0.0, 0.5]), ground.value([8.0, 0.5]))
+}
+
+fn main() {
+  ground = tile([0.5, 0.5])
+  Console.print("{is_dry(ground, [0.5, 0.5], [0.6, 0.6])} {edges(ground)}")
+}
 END
 
 failed=0

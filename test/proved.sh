@@ -6,18 +6,20 @@ report=$(stet prove proved.stet -v 2>&1) || { echo "$report"; exit 1; }
 
 if echo "$report" | grep "^Not proved, since"; then exit 1; fi
 
-# The claims on functions, which are all but the one on the type Field.
-lines=$(awk '/^(pub )?type / { on_type = 1 } /^[a-z ]*fn / { on_type = 0 }
-  /^  claim / && !on_type { print NR }' noise.stet)
-test -n "$lines"
+for file in noise.stet laws.stet; do
+  # The claims on functions, which are all but the one on the type Field.
+  lines=$(awk '/^(pub )?type / { on_type = 1 } /^[a-z ]*fn / { on_type = 0 }
+    /^  claim / && !on_type { print NR }' "$file")
+  test -n "$lines"
 
-# There's no turn in one dimension.
-turn_lines=$(awk '/^[a-z ]*fn / { in_turn = /Recipe\.turned</ }
-  /^  claim / && in_turn { print NR }' noise.stet)
+  # There's no turn in one dimension.
+  turn_lines=$(awk '/^[a-z ]*fn / { in_turn = /Recipe\.turned</ }
+    /^  claim / && in_turn { print NR }' "$file")
 
-for line in $lines; do
-  sizes='<1>.*<2>.*<3>.*<4>'
-  if echo "$turn_lines" | grep -qx "$line"; then sizes='<2>.*<3>.*<4>'; fi
-  echo "$report" | grep -q "^noise.stet:$line: proved (for these instances: .*$sizes" ||
-    { echo "noise.stet:$line isn't proved in all of its dimensions"; exit 1; }
+  for line in $lines; do
+    sizes='<1>.*<2>.*<3>.*<4>'
+    if echo "$turn_lines" | grep -qx "$line"; then sizes='<2>.*<3>.*<4>'; fi
+    echo "$report" | grep -q "^$file:$line: proved (for these instances: .*$sizes" ||
+      { echo "$file:$line isn't proved in all of its dimensions"; exit 1; }
+  done
 done
